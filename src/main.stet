@@ -1,7 +1,8 @@
 // A service that plans which recorded telemetry segments to downlink in each ground pass.
 //
 // What must never happen, and what stops it:
-// - A mission is replaced or removed. `State.rules` refuses that, whichever route tries.
+// - Someone outside a mission's crew reads its rows. The claim below and those in access.stet.
+// - Someone makes a change that their role doesn't allow. `State.rules`, whichever route tries.
 
 import cores
 import settings
@@ -10,10 +11,15 @@ import server/auth
 import server/config
 import server/http
 import server/members
+import server/private_rows
 import server/saved_state
+import ./access
 import ./accounts
 import ./missions
 import ./state { database }
+
+// A mission's rows can only be read for a member of its crew. Keys and counts aren't covered.
+claim never uses private_rows.read_as except [access.viewer_for]
 
 fn add_routes(edit router: http.Router<Text>) {
   accounts.add_routes(edit router)
@@ -30,7 +36,7 @@ fn main() {
   system.private_file_modes()  // so that this machine's other users can't read what it saves
   host = settings.host("HOST") else "127.0.0.1"
   port = settings.port("PORT") else 8080
-  http_config = http.Config { max_body: 65_536 }
+  http_config = http.Config { max_body: 65_536, logged_params: ["mission"] }
 
   // Check the settings first, since opening the data may upgrade it, and that can't be undone.
   http_config.validate(host)

@@ -1,23 +1,51 @@
 // Tests of the whole server, which find each route by themselves.
 import server/access_test { Customer }
 import server/request_search
-import server/scenarios
-import ./scenes { found_mission, log_in, sign_up, with_server }
+import server/scenarios { anonymous }
+import server/two_worlds
+import ./scenes { found_mission, hire, sign_up, with_server }
 
 with scenarios
 
-// A customer is one mission.
+// A customer is one mission, with someone in each role.
 fn set_up_customer(name: Str) -> Customer {
-  (lead, spare) = (sign_up(name), log_in(name))
-  _ = found_mission(lead)
-  Customer { people: [lead], leavers: [(spare, spare.new_request("POST", "/logout", ""))] }
+  lead = sign_up(name)
+  mission = found_mission(lead)
+  engineer = hire(lead, mission, "{name}-engineer", "engineer")
+  planner = hire(lead, mission, "{name}-planner", "planner")
+  operator = hire(lead, mission, "{name}-operator", "operator")
+  spare = hire(lead, mission, "{name}-spare", "lead")
+  Customer {
+    people: [lead, engineer, planner, operator],
+    refused: [
+      (engineer, "PUT DELETE /missions/:mission/*"),
+      (planner, "PUT DELETE /missions/:mission/crew/*"),
+      (operator, "PUT DELETE /missions/:mission/*"),
+    ],
+    leavers: [(spare, lead.new_request("DELETE", "{mission}/crew/{name}-spare", ""))],
+  }
 }
 
 test "each route keeps missions apart" {
   set_time_limit(5m)
-  access_test.run(with_server, set_up_customer)
+
+  // A lead may add anyone who has an account, including someone from another mission.
+  access_test.run(with_server, set_up_customer, [
+    :shared_input("PUT /missions/:mission/crew/:name", "name"),
+  ])
 }
 
 test "no sequence of requests breaks a rule" (seed: request_search.Seed) {
   request_search.run(with_server, seed, set_up_customer)
+}
+
+test "nobody else can tell that Ann has a mission" {
+  two_worlds.run(with_server, worlds => {
+    (ann, bo) = (sign_up("ann"), sign_up("bo"))
+    _ = worlds.secretly(
+      owner: ann,
+      outsiders: [bo, anonymous()],
+      () => ann.post("/missions", `{"name":"Aurora"}`),
+    )
+  })
 }

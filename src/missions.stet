@@ -1,15 +1,24 @@
-// The routes for missions. Each mission has one satellite, with its own segments, passes and plan.
+// The routes for missions and their crews. Each mission has one satellite, with its own segments,
+// passes and plan.
 import error
 import json { Json }
 import server/http { Created, Reply, Request, Response, SignedIn }
 import server/private_rows { Private }
 import server/verbs { Verbs }
-import ./state { database, max_missions_per_founder, Mission, Name }
+import ./access
+import ./paging { Page, PageQuery }
+import ./state { database, max_missions_per_founder, Mission, Name, Role }
 
-pub fn add_routes(edit router: http.Router<Text>) { router.write("POST /missions", create) }
+pub fn add_routes(edit router: http.Router<Text>) {
+  router.write("POST /missions", create)
+  router.read("GET /missions", list)
+  router.read("GET /missions/:mission/crew", list_crew)
+  router.write("PUT /missions/:mission/crew/:name", set_role)
+  router.write("DELETE /missions/:mission/crew/:name", dismiss)
+}
 
 data NewMission is Json { name: Name }
-data MissionView is Json { id: Text, name: Text }
+data MissionView is Json { id: Text, name: Text, role: Role }
 
 fn create(caller: SignedIn<Text>, request: Request, new: NewMission) -> Response {
   database.write(request, caller, (state, tx) => {
@@ -19,6 +28,63 @@ fn create(caller: SignedIn<Text>, request: Request, new: NewMission) -> Response
 
     id = tx.new_id()
     state.missions.insert(id, Private(id, Mission { name: new.name, founder_id: tx.user_id }))
-    Created(MissionView { id, name: new.name }).respond()
+    state.crew.insert((id, tx.user_id), :lead)
+    Created(MissionView { id, name: new.name, role: :lead }).respond()
+  })
+}
+
+fn list(caller: SignedIn<Text>, request: Request, query: PageQuery) -> Page<MissionView> {
+  database.read(request, state => {
+    seats = state.crew.all_with_key(it => it.member, caller.id)
+    Page.of(seats.page(query.from, query.limit, ((id, _), role) => {
+      stored = state.missions.get(id) else panic("a mission is never removed")
+      MissionView { id, name: access.viewer_for(state, caller, id).read(stored).name, role }
+    }))
+  })
+}
+
+data CrewMemberView is Json { name: Text, role: Role }
+data CrewView is Json { crew: List<CrewMemberView> }
+
+fn list_crew(caller: SignedIn<Text>, request: Request, mission: Str) -> CrewView {
+  seats = database.read(request, state => {
+    _ = access.viewer_for(state, caller, mission)
+    state.crew.all().under(mission).to_list()
+  })
+
+  accounts = database.members()
+  crew = seats.map((((_, id), role)) => {
+    account = accounts.get(id) else panic("an account is never removed")
+    CrewMemberView { name: account.name, role }
+  })
+
+  CrewView { crew }
+}
+
+data NewRole is Json { role: Role }
+
+fn set_role(
+  caller: SignedIn<Text>,
+  request: Request,
+  mission: Str,
+  name: Str,
+  new: NewRole,
+) -> Response {
+  database.write(request, caller, (state, tx) => {
+    access.permit(state, tx, mission, :manage_crew)
+    account = error.found(tx.members.by_name(name))
+    state.crew.put((mission, account.id), new.role)
+    http.empty(204)
+  })
+}
+
+fn dismiss(caller: SignedIn<Text>, request: Request, mission: Str, name: Str) -> Response {
+  database.write(request, caller, (state, tx) => {
+    access.permit(state, tx, mission, :manage_crew)
+    account = error.found(tx.members.by_name(name))
+    if not state.crew.has((mission, account.id)) { fail error.not_found() }
+    state.crew.remove((mission, account.id))
+    tx.withhold_stored_responses(account.id)
+    http.empty(204)
   })
 }

@@ -1,9 +1,11 @@
 // The stored data, and the rules that every change to it has to follow.
+import json { Json }
 import server/private_rows { Private }
 import server/saved_state { Tx }
 import server/store
 
 pub const max_missions_per_founder = 1_000
+pub const max_crew = 1_000
 
 pub type Name = Text
   where not it.is_blank() and it.size <= 200, "must be 1 to 200 bytes, and not blank"
@@ -17,25 +19,70 @@ pub MissionIndexes is store.Indexes<Text, Private<Mission>> {
   }
 }
 
-// The owner of each `Private` row is its mission.
+pub type Role = lead | engineer | planner | operator
+pub Role is Json
+
+pub type Action = manage_crew | upload_segments | schedule_passes
+
+table may(role: Role, action: Action) -> Bool {
+  :lead     | _                => true
+  :engineer | :upload_segments => true
+  :planner  | :schedule_passes => true
+  _         | _                => false
+}
+
+pub data CrewIndexes { member: store.Index<Text>, led_mission: store.Index<Text> }
+
+pub CrewIndexes is store.Indexes<(Text, Text), Role> {
+  fn add_keys(edit self, key: (Text, Text), role: Role) {
+    (mission, member) = key
+    @member.add(member)
+    if role is :lead { @led_mission.add(mission) }
+  }
+}
+
+// Each key is, or begins with, a mission's id. That's also the owner of each `Private` row.
 pub type State {
   pub missions: store.Table<Text, Private<Mission>, store.InMemory, MissionIndexes> = store.Table(),
+  pub crew: store.Table<(Text, Text), Role, store.InMemory, CrewIndexes> = store.Table(),
 }
 
 pub State is store.Tables
 
 pub const database = saved_state.Database<State>.new()
 
+pub fn State.allows(self, mission: Str, user_id: Str, action: Action) -> Bool {
+  @crew.get((mission, user_id)) is some(role) and may(role, action)
+}
+
 pub State is saved_state.Stored {
   keeps_members = true
 
   fn rules(before: State, after: State, edit tx: Tx) {
     // A new table won't compile until it's listed here.
-    State { missions } = after
+    State { missions, crew } = after
 
     only_added =
-      missions.all_changes(before.missions, (id, was, row) => { was is none and row?.owner == id })
+      missions.all_changes(before.missions, (id, was, row) => was is none and row?.owner == id)
 
     tx.guard_rule("a mission is never replaced or removed", only_added)
+
+    by_lead = crew.all_changes(before.crew, ((mission, member), _, _) => {
+      is_founding = not before.missions.has(mission) and member == tx.user_id
+      is_founding or before.allows(mission, tx.user_id, :manage_crew)
+    })
+
+    tx.guard_rule("only a lead changes a mission's crew", by_lead)
+
+    has_lead = crew.all_changes(before.crew, ((mission, _), _, _) => {
+      crew.count_by(it => it.led_mission, mission) > 0
+    })
+
+    tx.guard_rule("a mission always has a lead", has_lead, message: "A mission needs a lead.")
+
+    crew_fits =
+      crew.all_changes(before.crew, ((mission, _), _, _) => crew.count_under(mission) <= max_crew)
+
+    tx.guard_rule("a crew is within its quota", crew_fits, message: "The crew is full.")
   }
 }

@@ -2,9 +2,11 @@
 // would notice if a rule were weakened or removed.
 
 // Returns whether the rules let `user_id` make this edit, starting from a State with one mission.
+// Each member of its crew is named after their role.
 fn is_allowed(user_id: Str, make_edit: fn(edit State)) -> Bool {
   var before = State {}
   add_mission(edit before, "aurora", "lead")
+  for role in Role.all { before.crew.put(("aurora", role.name), role) }
   var after = copy before, tx = saved_state.fake_tx(user_id, Moment.epoch())
   make_edit(edit after)
   saved_state.run_rules(before, after, edit tx)
@@ -19,4 +21,27 @@ test "a mission is never replaced or removed" {
   expect is_allowed("bo", state => add_mission(edit state, "borealis", "bo"))
   expect not is_allowed("bo", state => add_mission(edit state, "aurora", "bo"))
   expect not is_allowed("lead", state => state.missions.remove("aurora"))
+}
+
+test "only a lead changes a mission's crew" {
+  for role in Role.all {
+    expect is_allowed(role.name, state => state.crew.put(("aurora", "bo"), :lead))
+      == (role is :lead)
+  }
+
+  expect not is_allowed("bo", state => state.crew.put(("aurora", "bo"), :lead))
+}
+
+test "a mission always has a lead" {
+  expect not is_allowed("lead", state => state.crew.remove(("aurora", "lead")))
+  expect not is_allowed("lead", state => state.crew.put(("aurora", "lead"), :planner))
+}
+
+fn add_operators(edit state: State, count: Int) {
+  for i in 0..count { state.crew.put(("aurora", "{i}"), :operator) }
+}
+
+test "a crew has at most 1,000 members" {
+  expect is_allowed("lead", state => add_operators(edit state, 996))
+  expect not is_allowed("lead", state => add_operators(edit state, 997))
 }
