@@ -1,6 +1,7 @@
 // A service that plans which recorded telemetry segments to downlink in each ground pass.
 //
 // What must never happen, and what stops it:
+// - A pass's capacity is wrong or overflows. The claims in window.stet.
 // - Someone outside a mission's crew reads its rows. The claim below and those in access.stet.
 // - Someone makes a change that their role doesn't allow. `State.rules`, whichever route tries.
 
@@ -16,6 +17,7 @@ import server/saved_state
 import ./access
 import ./accounts
 import ./missions
+import ./passes
 import ./state { database }
 
 // A mission's rows can only be read for a member of its crew. Keys and counts aren't covered.
@@ -24,6 +26,7 @@ claim never uses private_rows.read_as except [access.viewer_for]
 fn add_routes(edit router: http.Router<Text>) {
   accounts.add_routes(edit router)
   missions.add_routes(edit router)
+  passes.add_routes(edit router)
   router.health("/healthz", () => true)
 }
 
@@ -36,7 +39,7 @@ fn main() {
   system.private_file_modes()  // so that this machine's other users can't read what it saves
   host = settings.host("HOST") else "127.0.0.1"
   port = settings.port("PORT") else 8080
-  http_config = http.Config { max_body: 65_536, logged_params: ["mission"] }
+  http_config = http.Config { max_body: 65_536, logged_params: ["mission", "id"] }
 
   // Check the settings first, since opening the data may upgrade it, and that can't be undone.
   http_config.validate(host)

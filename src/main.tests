@@ -3,7 +3,7 @@ import server/access_test { Customer }
 import server/request_search
 import server/scenarios { anonymous }
 import server/two_worlds
-import ./scenes { found_mission, hire, sign_up, with_server }
+import ./scenes { add_pass, found_mission, hire, sign_up, with_server }
 
 with scenarios
 
@@ -15,12 +15,13 @@ fn set_up_customer(name: Str) -> Customer {
   planner = hire(lead, mission, "{name}-planner", "planner")
   operator = hire(lead, mission, "{name}-operator", "operator")
   spare = hire(lead, mission, "{name}-spare", "lead")
+  _ = add_pass(planner, mission, hour: 23, bytes: 100)
   Customer {
     people: [lead, engineer, planner, operator],
     refused: [
-      (engineer, "PUT DELETE /missions/:mission/*"),
+      (engineer, "POST PUT DELETE /missions/:mission/*"),
       (planner, "PUT DELETE /missions/:mission/crew/*"),
-      (operator, "PUT DELETE /missions/:mission/*"),
+      (operator, "POST PUT DELETE /missions/:mission/*"),
     ],
     leavers: [(spare, lead.new_request("DELETE", "{mission}/crew/{name}-spare", ""))],
   }

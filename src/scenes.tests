@@ -22,3 +22,22 @@ pub fn hire(lead: TestClient, mission: Str, name: Str, role: Str) -> TestClient 
   expect reply.status() == 204
   member
 }
+
+// A scene begins at 09:00 on this day.
+pub fn today_at(clock: Str) -> Text { "2027-03-01T{clock}:00Z" }
+
+// A pass that begins on the hour, and has 10 s left after set-up, in which it carries `bytes`.
+pub fn pass_json(hour: Int, bytes: Int) -> Text {
+  expect bytes % 5 == 0
+  json.object()
+    .put("starts_at", today_at("{hour.zero_pad(2)}:00"))
+    .put("ends_at", today_at("{hour.zero_pad(2)}:01"))
+    .put("setup_seconds", 50)
+    .put("bits_per_second", bytes * 8 / 10)
+    .finish()
+}
+
+// Returns the new pass's id.
+pub fn add_pass(planner: TestClient, mission: Str, hour: Int, bytes: Int) -> Text {
+  planner.post("{mission}/passes", pass_json(hour, bytes)).text_at("id")
+}

@@ -3,9 +3,11 @@ import json { Json }
 import server/private_rows { Private }
 import server/saved_state { Tx }
 import server/store
+import ./window { Window }
 
 pub const max_missions_per_founder = 1_000
 pub const max_crew = 1_000
+pub const max_passes = 10_000  // for each mission
 
 pub type Name = Text
   where not it.is_blank() and it.size <= 200, "must be 1 to 200 bytes, and not blank"
@@ -45,6 +47,7 @@ pub CrewIndexes is store.Indexes<(Text, Text), Role> {
 pub type State {
   pub missions: store.Table<Text, Private<Mission>, store.InMemory, MissionIndexes> = store.Table(),
   pub crew: store.Table<(Text, Text), Role, store.InMemory, CrewIndexes> = store.Table(),
+  pub passes: store.Table<(Text, Text), Private<Window>> = store.Table(),
 }
 
 pub State is store.Tables
@@ -55,12 +58,17 @@ pub fn State.allows(self, mission: Str, user_id: Str, action: Action) -> Bool {
   @crew.get((mission, user_id)) is some(role) and may(role, action)
 }
 
+// A row that's been removed has no owner to be wrong about.
+fn is_owned_by<T>(row: Private<T>?, mission: Str) -> Bool {
+  if row is some(stored) { stored.owner == mission } else { true }
+}
+
 pub State is saved_state.Stored {
   keeps_members = true
 
   fn rules(before: State, after: State, edit tx: Tx) {
     // A new table won't compile until it's listed here.
-    State { missions, crew } = after
+    State { missions, crew, passes } = after
 
     only_added =
       missions.all_changes(before.missions, (id, was, row) => was is none and row?.owner == id)
@@ -84,5 +92,11 @@ pub State is saved_state.Stored {
       crew.all_changes(before.crew, ((mission, _), _, _) => crew.count_under(mission) <= max_crew)
 
     tx.guard_rule("a crew is within its quota", crew_fits, message: "The crew is full.")
+
+    by_planner = passes.all_changes(before.passes, ((mission, _), _, row) => {
+      before.allows(mission, tx.user_id, :schedule_passes) and is_owned_by(row, mission)
+    })
+
+    tx.guard_rule("only a planner or a lead changes a mission's passes", by_planner)
   }
 }

@@ -45,3 +45,23 @@ test "a crew has at most 1,000 members" {
   expect is_allowed("lead", state => add_operators(edit state, 996))
   expect not is_allowed("lead", state => add_operators(edit state, 997))
 }
+
+fn add_pass(edit state: State, owner: Str) {
+  window = Window {
+    starts_at: Moment.epoch(),
+    ends_at: Moment.epoch() + 1m,
+    setup: 0s,
+    bits_per_second: 8,
+  }
+
+  state.passes.put(("aurora", "new"), Private(owner, window))
+}
+
+test "only a planner or a lead changes a mission's passes" {
+  for role in Role.all {
+    expect is_allowed(role.name, state => add_pass(edit state, "aurora"))
+      == (role is :lead | :planner)
+  }
+
+  expect not is_allowed("planner", state => add_pass(edit state, "borealis"))
+}

@@ -1,0 +1,88 @@
+// The routes for ground passes.
+import error
+import json { Json }
+import time
+import server/http { Created, Reply, Request, Response, SignedIn }
+import server/private_rows { Private }
+import server/verbs { Verbs }
+import ./access
+import ./paging { Page, PageQuery }
+import ./state { database, max_passes }
+import ./window { LinkRate, Window }
+
+pub fn add_routes(edit router: http.Router<Text>) {
+  router.write("POST /missions/:mission/passes", create)
+  router.read("GET /missions/:mission/passes", list)
+  router.write("DELETE /missions/:mission/passes/:id", cancel)
+}
+
+// `capacity_bits` is sent in quotes, since it can be too large for a client's numbers.
+pub data PassView is Json {
+  id: Text,
+  starts_at: Moment,
+  ends_at: Moment,
+  setup_seconds: time.Seconds,
+  bits_per_second: Int,
+  capacity_bits: i128,
+}
+
+pub fn PassView.new(id: Str, window: Window) -> PassView {
+  PassView {
+    id,
+    starts_at: window.starts_at,
+    ends_at: window.ends_at,
+    setup_seconds: window.setup,
+    bits_per_second: window.bits_per_second,
+    capacity_bits: window.capacity_bits(),
+  }
+}
+
+type SetupSeconds = time.Seconds where it >= 0s, "can't be negative"
+
+data NewPass is Json {
+  starts_at: Moment,
+  ends_at: Moment,
+  setup_seconds: SetupSeconds,
+  bits_per_second: LinkRate,
+}
+
+fn create(caller: SignedIn<Text>, request: Request, mission: Str, new: NewPass) -> Response {
+  NewPass { starts_at, ends_at, setup_seconds, bits_per_second } = new
+  window = Window { starts_at, ends_at, setup: setup_seconds, bits_per_second }
+  database.write(request, caller, (state, tx) => {
+    access.permit(state, tx, mission, :schedule_passes)
+    if ends_at <= starts_at { fail error.bad_request("ends_at must be after starts_at") }
+    if starts_at <= tx.now { fail error.bad_request("starts_at must be in the future") }
+    if state.passes.count_under(mission) >= max_passes {
+      fail error.conflict(code: "too_many_passes")
+    }
+
+    id = tx.new_id()
+    state.passes.insert((mission, id), Private(mission, window))
+    Created(PassView(id, window)).respond()
+  })
+}
+
+fn list(
+  caller: SignedIn<Text>,
+  request: Request,
+  mission: Str,
+  query: PageQuery,
+) -> Page<PassView> {
+  database.read(request, state => {
+    viewer = access.viewer_for(state, caller, mission)
+    rows = state.passes.all().under(mission)
+    Page.of(
+      rows.page(query.from, query.limit, ((_, id), stored) => PassView(id, viewer.read(stored)))
+    )
+  })
+}
+
+fn cancel(caller: SignedIn<Text>, request: Request, mission: Str, id: Str) -> Response {
+  database.write(request, caller, (state, tx) => {
+    access.permit(state, tx, mission, :schedule_passes)
+    if not state.passes.has((mission, id)) { fail error.not_found() }
+    state.passes.remove((mission, id))
+    http.empty(204)
+  })
+}
