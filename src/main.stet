@@ -2,6 +2,7 @@
 //
 // What must never happen, and what stops it:
 // - A pass's capacity is wrong or overflows. The claims in window.stet.
+// - A stored segment is changed or lost. `State.rules`, whichever route tries.
 // - Someone outside a mission's crew reads its rows. The claim below and those in access.stet.
 // - Someone makes a change that their role doesn't allow. `State.rules`, whichever route tries.
 
@@ -18,7 +19,8 @@ import ./access
 import ./accounts
 import ./missions
 import ./passes
-import ./state { database }
+import ./segments
+import ./state { database, store_options }
 
 // A mission's rows can only be read for a member of its crew. Keys and counts aren't covered.
 claim never uses private_rows.read_as except [access.viewer_for]
@@ -27,6 +29,7 @@ fn add_routes(edit router: http.Router<Text>) {
   accounts.add_routes(edit router)
   missions.add_routes(edit router)
   passes.add_routes(edit router)
+  segments.add_routes(edit router)
   router.health("/healthz", () => true)
 }
 
@@ -43,7 +46,7 @@ fn main() {
 
   // Check the settings first, since opening the data may upgrade it, and that can't be undone.
   http_config.validate(host)
-  with saved_state.Store = database.open() {
+  with saved_state.Store = database.open(store_options) {
     cores.each(config.core_count(port), _ => {
       http.serve(
         host,

@@ -3,7 +3,7 @@ import server/access_test { Customer }
 import server/request_search
 import server/scenarios { anonymous }
 import server/two_worlds
-import ./scenes { add_pass, found_mission, hire, sign_up, with_server }
+import ./scenes { add_pass, add_segment, found_mission, hire, sign_up, with_server }
 
 with scenarios
 
@@ -16,11 +16,12 @@ fn set_up_customer(name: Str) -> Customer {
   operator = hire(lead, mission, "{name}-operator", "operator")
   spare = hire(lead, mission, "{name}-spare", "lead")
   _ = add_pass(planner, mission, hour: 23, bytes: 100)
+  _ = add_segment(engineer, mission, "{name}.tlm", priority: 1, "telemetry of {name}")
   Customer {
     people: [lead, engineer, planner, operator],
     refused: [
-      (engineer, "POST PUT DELETE /missions/:mission/*"),
-      (planner, "PUT DELETE /missions/:mission/crew/*"),
+      (engineer, "POST PUT DELETE /missions/:mission/* except /missions/:mission/segments"),
+      (planner, "POST PUT DELETE /missions/:mission/* except /missions/:mission/passes/*"),
       (operator, "POST PUT DELETE /missions/:mission/*"),
     ],
     leavers: [(spare, lead.new_request("DELETE", "{mission}/crew/{name}-spare", ""))],

@@ -1,6 +1,6 @@
 // Steps that the scenario tests share.
 import json
-import server/scenarios { TestClient, anonymous, as_user }
+import server/scenarios { Reply, TestClient, anonymous, as_user }
 import ./main
 
 pub fn with_server(scene: fn()) { scenarios.run(main.main, scene) }
@@ -40,4 +40,16 @@ pub fn pass_json(hour: Int, bytes: Int) -> Text {
 // Returns the new pass's id.
 pub fn add_pass(planner: TestClient, mission: Str, hour: Int, bytes: Int) -> Text {
   planner.post("{mission}/passes", pass_json(hour, bytes)).text_at("id")
+}
+
+pub fn add_segment(
+  engineer: TestClient,
+  mission: Str,
+  name: Str,
+  priority: Int,
+  contents: [u8],
+  recorded: Str = "08:00",
+) -> Reply {
+  query = "name={name}&priority={priority}&recorded_at={today_at(recorded)}"
+  engineer.call_with_bytes("POST", "{mission}/segments?{query}", contents)
 }

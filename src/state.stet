@@ -1,13 +1,19 @@
 // The stored data, and the rules that every change to it has to follow.
 import json { Json }
+import server/attachments
 import server/private_rows { Private }
 import server/saved_state { Tx }
 import server/store
 import ./window { Window }
 
 pub const max_missions_per_founder = 1_000
+pub const max_segment_bytes = 4 << 30
+
+// Each mission's quotas.
 pub const max_crew = 1_000
-pub const max_passes = 10_000  // for each mission
+pub const max_passes = 10_000
+pub const max_segments = 100_000
+const max_stored_bytes = 4 << 40
 
 pub type Name = Text
   where not it.is_blank() and it.size <= 200, "must be 1 to 200 bytes, and not blank"
@@ -43,16 +49,26 @@ pub CrewIndexes is store.Indexes<(Text, Text), Role> {
   }
 }
 
+pub data Segment { name: Name, priority: Int, recorded_at: Moment, file: attachments.File }
+
 // Each key is, or begins with, a mission's id. That's also the owner of each `Private` row.
 pub type State {
   pub missions: store.Table<Text, Private<Mission>, store.InMemory, MissionIndexes> = store.Table(),
   pub crew: store.Table<(Text, Text), Role, store.InMemory, CrewIndexes> = store.Table(),
   pub passes: store.Table<(Text, Text), Private<Window>> = store.Table(),
+  pub segments: store.Table<(Text, Text), Private<Segment>> = store.Table(),
 }
 
 pub State is store.Tables
 
 pub const database = saved_state.Database<State>.new()
+
+pub const store_options = saved_state.Options {
+  files: attachments.Options {
+    max_bytes_per_owner: max_stored_bytes,
+    max_files_per_owner: max_segments,
+  },
+}
 
 pub fn State.allows(self, mission: Str, user_id: Str, action: Action) -> Bool {
   @crew.get((mission, user_id)) is some(role) and may(role, action)
@@ -65,10 +81,11 @@ fn is_owned_by<T>(row: Private<T>?, mission: Str) -> Bool {
 
 pub State is saved_state.Stored {
   keeps_members = true
+  keeps_files = true
 
   fn rules(before: State, after: State, edit tx: Tx) {
     // A new table won't compile until it's listed here.
-    State { missions, crew, passes } = after
+    State { missions, crew, passes, segments } = after
 
     only_added =
       missions.all_changes(before.missions, (id, was, row) => was is none and row?.owner == id)
@@ -98,5 +115,14 @@ pub State is saved_state.Stored {
     })
 
     tx.guard_rule("only a planner or a lead changes a mission's passes", by_planner)
+
+    by_engineer = segments.all_changes(before.segments, ((mission, _), _, row) => {
+      before.allows(mission, tx.user_id, :upload_segments) and is_owned_by(row, mission)
+    })
+
+    tx.guard_rule("only an engineer or a lead uploads a mission's segments", by_engineer)
+
+    segments_stay = segments.all_old_rows(before.segments, _ => false)
+    tx.guard_rule("a segment is never changed or removed", segments_stay)
   }
 }

@@ -7,6 +7,7 @@ fn is_allowed(user_id: Str, make_edit: fn(edit State)) -> Bool {
   var before = State {}
   add_mission(edit before, "aurora", "lead")
   for role in Role.all { before.crew.put(("aurora", role.name), role) }
+  add_segment(edit before, "first", "data")
   var after = copy before, tx = saved_state.fake_tx(user_id, Moment.epoch())
   make_edit(edit after)
   saved_state.run_rules(before, after, edit tx)
@@ -64,4 +65,22 @@ test "only a planner or a lead changes a mission's passes" {
   }
 
   expect not is_allowed("planner", state => add_pass(edit state, "borealis"))
+}
+
+fn add_segment(edit state: State, id: Str, contents: Str) {
+  file = attachments.fake_file(contents)
+  segment = Segment { name: "a.tlm", priority: 1, recorded_at: Moment.epoch(), file }
+  state.segments.put(("aurora", id), Private("aurora", segment))
+}
+
+test "only an engineer or a lead uploads a mission's segments" {
+  for role in Role.all {
+    expect is_allowed(role.name, state => add_segment(edit state, "new", "data"))
+      == (role is :lead | :engineer)
+  }
+}
+
+test "a segment is never changed or removed" {
+  expect not is_allowed("lead", state => add_segment(edit state, "first", "other data"))
+  expect not is_allowed("lead", state => state.segments.remove(("aurora", "first")))
 }

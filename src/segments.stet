@@ -1,0 +1,119 @@
+// The routes for recorded segments and their files.
+import error
+import json { Json }
+import server/attachments
+import server/http { Created, Reply, Request, SignedIn }
+import server/private_rows { Private }
+import server/rules
+import server/verbs { Verbs }
+import ./access
+import ./paging { Page, PageQuery }
+import ./state { database, max_segment_bytes, max_segments, Name, Segment }
+
+pub fn add_routes(edit router: http.Router<Text>) {
+  router.with(http.Options { max_body: max_segment_bytes, stream_body: true }, group => {
+    group.write_stream("POST /missions/:mission/segments", upload)
+  })
+
+  router.read("GET /missions/:mission/segments", list)
+  router.stream("GET /missions/:mission/segments/:id/file", download)
+}
+
+pub data SegmentView is Json {
+  id: Text,
+  name: Text,
+  priority: Int,
+  recorded_at: Moment,
+  size_bytes: Int,
+  sha256: Text,
+}
+
+pub fn SegmentView.new(id: Str, segment: Segment) -> SegmentView {
+  SegmentView {
+    id,
+    name: segment.name,
+    priority: segment.priority,
+    recorded_at: segment.recorded_at,
+    size_bytes: segment.file.blob.size,
+    sha256: segment.file.sha256,
+  }
+}
+
+// The request's body is the file, so the rest comes in its query.
+data NewSegment is http.Query { name: Name, priority: Int, recorded_at: Moment }
+
+fn upload(
+  caller: SignedIn<Text>,
+  edit out: http.Stream,
+  request: Request,
+  mission: Str,
+  new: NewSegment,
+) {
+  attachments.receive(
+    request,
+    rules.caller(caller),
+    database.upload_folder(),
+    max_segment_bytes,
+    edit out,
+    database,
+    // This runs before the body is read, and again in the change that saves it.
+    (state, tx) => {
+      access.permit(state, tx, mission, :upload_segments)
+      if state.segments.count_under(mission) >= max_segments {
+        fail error.conflict(code: "too_many_segments")
+      }
+
+      mission  // whose quota the file counts against
+    },
+    (state, tx, file) => {
+      if file.blob.size == 0 { fail error.bad_request("the segment's file is empty") }
+      id = tx.new_id()
+      segment = Segment {
+        name: new.name,
+        priority: new.priority,
+        recorded_at: new.recorded_at,
+        file,
+      }
+
+      state.segments.insert((mission, id), Private(mission, segment))
+      Created(SegmentView(id, segment)).respond()
+    },
+  )
+}
+
+fn list(
+  caller: SignedIn<Text>,
+  request: Request,
+  mission: Str,
+  query: PageQuery,
+) -> Page<SegmentView> {
+  database.read(request, state => {
+    viewer = access.viewer_for(state, caller, mission)
+    rows = state.segments.all().under(mission)
+    Page.of(
+      rows.page(query.from, query.limit, ((_, id), stored) => SegmentView(id, viewer.read(stored)))
+    )
+  })
+}
+
+fn download(
+  caller: SignedIn<Text>,
+  edit out: http.Stream,
+  request: Request,
+  mission: Str,
+  id: Str,
+) {
+  Segment { name, file, .. } = database.read(request, state => {
+    viewer = access.viewer_for(state, caller, mission)
+    copy viewer.read(error.found(state.segments.get((mission, id))))
+  })
+
+  attachments.send(
+    request,
+    database.upload_folder(),
+    file,
+    "application/octet-stream",
+    name,
+    edit out,
+  )
+}
