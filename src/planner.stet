@@ -1,0 +1,151 @@
+// Decides which segments come down in which pass. It takes the most urgent segment first, and gives
+// each one the earliest pass that it can join and that still has room for all of it.
+must only panic explicitly
+
+import ./window { Window }
+
+pub data Segment { id: Text, size_bytes: Size, priority: Int, recorded_at: Moment }
+pub data Pass { id: Text, window: Window }
+
+// A pass, and the segments to send in it, in order.
+pub type Downlink {
+  pub readonly pass: Pass,
+  pub readonly unused_bits: i128,
+  pub readonly segments: List<Segment> = [],
+}
+  claim @unused_bits == @pass.window.capacity_bits() - total_bits(@segments)
+  claim @unused_bits >= 0
+
+pub data Plan { downlinks: List<Downlink>, leftovers: List<Segment> = [] }
+
+pub fn make_plan(segments: [Segment], passes: [Pass]) -> Plan {
+  // The plan has every pass, and no others.
+  claim is_permutation(result.downlinks.map(downlink => downlink.pass), passes)
+
+  // Each segment is in the plan as many times as it was given, and it's whole.
+  claim every segment: Segment {
+    result.count(segment) == segments.count(given => given == segment)
+  }
+
+  // No pass is given more than it can carry, or a segment that can't join it.
+  claim every downlink in result.downlinks {
+    total_bits(downlink.segments) <= downlink.pass.window.capacity_bits()
+      and every segment in downlink.segments { could_join(segment, downlink.pass) }
+  }
+
+  // No leftover fits in the unused capacity of a pass that it could have joined.
+  claim every left in result.leftovers {
+    every downlink in result.downlinks {
+      if could_join(left, downlink.pass) {
+        total_bits(downlink.segments) + 8 * left.size_bytes > downlink.pass.window.capacity_bits()
+      }
+    }
+  }
+
+  // Nor would it fit there if every segment of a lower priority were taken out.
+  claim every left in result.leftovers {
+    every downlink in result.downlinks {
+      if could_join(left, downlink.pass) { downlink.is_too_full_for(left) }
+    }
+  }
+
+  // Each pass sends its highest priorities first, in case the link drops early.
+  claim every downlink in result.downlinks { is_by_priority(downlink.segments) }
+
+  in_order = passes.sorted_by(pass => pass.window.starts_at)
+  var plan = Plan { downlinks: in_order.map(pass => Downlink.empty(pass)) }
+
+  // The sort is stable, so segments that tie stay in the order that they were given in.
+  by_urgency = segments.sorted_by(segment => (-i128(segment.priority), segment.recorded_at))
+  for at, segment in by_urgency {
+    invariant plan.downlinks.map(downlink => downlink.pass) == in_order
+    invariant every other: Segment {
+      plan.count(other) == by_urgency[..at].count(given => given == other)
+    }
+
+    invariant plan.is_sound()
+    invariant every later in by_urgency[at..] { plan.outranks(later) }
+
+    plan.place(segment)
+  }
+
+  plan
+}
+
+fn Plan.place(edit self, take segment: Segment) {
+  claim @downlinks.map(downlink => downlink.pass) == (old @downlinks).map(downlink => downlink.pass)
+  claim every other: Segment {
+    @count(other) == (old self).count(other) + if other == old segment { 1 } else { 0 }
+  }
+
+  claim if (old self).is_sound() and (old self).outranks(old segment) { @is_sound() }
+  claim every later: Segment {
+    if (old self).outranks(later) and later.priority <= (old segment).priority { @outranks(later) }
+  }
+
+  if @downlinks.find_where(downlink => downlink.accepts(segment)) is some(at) {
+    @downlinks[at].add(segment)
+  } else {
+    @leftovers.push(segment)
+  }
+}
+
+fn Downlink.empty(take pass: Pass) -> Downlink {
+  Downlink { unused_bits: pass.window.capacity_bits(), pass }
+}
+
+fn Downlink.accepts(self, segment: Segment) -> Bool {
+  segment.bits() <= @unused_bits and segment.recorded_at <= @pass.window.starts_at
+}
+
+fn Downlink.add(edit self, take segment: Segment) {
+  proved require @accepts(segment)
+
+  @unused_bits -= segment.bits()
+  @segments.push(segment)
+}
+
+fn Segment.bits(self) -> Int { @size_bytes * 8 }
+
+// ## The terms that the claims use
+
+spec fn total_bits(segments: [Segment]) -> Int { segments.sum(segment => 8 * segment.size_bytes) }
+
+spec fn could_join(segment: Segment, pass: Pass) -> Bool {
+  segment.recorded_at <= pass.window.starts_at
+}
+
+// How many times the plan lists this segment, in its passes and its leftovers together.
+spec fn Plan.count(self, segment: Segment) -> Int {
+  @downlinks.sum(downlink => downlink.segments.count(listed => listed == segment))
+    + @leftovers.count(listed => listed == segment)
+}
+
+spec fn is_by_priority(segments: [Segment]) -> Bool {
+  every i in 1..segments.size { segments[i - 1].priority >= segments[i].priority }
+}
+
+// Whether `left` doesn't fit beside just the segments whose priority is as high as its own.
+spec fn Downlink.is_too_full_for(self, left: Segment) -> Bool {
+  ahead =
+    @segments.sum(sent => if sent.priority >= left.priority { 8 * sent.size_bytes } else { 0 })
+  ahead + 8 * left.size_bytes > @pass.window.capacity_bits()
+}
+
+// Whether every segment that has a pass has at least the priority of `later`.
+spec fn Plan.outranks(self, later: Segment) -> Bool {
+  every downlink in @downlinks {
+    every sent in downlink.segments { sent.priority >= later.priority }
+  }
+}
+
+// What holds after each segment is placed.
+spec fn Plan.is_sound(self) -> Bool {
+  every downlink in @downlinks {
+    is_by_priority(downlink.segments)
+      and (every segment in downlink.segments { could_join(segment, downlink.pass) })
+      and every left in @leftovers {
+        if could_join(left, downlink.pass) { downlink.is_too_full_for(left) }
+      }
+  }
+}

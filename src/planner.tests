@@ -1,0 +1,93 @@
+import ./window { LinkRate }
+
+fn at_hour(hour: Int) -> Moment { Moment.epoch() + 1h * hour }
+
+// A pass that carries exactly `bits`.
+fn pass_of(id: Str, hour: Int, bits: LinkRate) -> Pass {
+  starts_at = at_hour(hour)
+  Pass {
+    id,
+    window: Window { starts_at, ends_at: starts_at + 3s, setup: 2s, bits_per_second: bits },
+  }
+}
+
+fn segment_of(id: Str, size_bytes: Size, priority: Int = 0, hour: Int = 0) -> Segment {
+  Segment { id, size_bytes, priority, recorded_at: at_hour(hour) }
+}
+
+fn ids(segments: [Segment]) -> Text { segments.map(segment => segment.id).join(",") }
+
+// Such as "p:a,b q: left:c".
+fn Plan.summary(self) -> Text {
+  lists = @downlinks.map(downlink => "{downlink.pass.id}:{ids(downlink.segments)} ")
+  "{lists.join("")}left:{ids(@leftovers)}"
+}
+
+test "a segment that fits exactly is sent, and one that's a bit too long isn't" {
+  expect make_plan([segment_of("a", 10)], [pass_of("p", 1, 80)]).summary() == "p:a left:"
+  expect make_plan([segment_of("a", 10)], [pass_of("p", 1, 79)]).summary() == "p: left:a"
+}
+
+test "a segment isn't split over two passes, and doesn't hold up smaller ones" {
+  segments = [segment_of("big", 15, priority: 9), segment_of("small", 5)]
+  passes = [pass_of("p", 1, 80), pass_of("q", 2, 80)]
+  expect make_plan(segments, passes).summary() == "p:small q: left:big"
+}
+
+test "the most urgent segment gets the earliest pass, whatever order they came in" {
+  segments = [
+    segment_of("low", 10, Int.min_value()),
+    segment_of("mid", 10),
+    segment_of("top", 10, Int.max_value()),
+  ]
+  passes = [pass_of("q", 2, 80), pass_of("p", 1, 80)]
+  expect make_plan(segments, passes).summary() == "p:top q:mid left:low"
+}
+
+test "a tie goes to the older recording, and then to the earlier upload" {
+  segments = [segment_of("new", 1, hour: 1), segment_of("b", 1), segment_of("a", 1)]
+  expect make_plan(segments, [pass_of("p", 1, 80)]).summary() == "p:b,a,new left:"
+}
+
+test "a segment waits for a pass that starts once it's been recorded" {
+  segments = [segment_of("a", 1, hour: 2), segment_of("far", 1, hour: 70_000_000)]
+  passes = [pass_of("p", 1, 80), pass_of("q", 2, 80)]
+  expect make_plan(segments, passes).summary() == "p: q:a left:far"
+}
+
+test "there may be no passes, or no segments" {
+  expect make_plan([segment_of("a", 1)], []).summary() == "left:a"
+  expect make_plan([], [pass_of("p", 1, 80)]).summary() == "p: left:"
+}
+
+type Small = Int where 0 <= it <= 4
+type FewBits = Int where 1 <= it <= 100
+
+// The model fills one pass at a time, each from the segments that are still waiting.
+test "it plans as a plain model does" (
+  drawn: [(Small, Small, Small)],
+  windows: [(Small, FewBits)],
+) {
+  var segments = List<Segment>(), passes = List<Pass>()
+  for i, (size, priority, hour) in drawn {
+    segments.push(segment_of("s{i}", size + 1, priority, hour))
+  }
+
+  for i, (hour, bits) in windows { passes.push(pass_of("p{i}", hour, bits)) }
+
+  var waiting = segments.sorted_by(segment => segment.recorded_at), expected = ""
+  waiting.sort_by(segment => -segment.priority)
+  for pass in passes.sorted_by(pass => pass.window.starts_at) {
+    var room: Int = pass.window.bits_per_second, sent = List<Segment>()
+    for segment in waiting {
+      if segment.recorded_at > pass.window.starts_at or segment.size_bytes * 8 > room { continue }
+      room -= segment.size_bytes * 8
+      sent.push(segment)
+    }
+
+    waiting.retain(segment => not sent.has(segment))
+    expected.add("{pass.id}:{ids(sent)} ")
+  }
+
+  expect make_plan(segments, passes).summary() == "{expected}left:{ids(waiting)}"
+}
