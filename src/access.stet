@@ -3,7 +3,7 @@
 import error
 import server/http { SignedIn }
 import server/private_rows { Private, Reader }
-import server/saved_state { Tx }
+import server/saved_state { Operator, Tx }
 import ./state { Action, State }
 
 // The right to read one mission's rows.
@@ -15,6 +15,13 @@ pub fn viewer_for(state: State, caller: SignedIn<Text>, mission: Str) -> Viewer 
   claim if succeeds { result.reader.owner == mission }
 
   if not state.crew.has((mission, caller.id)) { fail error.not_found() }
+  Viewer { reader: private_rows.read_as(mission) }
+}
+
+// For the job that plans a mission. No route has an Operator.
+pub fn viewer_for_planning(_operator: Operator, mission: Str) -> Viewer {
+  claim result.reader.owner == mission
+
   Viewer { reader: private_rows.read_as(mission) }
 }
 

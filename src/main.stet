@@ -2,6 +2,10 @@
 //
 // What must never happen, and what stops it:
 // - A pass's capacity is wrong or overflows. The claims in window.stet.
+// - A plan overfills a pass, loses or repeats a segment, or leaves over one that fits. The claims
+//   in planner.stet.
+// - A plan misses a change. `State.rules` makes each one mark the plan as stale, and plans.stet
+//   waits for a plan that covers it.
 // - A stored segment is changed or lost. `State.rules`, whichever route tries.
 // - Someone outside a mission's crew reads its rows. The claim below and those in access.stet.
 // - Someone makes a change that their role doesn't allow. `State.rules`, whichever route tries.
@@ -19,17 +23,22 @@ import ./access
 import ./accounts
 import ./missions
 import ./passes
+import ./plans
+import ./replanning
 import ./segments
 import ./state { database, store_options }
 
-// A mission's rows can only be read for a member of its crew. Keys and counts aren't covered.
-claim never uses private_rows.read_as except [access.viewer_for]
+// A mission's rows can only be read for a member of its crew, or by the job that plans it. Keys and
+// counts aren't covered.
+claim never uses private_rows.read_as except [access.viewer_for, access.viewer_for_planning]
 
 fn add_routes(edit router: http.Router<Text>) {
   accounts.add_routes(edit router)
   missions.add_routes(edit router)
   passes.add_routes(edit router)
   segments.add_routes(edit router)
+  plans.add_routes(edit router)
+  replanning.start(edit router)
   router.health("/healthz", () => true)
 }
 

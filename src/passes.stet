@@ -59,6 +59,7 @@ fn create(caller: SignedIn<Text>, request: Request, mission: Str, new: NewPass) 
 
     id = tx.new_id()
     state.passes.insert((mission, id), Private(mission, window))
+    state.mark_plan_stale(mission)
     Created(PassView(id, window)).respond()
   })
 }
@@ -83,6 +84,7 @@ fn cancel(caller: SignedIn<Text>, request: Request, mission: Str, id: Str) -> Re
     access.permit(state, tx, mission, :schedule_passes)
     if not state.passes.has((mission, id)) { fail error.not_found() }
     state.passes.remove((mission, id))
+    state.mark_plan_stale(mission)
     http.empty(204)
   })
 }

@@ -76,6 +76,7 @@ fn upload(
       }
 
       state.segments.insert((mission, id), Private(mission, segment))
+      state.mark_plan_stale(mission)
       Created(SegmentView(id, segment)).respond()
     },
   )

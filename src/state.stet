@@ -51,12 +51,38 @@ pub CrewIndexes is store.Indexes<(Text, Text), Role> {
 
 pub data Segment { name: Name, priority: Int, recorded_at: Moment, file: attachments.File }
 
+// A plan names its segments by id. It keeps each pass's window, since that may since have been
+// canceled.
+pub data SavedDownlink { pass_id: Text, window: Window, unused_bits: i128, segment_ids: List<Text> }
+
+pub data SavedPlan {
+  computed_at: Moment,
+  downlinks: List<SavedDownlink> = [],
+  leftover_ids: List<Text> = [],
+}
+
+// `latest` counts the changes to a mission's segments and passes, and `planned` is how many of them
+// its saved plan covers.
+pub data Revisions { latest: Int = 0, planned: Int = 0 }
+
+pub fn Revisions.is_stale(self) -> Bool { @planned < @latest }
+
+pub data RevisionIndexes { stale: store.Index<Text> }
+
+pub RevisionIndexes is store.Indexes<Text, Revisions> {
+  fn add_keys(edit self, mission: Text, revisions: Revisions) {
+    if revisions.is_stale() { @stale.add(mission) }
+  }
+}
+
 // Each key is, or begins with, a mission's id. That's also the owner of each `Private` row.
 pub type State {
   pub missions: store.Table<Text, Private<Mission>, store.InMemory, MissionIndexes> = store.Table(),
   pub crew: store.Table<(Text, Text), Role, store.InMemory, CrewIndexes> = store.Table(),
   pub passes: store.Table<(Text, Text), Private<Window>> = store.Table(),
   pub segments: store.Table<(Text, Text), Private<Segment>> = store.Table(),
+  pub plans: store.Table<Text, Private<SavedPlan>> = store.Table(),
+  pub revisions: store.Table<Text, Revisions, store.InMemory, RevisionIndexes> = store.Table(),
 }
 
 pub State is store.Tables
@@ -74,9 +100,26 @@ pub fn State.allows(self, mission: Str, user_id: Str, action: Action) -> Bool {
   @crew.get((mission, user_id)) is some(role) and may(role, action)
 }
 
+pub fn State.revisions_of(self, mission: Str) -> Revisions {
+  @revisions.get(mission) else panic("a mission has revisions from its founding")
+}
+
+pub fn State.plan_of(self, mission: Str) -> Private<SavedPlan> {
+  @plans.get(mission) else panic("a mission has a plan from its founding")
+}
+
+pub fn State.mark_plan_stale(edit self, mission: Str) {
+  revisions = @revisions_of(mission)
+  @revisions.put(mission, Revisions { ..revisions, latest: revisions.latest + 1 })
+}
+
 // A row that's been removed has no owner to be wrong about.
 fn is_owned_by<T>(row: Private<T>?, mission: Str) -> Bool {
   if row is some(stored) { stored.owner == mission } else { true }
+}
+
+fn is_revised(before: State, after: State, mission: Str) -> Bool {
+  after.revisions_of(mission).latest > before.revisions_of(mission).latest
 }
 
 pub State is saved_state.Stored {
@@ -85,7 +128,7 @@ pub State is saved_state.Stored {
 
   fn rules(before: State, after: State, edit tx: Tx) {
     // A new table won't compile until it's listed here.
-    State { missions, crew, passes, segments } = after
+    State { missions, crew, passes, segments, plans, revisions: _ } = after
 
     only_added =
       missions.all_changes(before.missions, (id, was, row) => was is none and row?.owner == id)
@@ -124,5 +167,24 @@ pub State is saved_state.Stored {
 
     segments_stay = segments.all_old_rows(before.segments, _ => false)
     tx.guard_rule("a segment is never changed or removed", segments_stay)
+
+    is_noted = passes.all_changes(
+      before.passes,
+      ((mission, _), _, _) => is_revised(before, after, mission),
+    )
+      and segments.all_changes(
+        before.segments,
+        ((mission, _), _, _) => is_revised(before, after, mission),
+      )
+
+    tx.guard_rule("a change to segments or passes makes the plan stale", is_noted)
+
+    moves_forward = plans.all_changes(before.plans, (mission, was, row) => {
+      is_newer =
+        was is none or after.revisions_of(mission).planned > before.revisions_of(mission).planned
+      is_newer and row?.owner == mission
+    })
+
+    tx.guard_rule("a plan is only replaced by a newer one", moves_forward)
   }
 }

@@ -16,6 +16,12 @@ fn is_allowed(user_id: Str, make_edit: fn(edit State)) -> Bool {
 
 fn add_mission(edit state: State, id: Str, founder_id: Str) {
   state.missions.put(id, Private(id, Mission { name: "A mission", founder_id }))
+  state.revisions.put(id, Revisions {})
+  put_plan(edit state, id, Moment.epoch())
+}
+
+fn put_plan(edit state: State, mission: Str, computed_at: Moment) {
+  state.plans.put(mission, Private(mission, SavedPlan { computed_at }))
 }
 
 test "a mission is never replaced or removed" {
@@ -56,6 +62,7 @@ fn add_pass(edit state: State, owner: Str) {
   }
 
   state.passes.put(("aurora", "new"), Private(owner, window))
+  state.mark_plan_stale("aurora")
 }
 
 test "only a planner or a lead changes a mission's passes" {
@@ -71,6 +78,7 @@ fn add_segment(edit state: State, id: Str, contents: Str) {
   file = attachments.fake_file(contents)
   segment = Segment { name: "a.tlm", priority: 1, recorded_at: Moment.epoch(), file }
   state.segments.put(("aurora", id), Private("aurora", segment))
+  state.mark_plan_stale("aurora")
 }
 
 test "only an engineer or a lead uploads a mission's segments" {
@@ -82,5 +90,31 @@ test "only an engineer or a lead uploads a mission's segments" {
 
 test "a segment is never changed or removed" {
   expect not is_allowed("lead", state => add_segment(edit state, "first", "other data"))
-  expect not is_allowed("lead", state => state.segments.remove(("aurora", "first")))
+  expect not is_allowed("lead", state => {
+    state.segments.remove(("aurora", "first"))
+    state.mark_plan_stale("aurora")
+  })
+}
+
+test "a change to segments or passes makes the plan stale" {
+  expect not is_allowed("lead", state => {
+    revisions = state.revisions_of("aurora")
+    if each(true, false) {
+      add_pass(edit state, "aurora")
+    } else {
+      add_segment(edit state, "new", "data")
+    }
+
+    state.revisions.put("aurora", revisions)
+  })
+}
+
+test "a plan is only replaced by a newer one" {
+  planned = each(0, 1)
+  is_saved = is_allowed("", state => {
+    put_plan(edit state, "aurora", Moment.epoch() + 1s)
+    state.revisions.put("aurora", Revisions { latest: 1, planned })
+  })
+
+  expect is_saved == (planned == 1)
 }

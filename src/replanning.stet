@@ -1,0 +1,132 @@
+// Recomputes plans in the background. The work queue is only in memory, so what has to be done is
+// read from the store, where each change to a mission leaves its plan marked as stale.
+import cores
+import error
+import logging
+import runtime
+import tasks
+import server/http
+import server/private_rows { Private }
+import server/rules
+import server/saved_state { Operator }
+import server/work_queue
+import ./access { Viewer }
+import ./planner
+import ./state { database, Revisions, SavedDownlink, SavedPlan, Segment, State }
+
+const worker_count = 4
+const max_missions_in_line = 1_000
+
+// These pauses follow each job. The first lets a burst of uploads share one plan.
+const pause_after_success = 100ms
+const pause_after_failure = 2s
+
+// A job is a mission's id.
+shared port PlanJobs = work_queue.Queue<Text, ()>
+
+// The missions that have a task looking after them. A mission never has two, because each of its
+// plans builds on the one before.
+shared port InHand = Missions { all, add, remove }
+
+type Missions { ids: Set<Text> = Set() }
+
+fn Missions.all(self) -> Set<Text> { @ids }
+fn Missions.add(edit self, id: Str) { @ids.add(id) }
+fn Missions.remove(edit self, id: Str) { _ = @ids.swap_remove(id) }
+
+pub fn start(edit router: http.Router<Text>) {
+  database.background(edit router, operator => {
+    with PlanJobs = work_queue.new(max_missions_in_line, reserve: 0), InHand = Missions {} {
+      _ = tasks.all(
+        () => tasks.workers(max_tasks: max_missions_in_line, next_stale_mission, look_after),
+        () => tasks.each_index(worker_count, _ => {
+          work_queue.worker(PlanJobs, mission => replan(operator, mission))
+        }),
+      )
+    }
+  })
+}
+
+// Waits until a mission has a stale plan and isn't in hand, and then takes it in hand.
+fn next_stale_mission() -> tasks.Next<Text> {
+  loop {
+    in_hand = InHand.all()
+    if first_stale(database.state(), in_hand) is some(mission) {
+      InHand.add(mission)
+      return :ok(mission)
+    }
+
+    news = database.watch(state => first_stale(state, in_hand) is not none)
+    if not news.key.wait_until(() => news.is_due()) { return :done }
+  }
+}
+
+fn first_stale(state: State, in_hand: Set<Text>) -> Text? {
+  for row in state.revisions.all_by(it => it.stale) {
+    if not in_hand.has(row.key()) { return row.key() }
+  }
+
+  none
+}
+
+// Queues one job after another, each at the back of the line, until the plan is up to date.
+fn look_after(mission: Str) {
+  runtime.set_tenant(tenant_number(mission))
+  while database.state().revisions_of(mission).is_stale() {
+    var pause = pause_after_success
+    work_queue.call(PlanJobs, copy mission) catch e {
+      if tasks.is_canceled() { return }
+      logging.warn("planning will be tried again", [("mission", "{mission}"), ("reason", "{e}")])
+      pause = pause_after_failure
+    }
+
+    if tasks.sleep(pause) is not :woke { return }
+  }
+
+  // Nothing may wait between the test above and this, or a change made in between would be missed.
+  InHand.remove(mission)
+}
+
+// The queue knows a tenant by a number, which this takes from the random end of the mission's id.
+fn tenant_number(mission: Str) -> Int {
+  Int(mission.last_bytes(15).parse_digits(16) else panic("an id is made of hex digits"))
+}
+
+// The job. It saves its plan even if the mission has changed meanwhile, so that a steady stream of
+// uploads can't keep every plan from being saved.
+fn replan(operator: Operator, mission: Str) {
+  snapshot = database.state()
+  now = Clock.now()
+  viewer = access.viewer_for_planning(operator, mission)
+  plan = cores.compute(() => compute_plan(snapshot, viewer, mission, now))
+    else fail error.unavailable("planning was interrupted")
+
+  planned = snapshot.revisions_of(mission).latest
+  database.change(rules.no_caller(), (state, _) => {
+    state.plans.put(mission, Private(mission, plan))
+    state.revisions.put(mission, Revisions { ..state.revisions_of(mission), planned })
+  })
+}
+
+fn compute_plan(state: State, viewer: Viewer, mission: Str, now: Moment) -> SavedPlan {
+  // Ids are in the order of the uploads, which settles the planner's ties.
+  segments = state.segments.all().under(mission).map(row => {
+    stored = row.value()
+    Segment { priority, recorded_at, file, .. } = viewer.read(stored)
+    planner.Segment { id: row.key().1, size_bytes: file.blob.size, priority, recorded_at }
+  })
+
+  passes = state.passes.all().under(mission).map(row => {
+    planner.Pass { id: row.key().1, window: viewer.read(row.value()) }
+  })
+
+  plan = planner.make_plan(segments, passes)
+  downlinks = plan.downlinks.map(downlink => SavedDownlink {
+    pass_id: downlink.pass.id,
+    window: downlink.pass.window,
+    unused_bits: downlink.unused_bits,
+    segment_ids: downlink.segments.map(segment => segment.id),
+  })
+
+  SavedPlan { computed_at: now, downlinks, leftover_ids: plan.leftovers.map(segment => segment.id) }
+}
