@@ -1,4 +1,5 @@
-import server/scenarios { Reply, TestClient }
+import tasks
+import server/scenarios { Reply, TestClient, set_disk_fault, wait }
 import ./scenes { add_pass, add_segment, found_mission, hire, sign_up, with_server }
 
 with scenarios
@@ -63,5 +64,97 @@ test "an operator downloads the files that a plan names" {
       id = plan.text_at("downlinks.0.segments.{i}.id")
       expect operator.get("{mission}/segments/{id}/file").body == contents
     }
+  })
+}
+
+test "uploads and a cancellation at the same time all reach the next plan that their sender sees" {
+  with_server(() => {
+    lead = sign_up("ann")
+    mission = found_mission(lead)
+    (first, _) = (add_pass(lead, mission, 10, 100), add_pass(lead, mission, 11, 100))
+    _ = simulate(
+      only: [],
+      () => tasks.all(
+        () => tasks.each_index(3, i => {
+          id = add_sized(lead, mission, ["a", "b", "c"][i], priority: i, bytes: 50).text_at("id")
+          expect lead.get("{mission}/plan").body.count(id) == 1
+        }),
+        () => {
+          expect lead.delete("{mission}/passes/{first}").status() == 204
+          expect not lead.get("{mission}/plan").contains(first)
+        },
+      ),
+    )
+
+    expect summary(lead, mission) == "[c,b] left:a"
+  })
+}
+
+fn upload_once(client: TestClient, mission: Str, i: Int) -> Reply {
+  add_sized(client.with_header("idempotency-key", "key-{i}"), mission, ["a", "b"][i], i, bytes: 60)
+}
+
+// This runs with a crash, a power failure, a full disk or a failed sync at each write in turn.
+test "whatever fails, an acknowledged segment is kept and planned, and a retry doesn't repeat it" {
+  with_server(() => {
+    lead = sign_up("ann")
+    mission = found_mission(lead)
+    _ = add_pass(lead, mission, hour: 23, bytes: 100)
+    replies = simulate(() => {
+      sent = tasks.map_index(2, i => upload_once(lead, mission, i))
+      wait(1s)  // The plan is saved in this time.
+      sent
+    })
+
+    plan = lead.get("{mission}/plan")
+    expect plan.status() == 200
+    for i, reply in replies {
+      if reply.end is not :status(201) { continue }
+      id = reply.text_at("id")
+      expect plan.body.count(id) == 1
+      expect lead.get("{mission}/segments/{id}/file").body == ["a", "b"][i].repeat(60)
+    }
+
+    for i in 0..2 { expect upload_once(lead, mission, i).status() == 201 }
+    expect summary(lead, mission) == "[b] left:a"
+  })
+}
+
+test "while its job can't finish, a stale plan isn't shown" {
+  with_server(() => {
+    lead = sign_up("ann")
+    mission = found_mission(lead)
+    pass = add_pass(lead, mission, hour: 10, bytes: 100)
+    _ = add_sized(lead, mission, "a", priority: 1, bytes: 60)
+    expect summary(lead, mission) == "[a] left:"
+    wait(1s)
+
+    // The cancellation waits for one sync, and then the new plan waits for another.
+    set_disk_fault(:slow(25s))
+    expect lead.delete("{mission}/passes/{pass}").status() == 204
+    waiting = lead.get("{mission}/plan")
+    expect waiting.status() == 202 and waiting.text_at("status") == "planning"
+
+    set_disk_fault(:ok)
+    expect summary(lead, mission) == "left:a"
+  })
+}
+
+test "a mission whose uploads never pause still gets plans, and so do the others" {
+  with_server(() => {
+    lead = sign_up("ann")
+    missions = List.filled_by(7, _ => found_mission(lead))
+    set_disk_fault(:slow(200ms))  // so that each job overlaps several uploads
+    _ = tasks.all(
+      () => tasks.each_index(100, i => {
+        wait(100ms * i)
+        expect add_sized(lead, missions[0], "x", priority: 1, bytes: 1).status() == 201
+      }),
+      () => tasks.map(missions, mission => {
+        wait(1s)
+        id = add_sized(lead, mission, "a", priority: 1, bytes: 1).text_at("id")
+        expect lead.with_timeout(3s).get("{mission}/plan").contains(id)
+      }),
+    )
   })
 }
