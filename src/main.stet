@@ -6,6 +6,7 @@
 //   in planner.stet.
 // - A plan misses a change. `State.rules` makes each one mark the plan as stale, and plans.stet
 //   waits for a plan that covers it.
+// - A pass's list changes after it has begun. replanning.stet checks each plan as it's saved.
 // - A stored segment is changed or lost. `State.rules`, whichever route tries.
 // - Someone outside a mission's crew reads its rows. The claim below and those in access.stet.
 // - Someone makes a change that their role doesn't allow. `State.rules`, whichever route tries.

@@ -52,7 +52,7 @@ fn create(caller: SignedIn<Text>, request: Request, mission: Str, new: NewPass) 
   database.write(request, caller, (state, tx) => {
     access.permit(state, tx, mission, :schedule_passes)
     if ends_at <= starts_at { fail error.bad_request("ends_at must be after starts_at") }
-    if starts_at <= tx.now { fail error.bad_request("starts_at must be in the future") }
+    if window.has_begun(tx.now) { fail error.bad_request("starts_at must be in the future") }
     if state.passes.count_under(mission) >= max_passes {
       fail error.conflict(code: "too_many_passes")
     }

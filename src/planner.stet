@@ -1,10 +1,20 @@
 // Decides which segments come down in which pass. It takes the most urgent segment first, and gives
 // each one the earliest pass that it can join and that still has room for all of it.
+//
+// A pass that has begun can be joined only by the segments that it had. They fitted before, and
+// such passes come first, so they all go back into it.
 must only panic explicitly
 
 import ./window { Window }
 
-pub data Segment { id: Text, size_bytes: Size, priority: Int, recorded_at: Moment }
+pub data Segment {
+  id: Text,
+  size_bytes: Size,
+  priority: Int,
+  recorded_at: Moment,
+  planned_pass_id: Text? = none,  // its pass in the previous plan
+}
+
 pub data Pass { id: Text, window: Window }
 
 // A pass, and the segments to send in it, in order.
@@ -18,7 +28,7 @@ pub type Downlink {
 
 pub data Plan { downlinks: List<Downlink>, leftovers: List<Segment> = [] }
 
-pub fn make_plan(segments: [Segment], passes: [Pass]) -> Plan {
+pub fn make_plan(segments: [Segment], passes: [Pass], now: Moment) -> Plan {
   // The plan has every pass, and no others.
   claim is_permutation(result.downlinks.map(downlink => downlink.pass), passes)
 
@@ -30,13 +40,13 @@ pub fn make_plan(segments: [Segment], passes: [Pass]) -> Plan {
   // No pass is given more than it can carry, or a segment that can't join it.
   claim every downlink in result.downlinks {
     total_bits(downlink.segments) <= downlink.pass.window.capacity_bits()
-      and every segment in downlink.segments { could_join(segment, downlink.pass) }
+      and every segment in downlink.segments { could_join(segment, downlink.pass, now) }
   }
 
   // No leftover fits in the unused capacity of a pass that it could have joined.
   claim every left in result.leftovers {
     every downlink in result.downlinks {
-      if could_join(left, downlink.pass) {
+      if could_join(left, downlink.pass, now) {
         total_bits(downlink.segments) + 8 * left.size_bytes > downlink.pass.window.capacity_bits()
       }
     }
@@ -45,7 +55,7 @@ pub fn make_plan(segments: [Segment], passes: [Pass]) -> Plan {
   // Nor would it fit there if every segment of a lower priority were taken out.
   claim every left in result.leftovers {
     every downlink in result.downlinks {
-      if could_join(left, downlink.pass) { downlink.is_too_full_for(left) }
+      if could_join(left, downlink.pass, now) { downlink.is_too_full_for(left) }
     }
   }
 
@@ -63,27 +73,27 @@ pub fn make_plan(segments: [Segment], passes: [Pass]) -> Plan {
       plan.count(other) == by_urgency[..at].count(given => given == other)
     }
 
-    invariant plan.is_sound()
+    invariant plan.is_sound(now)
     invariant every later in by_urgency[at..] { plan.outranks(later) }
 
-    plan.place(segment)
+    plan.place(segment, now)
   }
 
   plan
 }
 
-fn Plan.place(edit self, take segment: Segment) {
+fn Plan.place(edit self, take segment: Segment, now: Moment) {
   claim @downlinks.map(downlink => downlink.pass) == (old @downlinks).map(downlink => downlink.pass)
   claim every other: Segment {
     @count(other) == (old self).count(other) + if other == old segment { 1 } else { 0 }
   }
 
-  claim if (old self).is_sound() and (old self).outranks(old segment) { @is_sound() }
+  claim if (old self).is_sound(now) and (old self).outranks(old segment) { @is_sound(now) }
   claim every later: Segment {
     if (old self).outranks(later) and later.priority <= (old segment).priority { @outranks(later) }
   }
 
-  if @downlinks.find_where(downlink => downlink.accepts(segment)) is some(at) {
+  if @downlinks.find_where(downlink => downlink.accepts(segment, now)) is some(at) {
     @downlinks[at].add(segment)
   } else {
     @leftovers.push(segment)
@@ -94,12 +104,14 @@ fn Downlink.empty(take pass: Pass) -> Downlink {
   Downlink { unused_bits: pass.window.capacity_bits(), pass }
 }
 
-fn Downlink.accepts(self, segment: Segment) -> Bool {
-  segment.bits() <= @unused_bits and segment.recorded_at <= @pass.window.starts_at
+fn Downlink.accepts(self, segment: Segment, now: Moment) -> Bool {
+  segment.bits() <= @unused_bits
+    and segment.recorded_at <= @pass.window.starts_at
+    and (not @pass.window.has_begun(now) or segment.planned_pass_id == @pass.id)
 }
 
 fn Downlink.add(edit self, take segment: Segment) {
-  proved require @accepts(segment)
+  proved require segment.bits() <= @unused_bits
 
   @unused_bits -= segment.bits()
   @segments.push(segment)
@@ -111,8 +123,10 @@ fn Segment.bits(self) -> Int { @size_bytes * 8 }
 
 spec fn total_bits(segments: [Segment]) -> Int { segments.sum(segment => 8 * segment.size_bytes) }
 
-spec fn could_join(segment: Segment, pass: Pass) -> Bool {
+spec fn could_join(segment: Segment, pass: Pass, now: Moment) -> Bool {
+  is_upcoming = now < pass.window.starts_at
   segment.recorded_at <= pass.window.starts_at
+    and (is_upcoming or segment.planned_pass_id == pass.id)
 }
 
 // How many times the plan lists this segment, in its passes and its leftovers together.
@@ -140,12 +154,12 @@ spec fn Plan.outranks(self, later: Segment) -> Bool {
 }
 
 // What holds after each segment is placed.
-spec fn Plan.is_sound(self) -> Bool {
+spec fn Plan.is_sound(self, now: Moment) -> Bool {
   every downlink in @downlinks {
     is_by_priority(downlink.segments)
-      and (every segment in downlink.segments { could_join(segment, downlink.pass) })
+      and (every segment in downlink.segments { could_join(segment, downlink.pass, now) })
       and every left in @leftovers {
-        if could_join(left, downlink.pass) { downlink.is_too_full_for(left) }
+        if could_join(left, downlink.pass, now) { downlink.is_too_full_for(left) }
       }
   }
 }

@@ -23,15 +23,20 @@ fn Plan.summary(self) -> Text {
   "{lists.join("")}left:{ids(@leftovers)}"
 }
 
+// Plans before any pass has begun.
+fn plan_ahead(segments: [Segment], passes: [Pass]) -> Plan {
+  make_plan(segments, passes, at_hour(-1))
+}
+
 test "a segment that fits exactly is sent, and one that's a bit too long isn't" {
-  expect make_plan([segment_of("a", 10)], [pass_of("p", 1, 80)]).summary() == "p:a left:"
-  expect make_plan([segment_of("a", 10)], [pass_of("p", 1, 79)]).summary() == "p: left:a"
+  expect plan_ahead([segment_of("a", 10)], [pass_of("p", 1, 80)]).summary() == "p:a left:"
+  expect plan_ahead([segment_of("a", 10)], [pass_of("p", 1, 79)]).summary() == "p: left:a"
 }
 
 test "a segment isn't split over two passes, and doesn't hold up smaller ones" {
   segments = [segment_of("big", 15, priority: 9), segment_of("small", 5)]
   passes = [pass_of("p", 1, 80), pass_of("q", 2, 80)]
-  expect make_plan(segments, passes).summary() == "p:small q: left:big"
+  expect plan_ahead(segments, passes).summary() == "p:small q: left:big"
 }
 
 test "the most urgent segment gets the earliest pass, whatever order they came in" {
@@ -41,23 +46,23 @@ test "the most urgent segment gets the earliest pass, whatever order they came i
     segment_of("top", 10, Int.max_value()),
   ]
   passes = [pass_of("q", 2, 80), pass_of("p", 1, 80)]
-  expect make_plan(segments, passes).summary() == "p:top q:mid left:low"
+  expect plan_ahead(segments, passes).summary() == "p:top q:mid left:low"
 }
 
 test "a tie goes to the older recording, and then to the earlier upload" {
   segments = [segment_of("new", 1, hour: 1), segment_of("b", 1), segment_of("a", 1)]
-  expect make_plan(segments, [pass_of("p", 1, 80)]).summary() == "p:b,a,new left:"
+  expect plan_ahead(segments, [pass_of("p", 1, 80)]).summary() == "p:b,a,new left:"
 }
 
 test "a segment waits for a pass that starts once it's been recorded" {
   segments = [segment_of("a", 1, hour: 2), segment_of("far", 1, hour: 70_000_000)]
   passes = [pass_of("p", 1, 80), pass_of("q", 2, 80)]
-  expect make_plan(segments, passes).summary() == "p: q:a left:far"
+  expect plan_ahead(segments, passes).summary() == "p: q:a left:far"
 }
 
 test "there may be no passes, or no segments" {
-  expect make_plan([segment_of("a", 1)], []).summary() == "left:a"
-  expect make_plan([], [pass_of("p", 1, 80)]).summary() == "p: left:"
+  expect plan_ahead([segment_of("a", 1)], []).summary() == "left:a"
+  expect plan_ahead([], [pass_of("p", 1, 80)]).summary() == "p: left:"
 }
 
 type Small = Int where 0 <= it <= 4
@@ -89,5 +94,42 @@ test "it plans as a plain model does" (
     expected.add("{pass.id}:{ids(sent)} ")
   }
 
-  expect make_plan(segments, passes).summary() == "{expected}left:{ids(waiting)}"
+  expect plan_ahead(segments, passes).summary() == "{expected}left:{ids(waiting)}"
+}
+
+test "a pass takes no new segment from the moment that it begins" {
+  (segments, passes) = ([segment_of("a", 1)], [pass_of("p", 1, 80)])
+  expect make_plan(segments, passes, at_hour(1) - 1us).summary() == "p:a left:"
+  expect make_plan(segments, passes, at_hour(1)).summary() == "p: left:a"
+}
+
+test "a pass that has begun keeps its list, whatever is uploaded or canceled" (
+  drawn: [(Small, Small, Bool)],
+  windows: [(Small, FewBits, Bool)],
+  hour_now: Small,
+) {
+  var segments = List<Segment>(), late_segments = List<Segment>()
+  for i, (size, priority, is_late) in drawn {
+    edit group = if is_late { late_segments } else { segments }
+    group.push(segment_of("s{i}", size + 1, priority))
+  }
+
+  var passes = List<Pass>(), kept_passes = List<Pass>()
+  for i, (hour, bits, is_canceled) in windows {
+    passes.push(pass_of("p{i}", hour, bits))
+    if not is_canceled { kept_passes.push(pass_of("p{i}", hour, bits)) }
+  }
+
+  first = plan_ahead(segments, passes)
+  for edit segment in segments {
+    segment.planned_pass_id = first.downlinks.first_where(it => it.segments.has(segment))?.pass.id
+  }
+
+  second = make_plan(segments + late_segments, kept_passes, at_hour(hour_now))
+  for downlink in second.downlinks {
+    if downlink.pass.window.starts_at > at_hour(hour_now) { continue }
+    earlier =
+      first.downlinks.first_where(it => it.pass == downlink.pass) else panic("it was planned")
+    expect ids(downlink.segments) == ids(earlier.segments)
+  }
 }

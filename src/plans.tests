@@ -1,5 +1,5 @@
 import tasks
-import server/scenarios { Reply, TestClient, set_disk_fault, wait }
+import server/scenarios { Reply, TestClient, move_clock, set_disk_fault, wait }
 import ./scenes { add_pass, add_segment, found_mission, hire, sign_up, with_server }
 
 with scenarios
@@ -156,5 +156,23 @@ test "a mission whose uploads never pause still gets plans, and so do the others
         expect lead.with_timeout(3s).get("{mission}/plan").contains(id)
       }),
     )
+  })
+}
+
+test "a pass that has begun keeps its list, until it's canceled" {
+  with_server(() => {
+    lead = sign_up("ann")
+    mission = found_mission(lead)
+    (flown, _) = (add_pass(lead, mission, 10, 100), add_pass(lead, mission, 12, 100))
+    _ = add_sized(lead, mission, "a", priority: 1, bytes: 60)
+    expect summary(lead, mission) == "[a] [] left:"
+
+    move_clock(1h)
+    _ = add_sized(lead, mission, "b", priority: 9, bytes: 70)
+    _ = add_sized(lead, mission, "c", priority: 0, bytes: 10)
+    expect summary(lead, mission) == "[a] [b,c] left:"
+
+    expect lead.delete("{mission}/passes/{flown}").status() == 204
+    expect summary(lead, mission) == "[b,c] left:a"
   })
 }

@@ -102,25 +102,50 @@ fn replan(operator: Operator, mission: Str) {
     else fail error.unavailable("planning was interrupted")
 
   planned = snapshot.revisions_of(mission).latest
-  database.change(rules.no_caller(), (state, _) => {
+  database.change(rules.no_caller(), (state, tx) => {
+    stored = state.plan_of(mission)
+    if not keeps_begun_passes(viewer.read(stored), plan, tx.now) {
+      fail error.conflict("the new plan would change a pass that has begun")
+    }
+
     state.plans.put(mission, Private(mission, plan))
     state.revisions.put(mission, Revisions { ..state.revisions_of(mission), planned })
   })
 }
 
+// This is false if a pass began while `plan` was being computed, and its list would now change.
+fn keeps_begun_passes(previous: SavedPlan, plan: SavedPlan, now: Moment) -> Bool {
+  var positions = Map<Text, Int>()
+  for at, downlink in previous.downlinks { positions[downlink.pass_id] = at }
+
+  plan.downlinks.all(downlink => {
+    if not downlink.window.has_begun(now) { return true }
+    at = positions.get(downlink.pass_id) else return downlink.segment_ids.is_empty()
+    downlink.segment_ids == previous.downlinks[at].segment_ids
+  })
+}
+
 fn compute_plan(state: State, viewer: Viewer, mission: Str, now: Moment) -> SavedPlan {
+  previous = state.plan_of(mission)
+  var pass_of_segment = Map<Text, Text>()
+  for downlink in viewer.read(previous).downlinks {
+    for id in downlink.segment_ids { pass_of_segment[id] = downlink.pass_id }
+  }
+
   // Ids are in the order of the uploads, which settles the planner's ties.
   segments = state.segments.all().under(mission).map(row => {
     stored = row.value()
     Segment { priority, recorded_at, file, .. } = viewer.read(stored)
-    planner.Segment { id: row.key().1, size_bytes: file.blob.size, priority, recorded_at }
+    (_, id) = row.key()
+    planned_pass_id = pass_of_segment.get(id)
+    planner.Segment { id, size_bytes: file.blob.size, priority, recorded_at, planned_pass_id }
   })
 
   passes = state.passes.all().under(mission).map(row => {
     planner.Pass { id: row.key().1, window: viewer.read(row.value()) }
   })
 
-  plan = planner.make_plan(segments, passes)
+  plan = planner.make_plan(segments, passes, now)
   downlinks = plan.downlinks.map(downlink => SavedDownlink {
     pass_id: downlink.pass.id,
     window: downlink.pass.window,

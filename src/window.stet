@@ -19,6 +19,8 @@ pub fn Window.capacity_bits(self) -> i128 {
   micros * @bits_per_second / micros_per_second
 }
 
+pub fn Window.has_begun(self, now: Moment) -> Bool { @starts_at <= now }
+
 spec fn Window.usable_micros(self) -> Int {
   link_up = @starts_at.micros() + @setup.micros()
   max(@ends_at.micros() - link_up, 0)
