@@ -9,6 +9,23 @@ import web
 data Login is Json { name: Text, password: Text }
 data Joined is Json { token: Text }
 data Made is Json { id: Text }
+data Downlink is Json { segments: List<Made> }
+data Plan is Json { downlinks: List<Downlink>, leftovers: List<Made> }
+
+// This carries exactly 10 MB.
+const pass = """
+  \{"starts_at": "2999-01-01T00:00:00Z", "ends_at": "2999-01-01T00:01:00Z",
+   "setup_seconds": 20, "bits_per_second": 2000000\}
+  """
+
+fn upload(api: web.Client, mission: Str, priority: Int, contents: [u8]) -> Made {
+  request = web.Request { method: "POST", body: :bytes("application/octet-stream", contents) }
+  reply = api.request(
+    "/missions/{mission}/segments?name=a.tlm&priority={priority}&recorded_at=2027-01-01T00:00:00Z",
+    request,
+  )
+  json.decode<Made>(reply.body)
+}
 
 // Starts the server, and waits until it says that it's ready.
 fn start() -> exec.Child {
@@ -25,7 +42,19 @@ fn main() {
   login = Login { name: "ann", password: "a long password" }
   token = api.post_json<Joined>("/join", json.encode(login)).token
   api.auth = web.bearer_from_secret(copy token, url)
-  _ = api.post_json<Made>("/missions", `{"name":"Aurora"}`)
+  mission = api.post_json<Made>("/missions", `{"name":"Aurora"}`).id
+  _ = api.post_json<Made>("/missions/{mission}/passes", pass)
+  contents = List.filled_by(10_000_000, i => u8(i % 251))
+  left = upload(api, mission, priority: 1, "x")
+  sent = upload(api, mission, priority: 2, contents)
+
+  // The segments are really on the disk, and get planned after a crash.
+  _ = exec.stop(server, :kill, 0s)
+  server = start()
+  expected = Plan { downlinks: [Downlink { segments: [sent] }], leftovers: [left] }
+  if api.get_json<Plan>("/missions/{mission}/plan") != expected { panic("the plan is wrong") }
+  file = api.request("/missions/{mission}/segments/{sent.id}/file", web.Request {})
+  if file.body != contents { panic("the file has changed") }
 
   // On Windows, :term is a kill.
   stopped = exec.stop(server, :term, 10s)
