@@ -34,10 +34,22 @@ test "an upload needs the right role, its details and some bytes" {
     mission = found_mission(lead)
     expect add_segment(hire(lead, mission, "bo", "planner"), mission, "a", 1, "x").status() == 403
     expect add_segment(sign_up("cy"), mission, "a", 1, "x").status() == 404
+    expect add_segment(lead, mission, "a%0Ab", 1, "x").status() == 400
     expect add_segment(lead, mission, "", 1, "x").status() == 400
     expect add_segment(lead, mission, "a", 1, "x", recorded: "25:00").status() == 400
     expect add_segment(lead, mission, "a", 1, "").status() == 400
     expect lead.call_with_bytes("POST", "{mission}/segments?name=a", "x").status() == 400
     expect lead.get("{mission}/segments").int_at("items.size") == 0
+  })
+}
+
+test "a segment's name is only a label, even if it looks like a path" {
+  with_server(() => {
+    lead = sign_up("ann")
+    mission = found_mission(lead)
+    made = add_segment(lead, mission, "..%2F..%2F%22%C3%A9", 1, "x")
+    expect made.text_at("name") == `../../"é`
+    file = lead.get("{mission}/segments/{made.text_at("id")}/file")
+    expect file.body == "x" and not file.header("content-disposition").contains("/")
   })
 }

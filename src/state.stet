@@ -15,8 +15,10 @@ pub const max_passes = 10_000
 pub const max_segments = 100_000
 const max_stored_bytes = 4 << 40
 
+// JSON takes six bytes for a control character, which could make a full plan too large to send.
 pub type Name = Text
-  where not it.is_blank() and it.size <= 200, "must be 1 to 200 bytes, and not blank"
+  where not it.is_blank() and it.size <= 200 and it.bytes.all(byte => byte >= ' '),
+    "must be 1 to 200 bytes, not blank, and have no control characters"
 
 pub data Mission { name: Name, founder_id: Text }
 pub data MissionIndexes { founder: store.Index<Text> }
