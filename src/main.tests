@@ -3,7 +3,7 @@ import server/access_test { Customer }
 import server/request_search
 import server/scenarios { anonymous }
 import server/two_worlds
-import ./scenes { add_pass, add_segment, found_mission, hire, sign_up, with_server }
+import ./scenes { add_pass, add_segment, found_mission, hire, pass_json, sign_up, with_server }
 
 with scenarios
 
@@ -39,6 +39,22 @@ test "each route keeps missions apart" {
 
 test "no sequence of requests breaks a rule" (seed: request_search.Seed) {
   request_search.run(with_server, seed, set_up_customer)
+}
+
+test "nobody outside a mission can tell what's been uploaded to it" {
+  two_worlds.run(with_server, worlds => {
+    (ann, bo) = (sign_up("ann"), sign_up("bo"))
+    mission = found_mission(ann)
+    _ = add_pass(ann, mission, hour: 23, bytes: 100)
+    _ = worlds.secretly(
+      owner: ann,
+      outsiders: [bo, anonymous()],
+      () => add_segment(ann, mission, "a.tlm", priority: 1, "telemetry"),
+    )
+
+    expect bo.post("{mission}/passes", pass_json(hour: 23, bytes: 100)).status() == 404
+    expect bo.delete("{mission}/crew/ann").status() == 404
+  })
 }
 
 test "nobody else can tell that Ann has a mission" {

@@ -45,3 +45,13 @@ test "when two leads step down at once, one has to stay" {
     expect statuses.sorted() == [204, 409]
   })
 }
+
+test "an account can found 1,000 missions" {
+  set_time_limit(120s)
+  with_server(() => {
+    ann = sign_up("ann")
+    for _ in 0..1_000 { _ = found_mission(ann) }
+    expect ann.post("/missions", `{"name":"Aurora"}`).text_at("error") == "too_many_missions"
+    expect sign_up("bo").post("/missions", `{"name":"Aurora"}`).status() == 201
+  })
+}
