@@ -11,6 +11,8 @@
   capacity. If the satellite has one transmitter, planners have to keep them apart.
 - **May a segment be corrected or deleted?** The spec has no such step, so it can't be, and a
   mission's quotas are for its whole life.
+- **Who may have an account?** Anyone who can reach the server may sign up and found missions, and
+  the quotas are for each mission, so keep it on the team's own network.
 
 ## Rules that must always hold
 1. A pass's capacity is its length after set-up times its link rate, in bits, however long or fast
@@ -22,3 +24,20 @@
    before I asked, even after a crash.
 6. The file that I download is exactly the one that was uploaded.
 7. Only a mission's crew can see its data, and each can change only what their role allows.
+
+## Other rules
+- A priority is any 64-bit integer. Of two segments with the same one, the older recording goes
+  first, and then the earlier upload.
+- A segment's size in bits is eight times its file's size, with nothing added for framing.
+- An empty file is refused. A recording time may be in the future, and names needn't be unique.
+- A name is 1 to 200 bytes, isn't blank, and has no control characters.
+- A new pass has to start in the future, end after it starts, and have a rate of at least 1 bit per
+  second. Times are kept to the microsecond.
+- A pass whose set-up takes all of its time is accepted, and has a capacity of 0.
+- A pass can't be edited, so cancel it and enter another. A canceled pass is no longer listed.
+- A plan lists passes by their start, including those that are over. Only the latest plan is kept.
+- Each member of a crew has one role, and a mission always has a lead. A lead can add any account
+  without asking its owner. Accounts and missions can't be deleted.
+- Someone outside a mission gets 404 for all of it, and a member whose role is wrong gets 403.
+- A segment may have 4 GiB. A mission may have 100,000 segments, 4 TiB of files, 10,000 passes and
+  a crew of 1,000, and an account may found 1,000 missions.
