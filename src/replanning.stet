@@ -21,6 +21,9 @@ const max_missions_in_line = 1_000
 const pause_after_success = 100ms
 const pause_after_failure = 2s
 
+// A save wakes the search for stale plans at once. This is for a mission whose task was stopped.
+const recheck_interval = 10s
+
 // A job is a mission's id.
 shared port PlanJobs = work_queue.Queue<Text, ()>
 
@@ -33,6 +36,9 @@ type Missions { ids: Set<Text> = Set() }
 fn Missions.all(self) -> Set<Text> { @ids }
 fn Missions.add(edit self, id: Str) { @ids.add(id) }
 fn Missions.remove(edit self, id: Str) { _ = @ids.swap_remove(id) }
+
+// A task's hold on a mission, which ends even if the task is stopped, as for lack of memory.
+unique type Hold { mission: Text } cleanup InHand.remove(mission)
 
 pub fn start(edit router: http.Router<Text>) {
   database.background(edit router, operator => {
@@ -48,16 +54,17 @@ pub fn start(edit router: http.Router<Text>) {
 }
 
 // Waits until a mission has a stale plan and isn't in hand, and then takes it in hand.
-fn next_stale_mission() -> tasks.Next<Text> {
+fn next_stale_mission() -> tasks.Next<Hold> {
   loop {
     in_hand = InHand.all()
     if first_stale(database.state(), in_hand) is some(mission) {
       InHand.add(mission)
-      return :ok(mission)
+      return :ok(Hold { mission })
     }
 
     news = database.watch(state => first_stale(state, in_hand) is not none)
-    if not news.key.wait_until(() => news.is_due()) { return :done }
+    _ = news.key.wait_until(recheck_interval, () => news.is_due())
+    if tasks.is_canceled() { return :done }
   }
 }
 
@@ -70,7 +77,8 @@ fn first_stale(state: State, in_hand: Set<Text>) -> Text? {
 }
 
 // Queues one job after another, each at the back of the line, until the plan is up to date.
-fn look_after(mission: Str) {
+fn look_after(take hold: Hold) {
+  mission = hold.mission
   runtime.set_tenant(tenant_number(mission))
   while database.state().revisions_of(mission).is_stale() {
     var pause = pause_after_success
@@ -82,9 +90,6 @@ fn look_after(mission: Str) {
 
     if tasks.sleep(pause) is not :woke { return }
   }
-
-  // Nothing may wait between the test above and this, or a change made in between would be missed.
-  InHand.remove(mission)
 }
 
 // The queue knows a tenant by a number, which this takes from the random end of the mission's id.
