@@ -28,6 +28,7 @@
 ## Other rules
 - A priority is any 64-bit integer. Of two segments with the same one, the older recording goes
   first, and then the earlier upload.
+- Of two passes that start together, the one that was entered first is listed and filled first.
 - A segment's size in bits is eight times its file's size, with nothing added for framing.
 - An empty file is refused. A recording time may be in the future, and names needn't be unique.
 - A name is 1 to 200 bytes, isn't blank, and has no control characters.

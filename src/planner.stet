@@ -7,6 +7,7 @@ must only panic explicitly
 
 import ./window { Window }
 
+// Ids sort in the order that segments were uploaded, or passes entered, and so they settle ties.
 pub data Segment {
   id: Text,
   size_bytes: Size,
@@ -62,11 +63,20 @@ pub fn make_plan(segments: [Segment], passes: [Pass], now: Moment) -> Plan {
   // Each pass sends its highest priorities first, in case the link drops early.
   claim every downlink in result.downlinks { is_by_priority(downlink.segments) }
 
-  in_order = passes.sorted_by(pass => pass.window.starts_at)
+  // Ties are settled as `ranks_with_or_above` says, in each pass and in the leftovers.
+  claim every downlink in result.downlinks { is_by_rank(downlink.segments) }
+  claim is_by_rank(result.leftovers)
+
+  // Each segment gets the earliest pass with room: any that it skipped was filled by those that
+  // rank above it.
+  claim is_by_start(result.downlinks.map(downlink => downlink.pass))
+  claim result.skips_only_full_passes(now)
+
+  in_order = passes.sorted_by(pass => (pass.window.starts_at, pass.id[..]))
   var plan = Plan { downlinks: in_order.map(pass => Downlink.empty(pass)) }
 
-  // The sort is stable, so segments that tie stay in the order that they were given in.
-  by_urgency = segments.sorted_by(segment => (-i128(segment.priority), segment.recorded_at))
+  by_urgency =
+    segments.sorted_by(segment => (-i128(segment.priority), segment.recorded_at, segment.id[..]))
   for at, segment in by_urgency {
     invariant plan.downlinks.map(downlink => downlink.pass) == in_order
     invariant every other: Segment {
@@ -74,6 +84,7 @@ pub fn make_plan(segments: [Segment], passes: [Pass], now: Moment) -> Plan {
     }
 
     invariant plan.is_sound(now)
+    invariant plan.skips_only_full_passes(now)
     invariant every later in by_urgency[at..] { plan.outranks(later) }
 
     plan.place(segment, now)
@@ -89,8 +100,12 @@ fn Plan.place(edit self, take segment: Segment, now: Moment) {
   }
 
   claim if (old self).is_sound(now) and (old self).outranks(old segment) { @is_sound(now) }
+  claim if (old self).skips_only_full_passes(now) and (old self).outranks(old segment) {
+    @skips_only_full_passes(now)
+  }
+
   claim every later: Segment {
-    if (old self).outranks(later) and later.priority <= (old segment).priority { @outranks(later) }
+    if (old self).outranks(later) and ranks_with_or_above(old segment, later) { @outranks(later) }
   }
 
   if @downlinks.find_where(downlink => downlink.accepts(segment, now)) is some(at) {
@@ -146,17 +161,58 @@ spec fn Downlink.is_too_full_for(self, left: Segment) -> Bool {
   ahead + 8 * left.size_bytes > @pass.window.capacity_bits()
 }
 
-// Whether every segment that has a pass has at least the priority of `later`.
+// The higher priority goes first, then the older recording, and then the earlier upload.
+spec fn ranks_with_or_above(a: Segment, b: Segment) -> Bool {
+  if a.priority != b.priority { return a.priority > b.priority }
+  if a.recorded_at != b.recorded_at { return a.recorded_at < b.recorded_at }
+  a.id <= b.id
+}
+
+spec fn is_by_rank(segments: [Segment]) -> Bool {
+  every j in 0..segments.size {
+    every i in 0..j { ranks_with_or_above(segments[i], segments[j]) }
+  }
+}
+
+// Of two passes that start together, the one that was entered first goes first.
+spec fn is_by_start(passes: [Pass]) -> Bool {
+  every j in 0..passes.size {
+    every i in 0..j {
+      passes[i].window.starts_at < passes[j].window.starts_at
+        or (passes[i].window.starts_at == passes[j].window.starts_at
+          and passes[i].id <= passes[j].id)
+    }
+  }
+}
+
+// Whether `segment` can't join this pass, or doesn't fit beside just those that rank above it.
+spec fn Downlink.had_no_place_for(self, segment: Segment, now: Moment) -> Bool {
+  ahead =
+    @segments.sum(sent => if ranks_with_or_above(sent, segment) { 8 * sent.size_bytes } else { 0 })
+  not could_join(segment, @pass, now)
+    or ahead + 8 * segment.size_bytes > @pass.window.capacity_bits()
+}
+
+spec fn Plan.skips_only_full_passes(self, now: Moment) -> Bool {
+  every i, skipped in @downlinks {
+    (every left in @leftovers { skipped.had_no_place_for(left, now) })
+      and every j in i + 1..@downlinks.size {
+        every segment in @downlinks[j].segments { skipped.had_no_place_for(segment, now) }
+      }
+  }
+}
+
+// Whether `later` ranks above none of the segments that have been placed.
 spec fn Plan.outranks(self, later: Segment) -> Bool {
-  every downlink in @downlinks {
-    every sent in downlink.segments { sent.priority >= later.priority }
+  (every left in @leftovers { ranks_with_or_above(left, later) }) and every downlink in @downlinks {
+    every sent in downlink.segments { ranks_with_or_above(sent, later) }
   }
 }
 
 // What holds after each segment is placed.
 spec fn Plan.is_sound(self, now: Moment) -> Bool {
-  every downlink in @downlinks {
-    is_by_priority(downlink.segments)
+  is_by_rank(@leftovers) and every downlink in @downlinks {
+    is_by_rank(downlink.segments)
       and (every segment in downlink.segments { could_join(segment, downlink.pass, now) })
       and every left in @leftovers {
         if could_join(left, downlink.pass, now) { downlink.is_too_full_for(left) }

@@ -50,8 +50,14 @@ test "the most urgent segment gets the earliest pass, whatever order they came i
 }
 
 test "a tie goes to the older recording, and then to the earlier upload" {
-  segments = [segment_of("new", 1, hour: 1), segment_of("b", 1), segment_of("a", 1)]
-  expect plan_ahead(segments, [pass_of("p", 1, 80)]).summary() == "p:b,a,new left:"
+  segments = [segment_of("1", 1, hour: 1), segment_of("3", 1), segment_of("2", 1)]
+  expect plan_ahead(segments, [pass_of("p", 1, 80)]).summary() == "p:2,3,1 left:"
+  expect plan_ahead(segments, [pass_of("p", 1, 8)]).summary() == "p:2 left:3,1"
+}
+
+test "of two passes that start together, the one that was entered first is filled first" {
+  passes = [pass_of("q", 1, 800), pass_of("p", 1, 80)]
+  expect plan_ahead([segment_of("a", 1)], passes).summary() == "p:a q: left:"
 }
 
 test "a segment waits for a pass that starts once it's been recorded" {
@@ -75,10 +81,10 @@ test "it plans as a plain model does" (
 ) {
   var segments = List<Segment>(), passes = List<Pass>()
   for i, (size, priority, hour) in drawn {
-    segments.push(segment_of("s{i}", size + 1, priority, hour))
+    segments.push(segment_of("s{i.zero_pad(9)}", size + 1, priority, hour))
   }
 
-  for i, (hour, bits) in windows { passes.push(pass_of("p{i}", hour, bits)) }
+  for i, (hour, bits) in windows { passes.push(pass_of("p{i.zero_pad(9)}", hour, bits)) }
 
   var waiting = segments.sorted_by(segment => segment.recorded_at), expected = ""
   waiting.sort_by(segment => -segment.priority)

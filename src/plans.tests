@@ -1,5 +1,5 @@
 import tasks
-import server/scenarios { Reply, TestClient, move_clock, set_disk_fault, wait }
+import server/scenarios { Reply, TestClient, kill, move_clock, set_disk_fault, start, wait }
 import ./scenes { add_pass, add_segment, found_mission, hire, sign_up, with_server }
 
 with scenarios
@@ -47,6 +47,22 @@ test "the plan follows each upload, new pass and cancellation" {
     expect lead.delete("{mission}/passes/{earlier}").status() == 204
     expect summary(lead, mission) == "[d,b] left:a,c"
     expect lead.get("{mission}/plan").text_at("downlinks.0.unused_bits") == "232"
+  })
+}
+
+test "ties go to what came first, even after a restart with the clock set back" {
+  with_server(() => {
+    lead = sign_up("ann")
+    mission = found_mission(lead)
+    _ = add_pass(lead, mission, hour: 10, bytes: 20)
+    _ = add_sized(lead, mission, "z", priority: 1, bytes: 10)
+
+    kill()
+    move_clock(-10m)
+    start([])
+    _ = add_pass(lead, mission, hour: 10, bytes: 10)
+    for name in ["y", "x", "w", "v"] { _ = add_sized(lead, mission, name, priority: 1, bytes: 10) }
+    expect summary(lead, mission) == "[z,y] [x] left:w,v"
   })
 }
 

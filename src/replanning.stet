@@ -137,7 +137,6 @@ fn compute_plan(state: State, viewer: Viewer, mission: Str, now: Moment) -> Save
     for id in downlink.segment_ids { pass_of_segment[id] = downlink.pass_id }
   }
 
-  // Ids are in the order of the uploads, which settles the planner's ties.
   segments = state.segments.all().under(mission).map(row => {
     stored = row.value()
     Segment { priority, recorded_at, file, .. } = viewer.read(stored)
