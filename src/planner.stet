@@ -5,6 +5,8 @@
 // such passes come first, so they all go back into it.
 must only panic explicitly
 
+part proofs/planner
+
 import ./window { Window }
 
 // Ids sort in the order that segments were uploaded, or passes entered, and so they settle ties.
@@ -72,11 +74,31 @@ pub fn make_plan(segments: [Segment], passes: [Pass], now: Moment) -> Plan {
   claim is_by_start(result.downlinks.map(downlink => downlink.pass))
   claim result.skips_only_full_passes(now)
 
+  // A pass that has begun gets back all of the segments that it had, and no others. They're in
+  // order of rank, as they were before.
+  claim if passes.all_distinct(pass => pass.id) {
+    every downlink in result.downlinks {
+      if is_final(downlink.pass, segments, now) {
+        is_permutation(downlink.segments, planned_for(downlink.pass, segments))
+      }
+    }
+  }
+
   in_order = passes.sorted_by(pass => (pass.window.starts_at, pass.id[..]))
   var plan = Plan { downlinks: in_order.map(pass => Downlink.empty(pass)) }
 
   by_urgency =
     segments.sorted_by(segment => (-i128(segment.priority), segment.recorded_at, segment.id[..]))
+  spec has_distinct_passes = passes.all_distinct(pass => pass.id)
+  prove in_order.all_distinct(pass => pass.id) == has_distinct_passes
+  prove is_by_start(in_order)
+  prove every pass in in_order {
+    is_permutation(planned_for(pass, by_urgency), planned_for(pass, segments))
+      and is_final(pass, by_urgency, now) == is_final(pass, segments, now)
+  } by {
+    reordering_keeps_lists(pass, by_urgency, segments, now)
+  }
+
   for at, segment in by_urgency {
     invariant plan.downlinks.map(downlink => downlink.pass) == in_order
     invariant every other: Segment {
@@ -87,13 +109,20 @@ pub fn make_plan(segments: [Segment], passes: [Pass], now: Moment) -> Plan {
     invariant plan.skips_only_full_passes(now)
     invariant every later in by_urgency[at..] { plan.outranks(later) }
 
+    invariant if has_distinct_passes { plan.keeps_final_lists(by_urgency, at, now) }
+
+    spec before = plan
     plan.place(segment, now)
+    prove if has_distinct_passes { plan.keeps_final_lists(by_urgency, at + 1, now) } by {
+      placing_keeps_final_lists(before, plan, by_urgency, at, now)
+    }
   }
 
   plan
 }
 
 fn Plan.place(edit self, take segment: Segment, now: Moment) {
+  claim @adds_to_first_with_room(old self, old segment, now)
   claim @downlinks.map(downlink => downlink.pass) == (old @downlinks).map(downlink => downlink.pass)
   claim every other: Segment {
     @count(other) == (old self).count(other) + if other == old segment { 1 } else { 0 }
@@ -202,20 +231,16 @@ spec fn Plan.skips_only_full_passes(self, now: Moment) -> Bool {
   }
 }
 
-// Whether `later` ranks above none of the segments that have been placed.
-spec fn Plan.outranks(self, later: Segment) -> Bool {
-  (every left in @leftovers { ranks_with_or_above(left, later) }) and every downlink in @downlinks {
-    every sent in downlink.segments { ranks_with_or_above(sent, later) }
-  }
+// The segments that the previous plan had in this pass.
+spec fn planned_for(pass: Pass, segments: [Segment]) -> [Segment] {
+  segments.filter(segment => segment.planned_pass_id == pass.id)
 }
 
-// What holds after each segment is placed.
-spec fn Plan.is_sound(self, now: Moment) -> Bool {
-  is_by_rank(@leftovers) and every downlink in @downlinks {
-    is_by_rank(downlink.segments)
-      and (every segment in downlink.segments { could_join(segment, downlink.pass, now) })
-      and every left in @leftovers {
-        if could_join(left, downlink.pass, now) { downlink.is_too_full_for(left) }
-      }
-  }
+// Whether the pass has begun, with a list that was a valid one.
+spec fn is_final(pass: Pass, segments: [Segment], now: Moment) -> Bool {
+  pass.window.starts_at <= now
+    and total_bits(planned_for(pass, segments)) <= pass.window.capacity_bits()
+    and every segment in planned_for(pass, segments) {
+      segment.recorded_at <= pass.window.starts_at
+    }
 }
