@@ -5,10 +5,11 @@ import server/attachments
 import server/http { Created, Reply, Request, SignedIn }
 import server/private_rows { Private }
 import server/rules
+import server/saved_state { Tx }
 import server/verbs { Verbs }
 import ./access
 import ./paging { Page, PageQuery }
-import ./state { database, max_segment_bytes, max_segments, Name, Segment }
+import ./state { database, max_segment_bytes, max_segments, Name, Segment, State }
 
 pub fn add_routes(edit router: http.Router<Text>) {
   router.with(http.Options { max_body: max_segment_bytes, stream_body: true }, group => {
@@ -56,16 +57,14 @@ fn upload(
     max_segment_bytes,
     edit out,
     database,
-    // This runs before the body is read, and again in the change that saves it.
+    // This runs before the body is read.
     (state, tx) => {
-      access.permit(state, tx, mission, :upload_segments)
-      if state.segments.count_under(mission) >= max_segments {
-        fail error.conflict(code: "too_many_segments")
-      }
-
+      permit_upload(state, tx, mission)
       mission  // whose quota the file counts against
     },
     (state, tx, file) => {
+      // The library asks again in this change, but the proofs of `State.rules` don't know that.
+      permit_upload(state, tx, mission)
       if file.blob.size == 0 { fail error.bad_request("the segment's file is empty") }
       id = tx.new_id()
       segment = Segment {
@@ -80,6 +79,13 @@ fn upload(
       Created(SegmentView(id, segment)).respond()
     },
   )
+}
+
+fn permit_upload(state: State, tx: Tx, mission: Str) {
+  access.permit(state, tx, mission, :upload_segments)
+  if state.segments.count_under(mission) >= max_segments {
+    fail error.conflict(code: "too_many_segments")
+  }
 }
 
 fn list(

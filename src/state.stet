@@ -41,6 +41,10 @@ table may(role: Role, action: Action) -> Bool {
   _         | _                => false
 }
 
+// Whatever actions are added, an operator changes nothing, and only a lead can give out roles.
+claim every action: Action { not may(:operator, action) }
+claim every role: Role { may(role, :manage_crew) == (role is :lead) }
+
 pub data CrewIndexes { member: store.Index<Text>, led_mission: store.Index<Text> }
 
 pub CrewIndexes is store.Indexes<(Text, Text), Role> {
@@ -135,14 +139,23 @@ pub State is saved_state.Stored {
     only_added =
       missions.all_changes(before.missions, (id, was, row) => was is none and row?.owner == id)
 
-    tx.guard_rule("a mission is never replaced or removed", only_added)
+    kept_only_added = tx.keeps_rule("a mission is never replaced or removed", only_added)
+    proved require kept_only_added
+
+    is_complete = missions.all_changes(before.missions, (id, _, _) => {
+      crew.get((id, tx.user_id)) == :lead and plans.has(id) and after.revisions.has(id)
+    })
+
+    kept_is_complete = tx.keeps_rule("a new mission has a lead, a plan and revisions", is_complete)
+    proved require kept_is_complete
 
     by_lead = crew.all_changes(before.crew, ((mission, member), _, _) => {
       is_founding = not before.missions.has(mission) and member == tx.user_id
       is_founding or before.allows(mission, tx.user_id, :manage_crew)
     })
 
-    tx.guard_rule("only a lead changes a mission's crew", by_lead)
+    kept_by_lead = tx.keeps_rule("only a lead changes a mission's crew", by_lead)
+    proved require kept_by_lead
 
     has_lead = crew.all_changes(before.crew, ((mission, _), _, _) => {
       crew.count_by(it => it.led_mission, mission) > 0
@@ -159,16 +172,37 @@ pub State is saved_state.Stored {
       before.allows(mission, tx.user_id, :schedule_passes) and is_owned_by(row, mission)
     })
 
-    tx.guard_rule("only a planner or a lead changes a mission's passes", by_planner)
+    kept_by_planner =
+      tx.keeps_rule("only a planner or a lead changes a mission's passes", by_planner)
+    proved require kept_by_planner
+
+    // A plan keeps each pass's window, and takes it to be the same for as long as the pass lasts.
+    passes_stay = passes.all_changes(before.passes, (_, was, row) => was is none or row is none)
+    kept_passes_stay = tx.keeps_rule("a pass is never edited", passes_stay)
+    proved require kept_passes_stay
 
     by_engineer = segments.all_changes(before.segments, ((mission, _), _, row) => {
       before.allows(mission, tx.user_id, :upload_segments) and is_owned_by(row, mission)
     })
 
-    tx.guard_rule("only an engineer or a lead uploads a mission's segments", by_engineer)
+    kept_by_engineer =
+      tx.keeps_rule("only an engineer or a lead uploads a mission's segments", by_engineer)
+    proved require kept_by_engineer
 
     segments_stay = segments.all_old_rows(before.segments, _ => false)
-    tx.guard_rule("a segment is never changed or removed", segments_stay)
+    kept_segments_stay = tx.keeps_rule("a segment is never changed or removed", segments_stay)
+    proved require kept_segments_stay
+
+    within_quotas = passes.all_changes(before.passes, ((mission, _), _, row) => {
+      row is none or passes.count_under(mission) <= max_passes
+    })
+      and segments.all_changes(before.segments, ((mission, _), _, _) => {
+        segments.count_under(mission) <= max_segments
+      })
+
+    kept_within_quotas =
+      tx.keeps_rule("a mission's passes and segments are within their quotas", within_quotas)
+    proved require kept_within_quotas
 
     is_noted = passes.all_changes(
       before.passes,
@@ -179,7 +213,8 @@ pub State is saved_state.Stored {
         ((mission, _), _, _) => is_revised(before, after, mission),
       )
 
-    tx.guard_rule("a change to segments or passes makes the plan stale", is_noted)
+    kept_is_noted = tx.keeps_rule("a change to segments or passes makes the plan stale", is_noted)
+    proved require kept_is_noted
 
     moves_forward = plans.all_changes(before.plans, (mission, was, row) => {
       is_newer =

@@ -4,18 +4,28 @@
 // Returns whether the rules let `user_id` make this edit, starting from a State with one mission.
 // Each member of its crew is named after their role.
 fn is_allowed(user_id: Str, make_edit: fn(edit State)) -> Bool {
-  var before = State {}
-  add_mission(edit before, "aurora", "lead")
-  for role in Role.all { before.crew.put(("aurora", role.name), role) }
-  add_segment(edit before, "first", "data")
+  broken_rule(one_mission(), user_id, make_edit) is none
+}
+
+fn one_mission() -> State {
+  var state = State {}
+  add_mission(edit state, "aurora", "lead")
+  for role in Role.all { state.crew.put(("aurora", role.name), role) }
+  add_segment(edit state, "first", "data")
+  state
+}
+
+// Returns the name of the first rule that this edit breaks, or its message if it has one.
+fn broken_rule(before: State, user_id: Str, make_edit: fn(edit State)) -> Text? {
   var after = copy before, tx = saved_state.fake_tx(user_id, Moment.epoch())
   make_edit(edit after)
   saved_state.run_rules(before, after, edit tx)
-  tx.broken_rule is none
+  tx.broken_rule.map(rule => "{rule.text()}")
 }
 
 fn add_mission(edit state: State, id: Str, founder_id: Str) {
   state.missions.put(id, Private(id, Mission { name: "A mission", founder_id }))
+  state.crew.put((id, founder_id), :lead)
   state.revisions.put(id, Revisions {})
   put_plan(edit state, id, Moment.epoch())
 }
@@ -26,8 +36,22 @@ fn put_plan(edit state: State, mission: Str, computed_at: Moment) {
 
 test "a mission is never replaced or removed" {
   expect is_allowed("bo", state => add_mission(edit state, "borealis", "bo"))
-  expect not is_allowed("bo", state => add_mission(edit state, "aurora", "bo"))
+  expect broken_rule(one_mission(), "bo", state => add_mission(edit state, "aurora", "bo"))
+    == "a mission is never replaced or removed"
   expect not is_allowed("lead", state => state.missions.remove("aurora"))
+}
+
+test "a new mission has a lead, a plan and revisions" {
+  broken = broken_rule(State {}, "bo", state => {
+    add_mission(edit state, "borealis", "bo")
+    match each(0, 1, 2) {
+      0 => state.crew.remove(("borealis", "bo"))
+      1 => state.plans.remove("borealis")
+      else => state.revisions.remove("borealis")
+    }
+  })
+
+  expect broken == "a new mission has a lead, a plan and revisions"
 }
 
 test "only a lead changes a mission's crew" {
@@ -53,15 +77,14 @@ test "a crew has at most 1,000 members" {
   expect not is_allowed("lead", state => add_operators(edit state, 997))
 }
 
-fn add_pass(edit state: State, owner: Str) {
-  window = Window {
-    starts_at: Moment.epoch(),
-    ends_at: Moment.epoch() + 1m,
-    setup: 0s,
-    bits_per_second: 8,
-  }
+// It starts an hour after the epoch, and carries as many bytes as it has seconds.
+fn window_of(length: Duration) -> Window {
+  starts_at = Moment.epoch() + 1h
+  Window { starts_at, ends_at: starts_at + length, setup: 0s, bits_per_second: 8 }
+}
 
-  state.passes.put(("aurora", "new"), Private(owner, window))
+fn add_pass(edit state: State, owner: Str, id: Str = "new", length: Duration = 1m) {
+  state.passes.put(("aurora", id), Private(owner, window_of(length)))
   state.mark_plan_stale("aurora")
 }
 
@@ -72,6 +95,13 @@ test "only a planner or a lead changes a mission's passes" {
   }
 
   expect not is_allowed("planner", state => add_pass(edit state, "borealis"))
+}
+
+test "a pass is never edited" {
+  var before = one_mission()
+  add_pass(edit before, "aurora", length: 1m)
+  expect broken_rule(before, "lead", state => add_pass(edit state, "aurora", length: 2m))
+    == "a pass is never edited"
 }
 
 fn add_segment(edit state: State, id: Str, contents: Str) {
@@ -94,6 +124,26 @@ test "a segment is never changed or removed" {
     state.segments.remove(("aurora", "first"))
     state.mark_plan_stale("aurora")
   })
+}
+
+const over_quota = "a mission's passes and segments are within their quotas"
+
+test "a mission has at most 10,000 passes" {
+  var before = one_mission()
+  for i in 0..9_999 { add_pass(edit before, "aurora", "{i}") }
+  expect broken_rule(before, "lead", state => add_pass(edit state, "aurora", "last")) is none
+  add_pass(edit before, "aurora", "last")
+  expect broken_rule(before, "lead", state => add_pass(edit state, "aurora", "extra")) == over_quota
+}
+
+test "a mission has at most 100,000 segments" {
+  set_time_limit(120s)
+  var before = one_mission()
+  row = before.segments.get(("aurora", "first")) else panic("it was added")
+  for i in 0..99_998 { before.segments.put(("aurora", "{i}"), row) }
+  expect broken_rule(before, "lead", state => add_segment(edit state, "last", "x")) is none
+  add_segment(edit before, "last", "x")
+  expect broken_rule(before, "lead", state => add_segment(edit state, "extra", "x")) == over_quota
 }
 
 test "a change to segments or passes makes the plan stale" {
