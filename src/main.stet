@@ -6,6 +6,7 @@
 //   in planner.stet.
 // - A plan misses a change. `State.rules` makes each one mark the plan as stale, and plans.stet
 //   waits for a plan that covers it.
+// - A stale plan is shown as current. `State.rules` ties the count of planned changes to the plan.
 // - A pass's list changes after it has begun. replanning.stet checks each plan as it's saved.
 // - A stored segment is changed or lost. `State.rules`, whichever route tries.
 // - Someone outside a mission's crew reads its rows. The claim below and those in access.stet.
@@ -29,9 +30,13 @@ import ./replanning
 import ./segments
 import ./state { database, store_options }
 
-// A mission's rows can only be read for a member of its crew, or by the job that plans it. Keys and
-// counts aren't covered.
-claim never uses private_rows.read_as except [access.viewer_for, access.viewer_for_planning]
+// A mission's rows can only be read for a member of its crew, by the job that plans it, or by the
+// rules on saving. Keys and counts aren't covered.
+claim never uses private_rows.read_as except [
+  access.viewer_for,
+  access.viewer_for_planning,
+  state.State.rules,
+]
 
 fn add_routes(edit router: http.Router<Text>) {
   accounts.add_routes(edit router)

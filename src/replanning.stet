@@ -6,7 +6,6 @@ import logging
 import runtime
 import tasks
 import server/http
-import server/private_rows { Private }
 import server/rules
 import server/saved_state { Operator }
 import server/work_queue
@@ -106,15 +105,13 @@ fn replan(operator: Operator, mission: Str) {
   plan = cores.compute(() => compute_plan(snapshot, viewer, mission, now))
     else fail error.unavailable("planning was interrupted")
 
-  planned = snapshot.revisions_of(mission).latest
   database.change(rules.no_caller(), (state, tx) => {
     stored = state.plan_of(mission)
     if not keeps_begun_passes(viewer.read(stored), plan, tx.now) {
       fail error.conflict("the new plan would change a pass that has begun")
     }
 
-    state.plans.put(mission, Private(mission, plan))
-    state.revisions.put(mission, Revisions { ..state.revisions_of(mission), planned })
+    state.save_plan(mission, plan)
   })
 }
 
@@ -157,5 +154,10 @@ fn compute_plan(state: State, viewer: Viewer, mission: Str, now: Moment) -> Save
     segment_ids: downlink.segments.map(segment => segment.id),
   })
 
-  SavedPlan { computed_at: now, downlinks, leftover_ids: plan.leftovers.map(segment => segment.id) }
+  SavedPlan {
+    computed_at: now,
+    revision: state.revisions_of(mission).latest,
+    downlinks,
+    leftover_ids: plan.leftovers.map(segment => segment.id),
+  }
 }

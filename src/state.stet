@@ -1,4 +1,5 @@
 // The stored data, and the rules that every change to it has to follow.
+import error
 import json { Json }
 import server/attachments
 import server/private_rows { Private }
@@ -63,6 +64,7 @@ pub data SavedDownlink { pass_id: Text, window: Window, unused_bits: i128, segme
 
 pub data SavedPlan {
   computed_at: Moment,
+  revision: Int = 0,  // the mission's `latest`, in the rows that it was computed from
   downlinks: List<SavedDownlink> = [],
   leftover_ids: List<Text> = [],
 }
@@ -119,6 +121,17 @@ pub fn State.mark_plan_stale(edit self, mission: Str) {
   @revisions.put(mission, Revisions { ..revisions, latest: revisions.latest + 1 })
 }
 
+// The plan may already be stale, if the mission changed while it was being computed.
+pub fn State.save_plan(edit self, mission: Str, take plan: SavedPlan) {
+  revisions = @revisions_of(mission)
+  if not (revisions.planned < plan.revision <= revisions.latest) {
+    fail error.conflict("the plan isn't for a revision that's waiting for one")
+  }
+
+  @revisions.put(mission, Revisions { ..revisions, planned: plan.revision })
+  @plans.put(mission, Private(mission, plan))
+}
+
 // A row that's been removed has no owner to be wrong about.
 fn is_owned_by<T>(row: Private<T>?, mission: Str) -> Bool {
   if row is some(stored) { stored.owner == mission } else { true }
@@ -134,7 +147,7 @@ pub State is saved_state.Stored {
 
   fn rules(before: State, after: State, edit tx: Tx) {
     // A new table won't compile until it's listed here.
-    State { missions, crew, passes, segments, plans, revisions: _ } = after
+    State { missions, crew, passes, segments, plans, revisions } = after
 
     only_added =
       missions.all_changes(before.missions, (id, was, row) => was is none and row?.owner == id)
@@ -143,7 +156,7 @@ pub State is saved_state.Stored {
     proved require kept_only_added
 
     is_complete = missions.all_changes(before.missions, (id, _, _) => {
-      crew.get((id, tx.user_id)) == :lead and plans.has(id) and after.revisions.has(id)
+      crew.get((id, tx.user_id)) == :lead and plans.has(id) and revisions.has(id)
     })
 
     kept_is_complete = tx.keeps_rule("a new mission has a lead, a plan and revisions", is_complete)
@@ -222,6 +235,35 @@ pub State is saved_state.Stored {
       is_newer and row?.owner == mission
     })
 
-    tx.guard_rule("a plan is only replaced by a newer one", moves_forward)
+    kept_moves_forward = tx.keeps_rule("a plan is only replaced by a newer one", moves_forward)
+    proved require kept_moves_forward
+
+    only_rise = revisions.all_changes(before.revisions, (_, was, row) => match (was, row) {
+      (_, none) => false
+      (none, some(_)) => true
+      (some(earlier), some(later)) =>
+        earlier.latest <= later.latest and earlier.planned <= later.planned
+    })
+
+    kept_only_rise = tx.keeps_rule("a mission's revisions never go back", only_rise)
+    proved require kept_only_rise
+
+    // With the rule above, it's enough to look whenever `planned` is set.
+    not_ahead = revisions.all_changes(before.revisions, (_, was, row) => {
+      row is some(later) and (was?.planned == later.planned or later.planned <= later.latest)
+    })
+
+    kept_not_ahead = tx.keeps_rule("no more changes are planned than were made", not_ahead)
+    proved require kept_not_ahead
+
+    names_plan = revisions.all_changes(before.revisions, (mission, was, row) => {
+      if was?.planned == row?.planned { return true }
+      stored = plans.get(mission) else return false
+      stored.read(private_rows.read_as(mission))?.revision == row?.planned
+    })
+
+    kept_names_plan =
+      tx.keeps_rule("a revision only counts as planned once its plan is saved", names_plan)
+    proved require kept_names_plan
   }
 }

@@ -30,8 +30,8 @@ fn add_mission(edit state: State, id: Str, founder_id: Str) {
   put_plan(edit state, id, Moment.epoch())
 }
 
-fn put_plan(edit state: State, mission: Str, computed_at: Moment) {
-  state.plans.put(mission, Private(mission, SavedPlan { computed_at }))
+fn put_plan(edit state: State, mission: Str, computed_at: Moment, revision: Int = 0) {
+  state.plans.put(mission, Private(mission, SavedPlan { computed_at, revision }))
 }
 
 test "a mission is never replaced or removed" {
@@ -162,9 +162,54 @@ test "a change to segments or passes makes the plan stale" {
 test "a plan is only replaced by a newer one" {
   planned = each(0, 1)
   is_saved = is_allowed("", state => {
-    put_plan(edit state, "aurora", Moment.epoch() + 1s)
+    put_plan(edit state, "aurora", Moment.epoch() + 1s, revision: planned)
     state.revisions.put("aurora", Revisions { latest: 1, planned })
   })
 
   expect is_saved == (planned == 1)
+}
+
+// It has had three changes, and its plan covers the first.
+fn partly_planned() -> State {
+  var state = one_mission()
+  put_plan(edit state, "aurora", Moment.epoch(), revision: 1)
+  state.revisions.put("aurora", Revisions { latest: 3, planned: 1 })
+  state
+}
+
+test "a mission's revisions never go back" {
+  broken = broken_rule(partly_planned(), "", state => match each(0, 1, 2) {
+    0 => state.revisions.put("aurora", Revisions { latest: 2, planned: 1 })
+    1 => state.revisions.put("aurora", Revisions { latest: 3, planned: 0 })
+    else => state.revisions.remove("aurora")
+  })
+
+  expect broken == "a mission's revisions never go back"
+}
+
+test "no more changes are planned than were made" {
+  broken = broken_rule(partly_planned(), "", state => {
+    put_plan(edit state, "aurora", Moment.epoch(), revision: 4)
+    state.revisions.put("aurora", Revisions { latest: 3, planned: 4 })
+  })
+
+  expect broken == "no more changes are planned than were made"
+}
+
+test "a revision only counts as planned once its plan is saved" {
+  broken = broken_rule(partly_planned(), "", state => {
+    if each(true, false) { put_plan(edit state, "aurora", Moment.epoch(), revision: 2) }
+    state.revisions.put("aurora", Revisions { latest: 3, planned: 3 })
+  })
+
+  expect broken == "a revision only counts as planned once its plan is saved"
+}
+
+test "a plan isn't saved for a revision that's planned already, or that doesn't exist yet" {
+  var state = partly_planned()
+  plan = SavedPlan { computed_at: Moment.epoch(), revision: each(0, 1, 4) }
+  expect state.save_plan("aurora", plan) fails error.Error { status: 409, .. }
+
+  state.save_plan("aurora", SavedPlan { ..plan, revision: 2 })
+  expect state.revisions_of("aurora") == Revisions { latest: 3, planned: 2 }
 }
