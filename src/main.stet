@@ -7,12 +7,15 @@
 // - A plan misses a change. `State.rules` makes each one mark the plan as stale, and plans.stet
 //   waits for a plan that covers it.
 // - A stale plan is shown as current. `State.rules` ties the count of planned changes to the plan.
-// - A pass's list changes after it has begun. replanning.stet checks each plan as it's saved.
+// - A pass's list changes after it has begun. The claims in planner.stet, and `State.rules` if it
+//   begins while a plan is being computed.
 // - A stored segment is changed or lost. `State.rules`, whichever route tries.
 // - Someone outside a mission's crew reads its rows. The claim below and those in access.stet.
 // - Someone makes a change that their role doesn't allow. `State.rules`, whichever route tries.
 
 import cores
+import error
+import net
 import settings
 import system
 import server/auth
@@ -20,7 +23,7 @@ import server/config
 import server/http
 import server/members
 import server/private_rows
-import server/saved_state
+import server/saved_state { Operator }
 import ./access
 import ./accounts
 import ./missions
@@ -38,13 +41,14 @@ claim never uses private_rows.read_as except [
   state.State.rules,
 ]
 
+const http_config = http.Config { max_body: 65_536, logged_params: ["mission", "id"] }
+
 fn add_routes(edit router: http.Router<Text>) {
   accounts.add_routes(edit router)
   missions.add_routes(edit router)
   passes.add_routes(edit router)
   segments.add_routes(edit router)
   plans.add_routes(edit router)
-  replanning.start(edit router)
   router.health("/healthz", () => true)
 }
 
@@ -57,21 +61,22 @@ fn main() {
   system.private_file_modes()  // so that this machine's other users can't read what it saves
   host = settings.host("HOST") else "127.0.0.1"
   port = settings.port("PORT") else 8080
-  http_config = http.Config { max_body: 65_536, logged_params: ["mission", "id"] }
 
   // Check the settings first, since opening the data may upgrade it, and that can't be undone.
   http_config.validate(host)
-  with saved_state.Store = database.open(store_options) {
-    cores.each(config.core_count(port), _ => {
-      http.serve(
-        host,
-        port,
-        http_config,
-        sign_in,
-        http.coded_errors,
-        add_routes,
-        store: database.upkeep(),
-      )
-    })
-  }
+  with saved_state.Store = database.open(store_options) { serve(host, port, replanning.replan) }
+}
+
+// `replan` is the job that plans a mission. Tests pass one that's slow, or that fails.
+pub fn serve(
+  host: net.Host,
+  port: net.Port,
+  replan: concurrent fn(Operator, Str) fails error.Error,
+) {
+  cores.each(config.core_count(port), _ => {
+    http.serve(host, port, http_config, sign_in, http.coded_errors, router => {
+      add_routes(edit router)
+      replanning.start(edit router, replan)
+    }, store: database.upkeep())
+  })
 }

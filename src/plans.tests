@@ -1,28 +1,12 @@
 import tasks
-import server/scenarios { Reply, TestClient, kill, move_clock, set_disk_fault, start, wait }
-import ./scenes { add_pass, add_segment, found_mission, hire, sign_up, with_server }
+import server/scenarios {
+  Reply, TestClient, checkpoint, kill, move_clock, set_disk_fault, start, wait,
+}
+import ./scenes {
+  add_pass, add_segment, add_sized, summary, found_mission, hire, sign_up, with_server,
+}
 
 with scenarios
-
-fn names_at(plan: Reply, list: Str) -> List<Text> {
-  List.filled_by(Size(plan.int_at("{list}.size")), i => plan.text_at("{list}.{i}.name"))
-}
-
-// Each pass's segments by name, and then the leftovers, as in "[a,b] [] left:c".
-fn summary(client: TestClient, mission: Str) -> Text {
-  plan = client.get("{mission}/plan")
-  var text = ""
-  for i in 0..plan.int_at("downlinks.size") {
-    text.add("[{names_at(plan, "downlinks.{i}.segments").join(",")}] ")
-  }
-
-  "{text}left:{names_at(plan, "leftovers").join(",")}"
-}
-
-// Uploads a file that's its own name, over and over.
-fn add_sized(client: TestClient, mission: Str, name: Str, priority: Int, bytes: Size) -> Reply {
-  add_segment(client, mission, name, priority, name.repeat(bytes))
-}
 
 test "the plan follows each upload, new pass and cancellation" {
   with_server(() => {

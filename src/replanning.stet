@@ -39,13 +39,15 @@ fn Missions.remove(edit self, id: Str) { _ = @ids.swap_remove(id) }
 // A task's hold on a mission, which ends even if the task is stopped, as for lack of memory.
 unique type Hold { mission: Text } cleanup InHand.remove(mission)
 
-pub fn start(edit router: http.Router<Text>) {
+pub fn start(edit router: http.Router<Text>, job: concurrent fn(Operator, Str) fails error.Error) {
+  from job
+
   database.background(edit router, operator => {
     with PlanJobs = work_queue.new(max_missions_in_line, reserve: 0), InHand = Missions {} {
       _ = tasks.all(
         () => tasks.workers(max_tasks: max_missions_in_line, next_stale_mission, look_after),
         () => tasks.each_index(worker_count, _ => {
-          work_queue.worker(PlanJobs, mission => replan(operator, mission))
+          work_queue.worker(PlanJobs, mission => job(operator, mission))
         }),
       )
     }
@@ -98,33 +100,20 @@ fn tenant_number(mission: Str) -> Int {
 
 // The job. It saves its plan even if the mission has changed meanwhile, so that a steady stream of
 // uploads can't keep every plan from being saved.
-fn replan(operator: Operator, mission: Str) {
+pub fn replan(operator: Operator, mission: Str) { save(mission, compute(operator, mission)) }
+
+fn compute(operator: Operator, mission: Str) -> SavedPlan {
   snapshot = database.state()
   now = Clock.now()
   viewer = access.viewer_for_planning(operator, mission)
-  plan = cores.compute(() => compute_plan(snapshot, viewer, mission, now))
+  cores.compute(() => compute_plan(snapshot, viewer, mission, now))
     else fail error.unavailable("planning was interrupted")
-
-  database.change(rules.no_caller(), (state, tx) => {
-    stored = state.plan_of(mission)
-    if not keeps_begun_passes(viewer.read(stored), plan, tx.now) {
-      fail error.conflict("the new plan would change a pass that has begun")
-    }
-
-    state.save_plan(mission, plan)
-  })
 }
 
-// This is false if a pass began while `plan` was being computed, and its list would now change.
-fn keeps_begun_passes(previous: SavedPlan, plan: SavedPlan, now: Moment) -> Bool {
-  var positions = Map<Text, Int>()
-  for at, downlink in previous.downlinks { positions[downlink.pass_id] = at }
-
-  plan.downlinks.all(downlink => {
-    if not downlink.window.has_begun(now) { return true }
-    at = positions.get(downlink.pass_id) else return downlink.segment_ids.is_empty()
-    downlink.segment_ids == previous.downlinks[at].segment_ids
-  })
+// If a pass has begun meanwhile and its list would change, `State.rules` refuses this, and the job
+// is tried again.
+fn save(mission: Str, plan: SavedPlan) {
+  database.change(rules.no_caller(), (state, _) => state.save_plan(mission, plan))
 }
 
 fn compute_plan(state: State, viewer: Viewer, mission: Str, now: Moment) -> SavedPlan {

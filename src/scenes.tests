@@ -5,6 +5,14 @@ import ./main
 
 pub fn with_server(scene: fn()) { scenarios.run(main.main, scene) }
 
+// Runs a scene on a server that a test has put together itself, around `main.serve`.
+pub fn with_other_server<E>(server: concurrent fn() fails E, scene: fn()) {
+  scenarios.run(() => {
+    server() catch _ { return 1 }
+    0
+  }, scene)
+}
+
 pub fn sign_up(name: Str) -> TestClient {
   as_user(name).with_login(anonymous().post("/join", "name={name}&password={name}+password", :form))
 }
@@ -52,4 +60,24 @@ pub fn add_segment(
 ) -> Reply {
   query = "name={name}&priority={priority}&recorded_at={today_at(recorded)}"
   engineer.call_with_bytes("POST", "{mission}/segments?{query}", contents)
+}
+
+fn names_at(plan: Reply, list: Str) -> List<Text> {
+  List.filled_by(Size(plan.int_at("{list}.size")), i => plan.text_at("{list}.{i}.name"))
+}
+
+// Each pass's segments by name, and then the leftovers, as in "[a,b] [] left:c".
+pub fn summary(client: TestClient, mission: Str) -> Text {
+  plan = client.get("{mission}/plan")
+  var text = ""
+  for i in 0..plan.int_at("downlinks.size") {
+    text.add("[{names_at(plan, "downlinks.{i}.segments").join(",")}] ")
+  }
+
+  "{text}left:{names_at(plan, "leftovers").join(",")}"
+}
+
+// Uploads a file that's its own name, over and over.
+pub fn add_sized(client: TestClient, mission: Str, name: Str, priority: Int, bytes: Size) -> Reply {
+  add_segment(client, mission, name, priority, name.repeat(bytes))
 }

@@ -5,6 +5,7 @@ import server/attachments
 import server/private_rows { Private }
 import server/saved_state { Tx }
 import server/store
+import ./plan_checks
 import ./window { Window }
 
 pub const max_missions_per_founder = 1_000
@@ -265,5 +266,18 @@ pub State is saved_state.Stored {
     kept_names_plan =
       tx.keeps_rule("a revision only counts as planned once its plan is saved", names_plan)
     proved require kept_names_plan
+
+    lists_are_final = plans.all_changes(before.plans, (mission, was, row) => {
+      reader = private_rows.read_as(mission)
+      previous = was?.read(reader) else return true
+      plan = row?.read(reader) else return false
+      plan_checks.keeps_begun_passes(after, mission, previous, plan, tx.now)
+    })
+
+    tx.guard_rule(
+      "a pass that has begun keeps its list",
+      lists_are_final,
+      message: "The plan would change a pass that has begun.",
+    )
   }
 }

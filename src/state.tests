@@ -16,8 +16,13 @@ fn one_mission() -> State {
 }
 
 // Returns the name of the first rule that this edit breaks, or its message if it has one.
-fn broken_rule(before: State, user_id: Str, make_edit: fn(edit State)) -> Text? {
-  var after = copy before, tx = saved_state.fake_tx(user_id, Moment.epoch())
+fn broken_rule(
+  before: State,
+  user_id: Str,
+  now: Moment = Moment.epoch(),
+  make_edit: fn(edit State),
+) -> Text? {
+  var after = copy before, tx = saved_state.fake_tx(user_id, now)
   make_edit(edit after)
   saved_state.run_rules(before, after, edit tx)
   tx.broken_rule.map(rule => "{rule.text()}")
@@ -212,4 +217,40 @@ test "a plan isn't saved for a revision that's planned already, or that doesn't 
 
   state.save_plan("aurora", SavedPlan { ..plan, revision: 2 })
   expect state.revisions_of("aurora") == Revisions { latest: 3, planned: 2 }
+}
+
+// Saves a plan that's up to date, for a mission that has the segment "first" and the pass "new".
+fn plan_one_pass(edit state: State, segment_ids: List<Text>, leftover_ids: List<Text>) {
+  unused_bits = 480 - 32 * segment_ids.size
+  downlink = SavedDownlink { pass_id: "new", window: window_of(1m), unused_bits, segment_ids }
+  revision = state.revisions_of("aurora").latest
+  state.save_plan("aurora", SavedPlan {
+    computed_at: Moment.epoch(),
+    revision,
+    downlinks: [downlink],
+    leftover_ids,
+  })
+}
+
+test "a pass that has begun keeps its list" {
+  var before = one_mission()
+  add_pass(edit before, "aurora")
+  plan_one_pass(edit before, ["first"], [])
+  add_segment(edit before, "late", "data")
+
+  starts_at = window_of(1m).starts_at
+  expect broken_rule(
+    before,
+    "",
+    starts_at - 1ms,
+    state => plan_one_pass(edit state, ["late", "first"], []),
+  ) is none
+  expect broken_rule(before, "", starts_at, state => plan_one_pass(edit state, ["first"], ["late"]))
+    is none
+  expect broken_rule(
+    before,
+    "",
+    starts_at,
+    state => plan_one_pass(edit state, ["late", "first"], []),
+  ) == "The plan would change a pass that has begun."
 }
