@@ -1,3 +1,5 @@
+import sim
+import system
 import server/saved_state
 import server/scenarios { checkpoint, move_clock, wait }
 import ./main
@@ -52,5 +54,104 @@ test "a change that's made while a plan is being computed isn't taken to be cove
     wait(1s)
     expect lead.delete("{mission}/passes/{pass}").status() == 204
     expect summary(lead, mission) == "left:b,a"
+  })
+}
+
+fn server_that_logs_tenants() {
+  with saved_state.Store = database.open(store_options) {
+    main.serve("127.0.0.1", scenarios.port, (operator, mission) => {
+      Log.line("job for {mission} has tenant {runtime.tenant()}")
+      replan(operator, mission)
+    })
+  }
+}
+
+test "each mission's jobs run under a tenant of its own" {
+  with_other_server(server_that_logs_tenants, () => {
+    lead = sign_up("ann")
+    missions = List.filled_by(3, _ => found_mission(lead))
+    since = checkpoint()
+    for name in ["a", "b"] {
+      _ = tasks.map(missions, mission => add_sized(lead, mission, name, priority: 1, bytes: 1))
+      wait(1s)
+    }
+
+    tenants = missions.map(mission => {
+      jobs = since.log_lines().filter(
+        line => line.contains("job for") and line.contains(mission.trim_prefix("/missions/"))
+      )
+      expect jobs.size == 2 and jobs[0] == jobs[1]
+      jobs[0].cut_last(' ').1?.to_int() else panic("the line ends with a number")
+    })
+
+    // The queue takes 0 for no tenant.
+    expect Set.of(tenants).size == 3 and not tenants.has(0)
+  })
+}
+
+// Counts the jobs that have been started.
+shared port Attempts = Counter { next }
+
+type Counter { count: Int = 0 }
+
+fn Counter.next(edit self) -> Int {
+  @count += 1
+  @count
+}
+
+fn server_whose_first_job_panics() {
+  with saved_state.Store = database.open(store_options), Attempts = Counter {} {
+    main.serve("127.0.0.1", scenarios.port, (operator, mission) => {
+      if Attempts.next() == 1 { panic("the job is stopped") }
+      replan(operator, mission)
+    })
+  }
+}
+
+test "a job that's stopped is tried again" {
+  sim.allow_panics(1)
+  with_other_server(server_whose_first_job_panics, () => {
+    lead = sign_up("ann")
+    mission = found_mission(lead)
+    since = checkpoint()
+    _ = add_sized(lead, mission, "a", priority: 1, bytes: 1)
+    expect summary(lead.with_timeout(3s), mission) == "left:a"
+    expect since.was_logged("planning will be tried again")
+  })
+}
+
+// Stops the task that looks after a mission, as it reports a failed job.
+type StopAtRetry {}
+
+StopAtRetry is Log {
+  fn record(self, record: system.LogRecord) {
+    if not record.message.contains("planning will be tried again") { return Log.record(record) }
+    Log.line("the task is stopped")
+    panic("the task is stopped")
+  }
+
+  forward line, is_enabled
+}
+
+fn server_whose_first_task_is_stopped() {
+  with Log = StopAtRetry {},
+      saved_state.Store = database.open(store_options),
+      Attempts = Counter {} {
+    main.serve("127.0.0.1", scenarios.port, (operator, mission) => {
+      if Attempts.next() == 1 { fail error.unavailable("the job failed") }
+      replan(operator, mission)
+    })
+  }
+}
+
+test "a mission is planned again after its task is stopped, though nothing more is saved" {
+  sim.allow_panics(1)
+  with_other_server(server_whose_first_task_is_stopped, () => {
+    lead = sign_up("ann")
+    mission = found_mission(lead)
+    since = checkpoint()
+    _ = add_sized(lead, mission, "a", priority: 1, bytes: 1)
+    expect summary(lead, mission) == "left:a"
+    expect since.was_logged("the task is stopped")
   })
 }

@@ -1,7 +1,12 @@
 import codec
 import sha256
+import tasks
+import server/saved_state
 import server/scenarios { power_loss, start }
-import ./scenes { add_segment, found_mission, hire, sign_up, with_server }
+import ./main as real
+import ./replanning
+import ./scenes { add_segment, add_sized, found_mission, hire, sign_up, summary, with_server }
+import ./state { store_options }
 
 with scenarios
 
@@ -51,5 +56,50 @@ test "a segment's name is only a label, even if it looks like a path" {
     expect made.text_at("name") == `../../"é`
     file = lead.get("{mission}/segments/{made.text_at("id")}/file")
     expect file.body == "x" and not file.header("content-disposition").contains("/")
+  })
+}
+
+// 4 TiB is too much to upload in a test, so this is the real server with a quota of 100 bytes.
+// It has to be called `main`, or a restart would keep some of the library's state.
+fn main() {
+  var options = copy store_options
+  options.files.max_bytes_per_owner = 100
+  with saved_state.Store = database.open(options) {
+    real.serve("127.0.0.1", scenarios.port, replanning.replan)
+  }
+}
+
+expect store_options.files.max_bytes_per_owner == 4 * 1024 * 1024 * 1024 * 1024
+
+test "a mission's crew share one quota of bytes, which lasts through a restart" {
+  scenarios.run(main, () => {
+    lead = sign_up("ann")
+    (mission, other_mission) = (found_mission(lead), found_mission(lead))
+    engineer = hire(lead, mission, "bo", "engineer")
+    expect add_sized(lead, mission, "a", priority: 1, bytes: 60).status() == 201
+
+    power_loss()
+    start([])
+    refused = add_sized(engineer, mission, "b", priority: 1, bytes: 41)
+    expect refused.status() == 403 and refused.text_at("error") == "over_quota"
+    expect add_sized(engineer, mission, "c", priority: 1, bytes: 40).status() == 201
+    expect add_sized(lead, mission, "d", priority: 1, bytes: 1).status() == 403
+    expect summary(lead, mission) == "left:a,c"
+
+    expect add_sized(lead, other_mission, "e", priority: 1, bytes: 100).status() == 201
+  })
+}
+
+test "of two uploads at once that only fit the quota alone, one is refused" {
+  scenarios.run(main, () => {
+    lead = sign_up("ann")
+    mission = found_mission(lead)
+    _ = add_sized(lead, mission, "a", priority: 2, bytes: 60)
+    statuses = simulate(only: [], () => {
+      tasks.map_index(2, _ => add_sized(lead, mission, "b", priority: 1, bytes: 30).status())
+    })
+
+    expect statuses.sorted() == [201, 403]
+    expect summary(lead, mission) == "left:a,b"
   })
 }
