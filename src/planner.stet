@@ -165,7 +165,9 @@ fn Segment.bits(self) -> Int { @size_bytes * 8 }
 
 // ## The terms that the claims use
 
-spec fn total_bits(segments: [Segment]) -> Int { segments.sum(segment => 8 * segment.size_bytes) }
+pub spec fn total_bits(segments: [Segment]) -> Int {
+  segments.sum(segment => 8 * segment.size_bytes)
+}
 
 spec fn could_join(segment: Segment, pass: Pass, now: Moment) -> Bool {
   is_upcoming = now < pass.window.starts_at
@@ -174,7 +176,7 @@ spec fn could_join(segment: Segment, pass: Pass, now: Moment) -> Bool {
 }
 
 // How many times the plan lists this segment, in its passes and its leftovers together.
-spec fn Plan.count(self, segment: Segment) -> Int {
+pub spec fn Plan.count(self, segment: Segment) -> Int {
   @downlinks.sum(downlink => downlink.segments.count(listed => listed == segment))
     + @leftovers.count(listed => listed == segment)
 }

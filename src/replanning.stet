@@ -9,9 +9,9 @@ import server/http
 import server/rules
 import server/saved_state { Operator }
 import server/work_queue
-import ./access { Viewer }
-import ./planner
-import ./state { database, Revisions, SavedDownlink, SavedPlan, Segment, State }
+import ./access
+import ./state { database, SavedPlan, State }
+import ./stored_plan
 
 const worker_count = 4
 const max_missions_in_line = 1_000
@@ -106,7 +106,7 @@ fn compute(operator: Operator, mission: Str) -> SavedPlan {
   snapshot = database.state()
   now = Clock.now()
   viewer = access.viewer_for_planning(operator, mission)
-  cores.compute(() => compute_plan(snapshot, viewer, mission, now))
+  cores.compute(() => stored_plan.compute_plan(snapshot, viewer, mission, now))
     else fail error.unavailable("planning was interrupted")
 }
 
@@ -114,39 +114,4 @@ fn compute(operator: Operator, mission: Str) -> SavedPlan {
 // is tried again.
 fn save(mission: Str, plan: SavedPlan) {
   database.change(rules.no_caller(), (state, _) => state.save_plan(mission, plan))
-}
-
-fn compute_plan(state: State, viewer: Viewer, mission: Str, now: Moment) -> SavedPlan {
-  previous = state.plan_of(mission)
-  var pass_of_segment = Map<Text, Text>()
-  for downlink in viewer.read(previous).downlinks {
-    for id in downlink.segment_ids { pass_of_segment[id] = downlink.pass_id }
-  }
-
-  segments = state.segments.all().under(mission).map(row => {
-    stored = row.value()
-    Segment { priority, recorded_at, file, .. } = viewer.read(stored)
-    (_, id) = row.key()
-    planned_pass_id = pass_of_segment.get(id)
-    planner.Segment { id, size_bytes: file.blob.size, priority, recorded_at, planned_pass_id }
-  })
-
-  passes = state.passes.all().under(mission).map(row => {
-    planner.Pass { id: row.key().1, window: viewer.read(row.value()) }
-  })
-
-  plan = planner.make_plan(segments, passes, now)
-  downlinks = plan.downlinks.map(downlink => SavedDownlink {
-    pass_id: downlink.pass.id,
-    window: downlink.pass.window,
-    unused_bits: downlink.unused_bits,
-    segment_ids: downlink.segments.map(segment => segment.id),
-  })
-
-  SavedPlan {
-    computed_at: now,
-    revision: state.revisions_of(mission).latest,
-    downlinks,
-    leftover_ids: plan.leftovers.map(segment => segment.id),
-  }
 }

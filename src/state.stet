@@ -281,3 +281,26 @@ pub State is saved_state.Stored {
     )
   }
 }
+
+// ## The terms that claims use
+
+pub spec fn State.segment(self, mission: Str, id: Str) -> Segment? {
+  stored = try @segments.row((mission, id))
+  stored.read(private_rows.read_as(stored.owner))
+}
+
+pub spec fn State.pass(self, mission: Str, id: Str) -> Window? {
+  stored = try @passes.row((mission, id))
+  stored.read(private_rows.read_as(stored.owner))
+}
+
+// The size of a stored segment's file.
+pub spec fn State.bits_of(self, mission: Str, id: Str) -> Int {
+  8 * (@segment(mission, id)?.file.blob.size else 0)
+}
+
+// How many times the plan lists this segment, in its passes and its leftovers together.
+pub spec fn SavedPlan.count(self, id: Str) -> Int {
+  @downlinks.sum(downlink => downlink.segment_ids.count(listed => listed == id))
+    + @leftover_ids.count(listed => listed == id)
+}

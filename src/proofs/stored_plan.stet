@@ -1,0 +1,88 @@
+// The lemmas that go from a plan of whole segments and passes to one of ids.
+part of stored_plan
+
+spec fn lists_each_as_given(plan: planner.Plan, segments: [planner.Segment]) -> Bool {
+  every segment: planner.Segment {
+    plan.count(segment) == segments.count(given => given == segment)
+  }
+}
+
+proof fn lists_only_what_was_given(plan: planner.Plan, segments: [planner.Segment]) {
+  require lists_each_as_given(plan, segments)
+  claim every left in plan.leftovers { segments.has(left) }
+  claim every downlink in plan.downlinks {
+    every sent in downlink.segments { segments.has(sent) }
+  }
+
+  prove every left in plan.leftovers { segments.has(left) } by { prove plan.count(left) > 0 }
+  prove every downlink in plan.downlinks {
+    every sent in downlink.segments { segments.has(sent) }
+  } by {
+    prove downlink.segments.count(listed => listed == sent) > 0
+    prove plan.count(sent) > 0
+  }
+}
+
+proof fn counts_by_id(saved: SavedPlan, plan: planner.Plan, segments: [planner.Segment], id: Text) {
+  require is_same_plan(saved, plan), lists_each_as_given(plan, segments)
+  require segments.all_distinct(segment => segment.id)
+  claim saved.count(id) == if segments.any(segment => segment.id == id) { 1 } else { 0 }
+
+  lists_only_what_was_given(plan, segments)
+  if segments.first_where(segment => segment.id == id) is some(found) {
+    prove every segment in segments { (segment.id == id) == (segment == found) }
+    prove segments.count(given => given == found) == 1
+    prove every at, downlink in plan.downlinks {
+      saved.downlinks[at].segment_ids.count(listed => listed == id)
+        == downlink.segments.count(listed => listed == found)
+    } by {
+      counts_agree(downlink.segments, found)
+    }
+
+    counts_agree(plan.leftovers, found)
+    sums_agree(
+      saved.downlinks,
+      plan.downlinks,
+      downlink => downlink.segment_ids.count(listed => listed == id),
+      downlink => downlink.segments.count(listed => listed == found),
+    )
+    prove saved.count(id) == plan.count(found)
+  } else {
+    prove every downlink in saved.downlinks { not downlink.segment_ids.has(id) }
+    prove every downlink in saved.downlinks {
+      downlink.segment_ids.count(listed => listed == id) == 0
+    }
+
+    prove not saved.leftover_ids.has(id)
+  }
+}
+
+proof fn counts_agree(list: [planner.Segment], found: planner.Segment) {
+  require every segment in list { (segment.id == found.id) == (segment == found) }
+  claim list.map(segment => segment.id).count(listed => listed == found.id)
+    == list.count(listed => listed == found)
+}
+
+proof fn sums_agree<A: Exact, B: Exact>(a: [A], b: [B], f: fn(A) -> Int, g: fn(B) -> Int) {
+  require a.size == b.size, every i in 0..a.size { f(a[i]) == g(b[i]) }
+  claim a.sum(f) == b.sum(g)
+}
+
+proof fn pass_counts_by_id(saved: SavedPlan, plan: planner.Plan, passes: [planner.Pass], id: Text) {
+  require is_same_plan(saved, plan), passes.all_distinct(pass => pass.id)
+  require is_permutation(plan.downlinks.map(downlink => downlink.pass), passes)
+  claim saved.downlinks.count(downlink => downlink.pass_id == id)
+    == if passes.any(pass => pass.id == id) { 1 } else { 0 }
+
+  in_order = plan.downlinks.map(downlink => downlink.pass)
+  prove saved.downlinks.map(downlink => downlink.pass_id) == in_order.map(pass => pass.id)
+  prove saved.downlinks.count(downlink => downlink.pass_id == id)
+    == in_order.count(pass => pass.id == id)
+  prove in_order.count(pass => pass.id == id) == passes.count(pass => pass.id == id)
+}
+
+proof fn bits_by_id(state: State, mission: Str, list: [planner.Segment]) {
+  require every segment in list { state.bits_of(mission, segment.id) == 8 * segment.size_bytes }
+  claim list.map(segment => segment.id).sum(id => state.bits_of(mission, id))
+    == planner.total_bits(list)
+}

@@ -1,0 +1,158 @@
+// Plans a mission from its stored rows. The claims here carry the planner's over to the plan that's
+// saved, which names its segments and passes by id.
+part proofs/stored_plan
+
+import ./access { Viewer }
+import ./planner
+import ./state { SavedDownlink, SavedPlan, Segment, State }
+
+pub fn compute_plan(state: State, viewer: Viewer, mission: Str, now: Moment) -> SavedPlan {
+  claim result.revision == state.revisions_of(mission).latest
+
+  // Each stored segment is listed once, and nothing else is.
+  claim every id: Text {
+    result.count(id) == if state.segment(mission, id) is none { 0 } else { 1 }
+  }
+
+  // So is each stored pass, with its own window.
+  claim every id: Text {
+    result.downlinks.count(downlink => downlink.pass_id == id)
+      == if state.pass(mission, id) is none { 0 } else { 1 }
+  }
+
+  claim every downlink in result.downlinks {
+    state.pass(mission, downlink.pass_id) == downlink.window
+  }
+
+  // A pass's stored files fit in it, and `unused_bits` is what they leave.
+  claim every downlink in result.downlinks {
+    downlink.unused_bits >= 0
+      and downlink.unused_bits
+        == downlink.window.capacity_bits()
+          - downlink.segment_ids.sum(id => state.bits_of(mission, id))
+  }
+
+  // No leftover would fit in an upcoming pass that starts once it's been recorded.
+  claim every id in result.leftover_ids {
+    every downlink in result.downlinks {
+      if state.segment(mission, id) is some(left)
+          and now < downlink.window.starts_at
+          and left.recorded_at <= downlink.window.starts_at {
+        state.bits_of(mission, id) > downlink.unused_bits
+      }
+    }
+  }
+
+  segments = stored_segments(state, viewer, mission)
+  passes = stored_passes(state, viewer, mission)
+  plan = planner.make_plan(segments, passes, now)
+  saved = by_id(plan, now, state.revisions_of(mission).latest)
+
+  proof lists_only_what_was_given(plan, segments)
+  prove every id: Text {
+    saved.count(id) == if segments.any(segment => segment.id == id) { 1 } else { 0 }
+  } by {
+    counts_by_id(saved, plan, segments, id)
+  }
+
+  prove every id: Text {
+    saved.downlinks.count(downlink => downlink.pass_id == id)
+      == if passes.any(pass => pass.id == id) { 1 } else { 0 }
+  } by {
+    pass_counts_by_id(saved, plan, passes, id)
+  }
+
+  prove every at, downlink in plan.downlinks {
+    saved.downlinks[at].segment_ids.sum(id => state.bits_of(mission, id))
+      == planner.total_bits(downlink.segments)
+  } by {
+    bits_by_id(state, mission, downlink.segments)
+  }
+
+  prove every at, left in plan.leftovers {
+    segments.has(left)
+      and saved.leftover_ids[at] == left.id
+      and state.bits_of(mission, left.id) == 8 * left.size_bytes
+  }
+
+  saved
+}
+
+fn stored_segments(state: State, viewer: Viewer, mission: Str) -> List<planner.Segment> {
+  claim result.all_distinct(segment => segment.id)
+  claim every id: Text {
+    if state.segment(mission, id) is not none { result.any(segment => segment.id == id) }
+  }
+
+  claim every segment in result {
+    state.segment(mission, segment.id) is some(stored)
+      and segment.size_bytes == stored.file.blob.size
+      and segment.priority == stored.priority
+      and segment.recorded_at == stored.recorded_at
+  }
+
+  previous = state.plan_of(mission)
+  planned = pass_of_each_segment(viewer.read(previous))
+  state.segments.all().under(mission).to_list().map((((_, id), stored)) => {
+    Segment { priority, recorded_at, file, .. } = viewer.read(stored)
+    planned_pass_id = planned.get(id)
+    planner.Segment { id, size_bytes: file.blob.size, priority, recorded_at, planned_pass_id }
+  })
+}
+
+fn pass_of_each_segment(plan: SavedPlan) -> Map<Text, Text> {
+  claim every id, pass_id in result {
+    plan.downlinks.any(downlink => downlink.pass_id == pass_id and downlink.segment_ids.has(id))
+  }
+
+  claim every downlink in plan.downlinks {
+    every id in downlink.segment_ids { result.has(id) }
+  }
+
+  var passes = Map<Text, Text>()
+  for downlink in plan.downlinks {
+    for id in downlink.segment_ids { passes[id] = downlink.pass_id }
+  }
+
+  passes
+}
+
+fn stored_passes(state: State, viewer: Viewer, mission: Str) -> List<planner.Pass> {
+  claim result.all_distinct(pass => pass.id)
+  claim every id: Text {
+    if state.pass(mission, id) is not none { result.any(pass => pass.id == id) }
+  }
+
+  claim every pass in result { state.pass(mission, pass.id) == pass.window }
+
+  state.passes.all()
+    .under(mission)
+    .to_list()
+    .map((((_, id), stored)) => planner.Pass { id, window: viewer.read(stored) })
+}
+
+fn by_id(plan: planner.Plan, now: Moment, revision: Int) -> SavedPlan {
+  claim result.revision == revision
+  claim is_same_plan(result, plan)
+
+  downlinks = plan.downlinks.map(downlink => SavedDownlink {
+    pass_id: downlink.pass.id,
+    window: downlink.pass.window,
+    unused_bits: downlink.unused_bits,
+    segment_ids: downlink.segments.map(segment => segment.id),
+  })
+
+  leftover_ids = plan.leftovers.map(segment => segment.id)
+  SavedPlan { computed_at: now, revision, downlinks, leftover_ids }
+}
+
+spec fn is_same_plan(saved: SavedPlan, plan: planner.Plan) -> Bool {
+  saved.leftover_ids == plan.leftovers.map(segment => segment.id)
+    and saved.downlinks.size == plan.downlinks.size
+    and every at, downlink in plan.downlinks {
+      saved.downlinks[at].pass_id == downlink.pass.id
+        and saved.downlinks[at].window == downlink.pass.window
+        and saved.downlinks[at].unused_bits == downlink.unused_bits
+        and saved.downlinks[at].segment_ids == downlink.segments.map(segment => segment.id)
+    }
+}
