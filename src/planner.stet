@@ -199,7 +199,7 @@ spec fn ranks_with_or_above(a: Segment, b: Segment) -> Bool {
   a.id <= b.id
 }
 
-spec fn is_by_rank(segments: [Segment]) -> Bool {
+pub spec fn is_by_rank(segments: [Segment]) -> Bool {
   every j in 0..segments.size {
     every i in 0..j { ranks_with_or_above(segments[i], segments[j]) }
   }
@@ -234,12 +234,12 @@ spec fn Plan.skips_only_full_passes(self, now: Moment) -> Bool {
 }
 
 // The segments that the previous plan had in this pass.
-spec fn planned_for(pass: Pass, segments: [Segment]) -> [Segment] {
+pub spec fn planned_for(pass: Pass, segments: [Segment]) -> [Segment] {
   segments.filter(segment => segment.planned_pass_id == pass.id)
 }
 
 // Whether the pass has begun, with a list that was a valid one.
-spec fn is_final(pass: Pass, segments: [Segment], now: Moment) -> Bool {
+pub spec fn is_final(pass: Pass, segments: [Segment], now: Moment) -> Bool {
   pass.window.starts_at <= now
     and total_bits(planned_for(pass, segments)) <= pass.window.capacity_bits()
     and every segment in planned_for(pass, segments) {

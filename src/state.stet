@@ -294,6 +294,11 @@ pub spec fn State.pass(self, mission: Str, id: Str) -> Window? {
   stored.read(private_rows.read_as(stored.owner))
 }
 
+pub spec fn State.plan(self, mission: Str) -> SavedPlan? {
+  stored = try @plans.row(mission)
+  stored.read(private_rows.read_as(stored.owner))
+}
+
 // The size of a stored segment's file.
 pub spec fn State.bits_of(self, mission: Str, id: Str) -> Int {
   8 * (@segment(mission, id)?.file.blob.size else 0)

@@ -9,6 +9,16 @@ import ./state { SavedDownlink, SavedPlan, Segment, State }
 pub fn compute_plan(state: State, viewer: Viewer, mission: Str, now: Moment) -> SavedPlan {
   claim result.revision == state.revisions_of(mission).latest
 
+  // It's the planner's plan for the stored rows, so all of the planner's claims are true of it.
+  claim is_same_plan(
+    result,
+    planner.make_plan(
+      stored_segments(state, viewer, mission),
+      stored_passes(state, viewer, mission),
+      now,
+    ),
+  )
+
   // Each stored segment is listed once, and nothing else is.
   claim every id: Text {
     result.count(id) == if state.segment(mission, id) is none { 0 } else { 1 }
@@ -39,6 +49,23 @@ pub fn compute_plan(state: State, viewer: Viewer, mission: Str, now: Moment) -> 
           and now < downlink.window.starts_at
           and left.recorded_at <= downlink.window.starts_at {
         state.bits_of(mission, id) > downlink.unused_bits
+      }
+    }
+  }
+
+  // Each pass's list is in order, and was recorded in time.
+  claim every downlink in result.downlinks { is_valid_list(state, mission, downlink) }
+
+  // A pass that has begun keeps its list, if the previous plan kept the rules above.
+  claim if state.plan(mission) is some(previous) and has_no_repeats(previous) {
+    every was in previous.downlinks {
+      every downlink in result.downlinks {
+        if downlink.pass_id == was.pass_id
+            and downlink.window == was.window
+            and was.window.starts_at <= now
+            and is_valid_list(state, mission, was) {
+          downlink.segment_ids == was.segment_ids
+        }
       }
     }
   }
@@ -75,21 +102,35 @@ pub fn compute_plan(state: State, viewer: Viewer, mission: Str, now: Moment) -> 
       and state.bits_of(mission, left.id) == 8 * left.size_bytes
   }
 
+  prove every at, downlink in plan.downlinks {
+    is_valid_list(state, mission, saved.downlinks[at])
+  } by {
+    list_has_no_repeats(saved, at)
+    list_is_valid(state, mission, downlink.segments, saved.downlinks[at])
+  }
+
+  spec previous = state.plan(mission) else saved
+  prove every was in previous.downlinks {
+    every at, downlink in plan.downlinks {
+      if has_no_repeats(previous)
+          and downlink.pass.id == was.pass_id
+          and downlink.pass.window == was.window
+          and was.window.starts_at <= now
+          and is_valid_list(state, mission, was) {
+        saved.downlinks[at].segment_ids == was.segment_ids
+      }
+    }
+  } by {
+    planned_ids_match(state, mission, segments, previous, was, downlink.pass)
+    list_is_kept(state, mission, segments, was, downlink, saved.downlinks[at], now)
+  }
+
   saved
 }
 
 fn stored_segments(state: State, viewer: Viewer, mission: Str) -> List<planner.Segment> {
-  claim result.all_distinct(segment => segment.id)
-  claim every id: Text {
-    if state.segment(mission, id) is not none { result.any(segment => segment.id == id) }
-  }
-
-  claim every segment in result {
-    state.segment(mission, segment.id) is some(stored)
-      and segment.size_bytes == stored.file.blob.size
-      and segment.priority == stored.priority
-      and segment.recorded_at == stored.recorded_at
-  }
+  claim are_stored_segments(result, state, mission)
+  claim state.plan(mission) is some(plan) and have_passes_from(result, plan)
 
   previous = state.plan_of(mission)
   planned = pass_of_each_segment(viewer.read(previous))
@@ -146,6 +187,8 @@ fn by_id(plan: planner.Plan, now: Moment, revision: Int) -> SavedPlan {
   SavedPlan { computed_at: now, revision, downlinks, leftover_ids }
 }
 
+// ## The terms that the claims use
+
 spec fn is_same_plan(saved: SavedPlan, plan: planner.Plan) -> Bool {
   saved.leftover_ids == plan.leftovers.map(segment => segment.id)
     and saved.downlinks.size == plan.downlinks.size
@@ -155,4 +198,56 @@ spec fn is_same_plan(saved: SavedPlan, plan: planner.Plan) -> Bool {
         and saved.downlinks[at].unused_bits == downlink.unused_bits
         and saved.downlinks[at].segment_ids == downlink.segments.map(segment => segment.id)
     }
+}
+
+spec fn is_stored(segment: planner.Segment, state: State, mission: Str) -> Bool {
+  state.segment(mission, segment.id) is some(stored)
+    and segment.size_bytes == stored.file.blob.size
+    and segment.priority == stored.priority
+    and segment.recorded_at == stored.recorded_at
+}
+
+spec fn are_stored_segments(segments: [planner.Segment], state: State, mission: Str) -> Bool {
+  segments.all_distinct(segment => segment.id)
+    and (every segment in segments { is_stored(segment, state, mission) })
+    and every id: Text {
+      if state.segment(mission, id) is not none { segments.any(segment => segment.id == id) }
+    }
+}
+
+// Whether each segment names the pass that it has in `plan`, if any.
+spec fn have_passes_from(segments: [planner.Segment], plan: SavedPlan) -> Bool {
+  every segment in segments {
+    if segment.planned_pass_id is some(pass_id) {
+      plan.downlinks.any(
+        downlink => downlink.pass_id == pass_id and downlink.segment_ids.has(segment.id)
+      )
+    } else {
+      every downlink in plan.downlinks { not downlink.segment_ids.has(segment.id) }
+    }
+  }
+}
+
+// The higher priority goes first, then the older recording, and then the earlier upload.
+spec fn ranks_above(state: State, mission: Str, a_id: Text, b_id: Text) -> Bool {
+  a = state.segment(mission, a_id) else return false
+  b = state.segment(mission, b_id) else return false
+  if a.priority != b.priority { return a.priority > b.priority }
+  if a.recorded_at != b.recorded_at { return a.recorded_at < b.recorded_at }
+  a_id < b_id
+}
+
+// Whether a pass's segments are stored, were recorded by its start, fit in it and are in order.
+spec fn is_valid_list(state: State, mission: Str, downlink: SavedDownlink) -> Bool {
+  ids = downlink.segment_ids
+  ids.sum(id => state.bits_of(mission, id)) <= downlink.window.capacity_bits()
+    and ids.strictly_sorted((a, b) => ranks_above(state, mission, a, b))
+    and every id in ids {
+      state.segment(mission, id) is some(sent) and sent.recorded_at <= downlink.window.starts_at
+    }
+}
+
+spec fn has_no_repeats(plan: SavedPlan) -> Bool {
+  plan.downlinks.all_distinct(downlink => downlink.pass_id)
+    and every id: Text { plan.count(id) <= 1 }
 }

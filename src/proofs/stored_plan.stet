@@ -86,3 +86,99 @@ proof fn bits_by_id(state: State, mission: Str, list: [planner.Segment]) {
   claim list.map(segment => segment.id).sum(id => state.bits_of(mission, id))
     == planner.total_bits(list)
 }
+
+proof fn list_has_no_repeats(plan: SavedPlan, at: Int) {
+  require 0 <= at < plan.downlinks.size, every id: Text { plan.count(id) <= 1 }
+  claim plan.downlinks[at].segment_ids.all_distinct(id => id)
+
+  ids = plan.downlinks[at].segment_ids
+  prove every id in ids { ids.count(listed => listed == id) <= 1 } by { prove plan.count(id) <= 1 }
+}
+
+proof fn list_is_valid(state: State, mission: Str, list: [planner.Segment], saved: SavedDownlink) {
+  require saved.segment_ids == list.map(segment => segment.id),
+    saved.segment_ids.all_distinct(id => id)
+  require planner.is_by_rank(list), planner.total_bits(list) <= saved.window.capacity_bits()
+  require every segment in list {
+    is_stored(segment, state, mission) and segment.recorded_at <= saved.window.starts_at
+  }
+
+  claim is_valid_list(state, mission, saved)
+
+  bits_by_id(state, mission, list)
+}
+
+proof fn planned_ids_match(
+  state: State,
+  mission: Str,
+  segments: [planner.Segment],
+  previous: SavedPlan,
+  was: SavedDownlink,
+  pass: planner.Pass,
+) {
+  require are_stored_segments(segments, state, mission), have_passes_from(segments, previous)
+  require has_no_repeats(previous), previous.downlinks.has(was), was.pass_id == pass.id
+  claim every segment in segments {
+    (segment.planned_pass_id == pass.id) == was.segment_ids.has(segment.id)
+  }
+
+  prove every segment in segments {
+    every other in previous.downlinks {
+      if other.segment_ids.has(segment.id) and was.segment_ids.has(segment.id) {
+        other.pass_id == was.pass_id
+      }
+    }
+  } by {
+    prove previous.count(segment.id) <= 1
+    prove other.segment_ids.count(listed => listed == segment.id) > 0
+    prove was.segment_ids.count(listed => listed == segment.id) > 0
+  }
+}
+
+proof fn list_is_kept(
+  state: State,
+  mission: Str,
+  segments: [planner.Segment],
+  was: SavedDownlink,
+  downlink: planner.Downlink,
+  saved: SavedDownlink,
+  now: Moment,
+) {
+  require are_stored_segments(segments, state, mission)
+  require is_valid_list(state, mission, was), is_valid_list(state, mission, saved)
+  require was.window == downlink.pass.window, was.window.starts_at <= now
+  require saved.segment_ids == downlink.segments.map(segment => segment.id)
+  require every segment in segments {
+    (segment.planned_pass_id == downlink.pass.id) == was.segment_ids.has(segment.id)
+  }
+
+  require if planner.is_final(downlink.pass, segments, now) {
+    is_permutation(downlink.segments, planner.planned_for(downlink.pass, segments))
+  }
+
+  claim saved.segment_ids == was.segment_ids
+
+  planned = planner.planned_for(downlink.pass, segments)
+  ids = planned.map(segment => segment.id)
+  prove planned.all_distinct(segment => segment.id)
+  prove ids.all_distinct(id => id)
+  prove was.segment_ids.all_distinct(id => id)
+  prove every id in ids { was.segment_ids.has(id) }
+  prove every id in was.segment_ids { ids.has(id) }
+  same_members(ids, was.segment_ids)
+  bits_by_id(state, mission, planned)
+  prove planner.is_final(downlink.pass, segments, now)
+  permutation_map(downlink.segments, planned, segment => segment.id)
+  prove is_permutation(saved.segment_ids, was.segment_ids)
+  same_members_sorted(
+    saved.segment_ids,
+    was.segment_ids,
+    (a, b) => ranks_above(state, mission, a, b),
+  )
+}
+
+proof fn same_members(a: [Text], b: [Text]) {
+  require a.all_distinct(id => id), b.all_distinct(id => id)
+  require (every id in a { b.has(id) }), every id in b { a.has(id) }
+  claim is_permutation(a, b)
+}
