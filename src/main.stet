@@ -41,6 +41,9 @@ claim never uses private_rows.read_as except [
   state.State.rules,
 ]
 
+// Only the planning job saves a computed plan.
+claim never uses state.State.save_plan except [replanning.replan]
+
 const http_config = http.Config { max_body: 65_536, logged_params: ["mission", "id"] }
 
 fn add_routes(edit router: http.Router<Text>) {

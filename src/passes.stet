@@ -37,6 +37,15 @@ pub fn PassView.new(id: Str, window: Window) -> PassView {
   }
 }
 
+pub spec fn PassView.shows(self, id: Text, window: Window) -> Bool {
+  @id == id
+    and @starts_at == window.starts_at
+    and @ends_at == window.ends_at
+    and @setup_seconds == window.setup
+    and @bits_per_second == window.bits_per_second
+    and @capacity_bits == window.capacity_bits()
+}
+
 type SetupSeconds = time.Seconds where it >= 0s, "can't be negative"
 
 data NewPass is Json {

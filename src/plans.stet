@@ -28,10 +28,13 @@ data PlanView is Json {
 // A stale plan may miss a segment or use a canceled pass, so this waits for one that covers every
 // change made before the request.
 fn show(caller: SignedIn<Text>, request: Request, mission: Str) -> Response {
-  wanted = database.read(request, state => {
-    _ = access.viewer_for(state, caller, mission)
-    state.revisions_of(mission).latest
-  })
+  claim before view_plan(_, _, shown) {
+    shown == mission and any latest_revision(_, _, asked) returned revision {
+      asked == mission and wait_for_plan(mission, revision) returned true
+    }
+  }
+
+  wanted = database.read(request, state => latest_revision(state, caller, mission))
 
   if not tasks.limit_waits(max_wait, () => wait_for_plan(mission, wanted)) {
     return http.json(202, `{"status":"planning"}`).header("retry-after", "1")
@@ -42,17 +45,44 @@ fn show(caller: SignedIn<Text>, request: Request, mission: Str) -> Response {
   })
 }
 
+fn latest_revision(state: State, caller: SignedIn<Text>, mission: Str) -> Int {
+  claim if succeeds { state.revisions.row(mission)?.latest == result }
+
+  _ = access.viewer_for(state, caller, mission)
+  state.revisions_of(mission).latest
+}
+
 // Returns false if the wait was cut short.
 fn wait_for_plan(mission: Str, revision: Int) -> Bool {
-  while database.state().revisions_of(mission).planned < revision {
-    news = database.watch(state => state.revisions_of(mission).planned >= revision)
+  claim if succeeds and result { is_planned(_, mission, revision) returned true }
+
+  while not is_planned(database.state(), mission, revision) {
+    news = database.watch(state => is_planned(state, mission, revision))
     if not news.key.wait_until(() => news.is_due()) { return false }
   }
 
   true
 }
 
+fn is_planned(state: State, mission: Str, revision: Int) -> Bool {
+  claim state.revisions.row(mission) is some(revisions)
+    and result == (revisions.planned >= revision)
+
+  state.revisions_of(mission).planned >= revision
+}
+
 fn view_plan(state: State, viewer: Viewer, mission: Str) -> PlanView {
+  // It has the saved plan's passes and lists, in their order, with nothing added or left out.
+  claim state.plan(mission) is some(saved)
+    and shows_segments(result.leftovers, state, mission, saved.leftover_ids)
+    and result.downlinks.size == saved.downlinks.size
+    and every at, downlink in saved.downlinks {
+      shown = result.downlinks[at]
+      shown.pass.shows(downlink.pass_id, downlink.window)
+        and shown.unused_bits == downlink.unused_bits
+        and shows_segments(shown.segments, state, mission, downlink.segment_ids)
+    }
+
   stored = state.plan_of(mission)
   plan = viewer.read(stored)
   downlinks = plan.downlinks.map(downlink => DownlinkView {
@@ -66,8 +96,16 @@ fn view_plan(state: State, viewer: Viewer, mission: Str) -> PlanView {
 }
 
 fn view_segments(state: State, viewer: Viewer, mission: Str, ids: [Text]) -> List<SegmentView> {
+  claim shows_segments(result, state, mission, ids)
+
   ids.map(id => {
     stored = state.segments.get((mission, id)) else panic("a segment is never removed")
     SegmentView(id, viewer.read(stored))
   })
+}
+
+spec fn shows_segments(shown: [SegmentView], state: State, mission: Str, ids: [Text]) -> Bool {
+  shown.size == ids.size and every at, id in ids {
+    state.segment(mission, id) is some(segment) and shown[at].shows(id, segment)
+  }
 }

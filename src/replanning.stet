@@ -100,7 +100,14 @@ fn tenant_number(mission: Str) -> Int {
 
 // The job. It saves its plan even if the mission has changed meanwhile, so that a steady stream of
 // uploads can't keep every plan from being saved.
-pub fn replan(operator: Operator, mission: Str) { save(mission, compute(operator, mission)) }
+pub fn replan(operator: Operator, mission: Str) {
+  // What it saves is just what was computed, for the same mission.
+  claim before State.save_plan(_, saved_for, plan) {
+    saved_for == mission and stored_plan.compute_plan(_, _, mission, _) returned plan
+  }
+
+  save(mission, compute(operator, mission))
+}
 
 fn compute(operator: Operator, mission: Str) -> SavedPlan {
   snapshot = database.state()

@@ -40,6 +40,15 @@ pub fn SegmentView.new(id: Str, segment: Segment) -> SegmentView {
   }
 }
 
+pub spec fn SegmentView.shows(self, id: Text, segment: Segment) -> Bool {
+  @id == id
+    and @name == segment.name
+    and @priority == segment.priority
+    and @recorded_at == segment.recorded_at
+    and @size_bytes == segment.file.blob.size
+    and @sha256 == segment.file.sha256
+}
+
 // The request's body is the file, so the rest comes in its query.
 data NewSegment is http.Query { name: Name, priority: Int, recorded_at: Moment }
 
