@@ -7,7 +7,7 @@ import server/private_rows { Private }
 import server/verbs { Verbs }
 import ./access
 import ./paging { Page, PageQuery }
-import ./state { database, max_missions_per_founder, Mission, Name, Revisions, Role, SavedPlan }
+import ./state { database, max_missions_per_founder, Mission, Name, Role }
 
 pub fn add_routes(edit router: http.Router<Text>) {
   router.write("POST /missions", create)
@@ -29,8 +29,7 @@ fn create(caller: SignedIn<Text>, request: Request, new: NewMission) -> Response
     id = tx.new_id()
     state.missions.insert(id, Private(id, Mission { name: new.name, founder_id: tx.user_id }))
     state.crew.insert((id, tx.user_id), :lead)
-    state.plans.insert(id, Private(id, SavedPlan { computed_at: tx.now }))
-    state.revisions.insert(id, Revisions {})
+    state.start_planning(id, tx.now)
     Created(MissionView { id, name: new.name, role: :lead }).respond()
   })
 }

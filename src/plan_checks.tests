@@ -1,4 +1,3 @@
-import server/private_rows { Private }
 import ./state { SavedDownlink }
 import ./window { Window }
 
@@ -12,14 +11,8 @@ const the_window = Window {
   bits_per_second: 8,
 }
 
-fn with_pass() -> State {
-  var state = State {}
-  state.passes.put(("aurora", "p"), Private("aurora", the_window))
-  state
-}
-
 fn may_follow(previous: SavedPlan, plan: SavedPlan, now: Moment) -> Bool {
-  keeps_begun_passes(with_pass(), "aurora", previous, plan, now)
+  keeps_begun_passes(previous, plan, now, id => id == "p")
 }
 
 fn plan_with(segment_ids: List<Text>) -> SavedPlan {
@@ -39,7 +32,7 @@ test "a pass that began before it was ever planned stays empty, and any pass may
   no_passes = SavedPlan { computed_at: Moment.epoch() }
   expect may_follow(no_passes, plan_with([]), start_time)
   expect not may_follow(no_passes, plan_with(["a"]), start_time)
-  expect keeps_begun_passes(State {}, "aurora", plan_with(["a"]), no_passes, start_time)
+  expect keeps_begun_passes(plan_with(["a"]), no_passes, start_time, _ => false)
 }
 
 test "a pass that has begun isn't dropped from the plan unless it's canceled" {

@@ -85,13 +85,15 @@ pub RevisionIndexes is store.Indexes<Text, Revisions> {
 }
 
 // Each key is, or begins with, a mission's id. That's also the owner of each `Private` row.
+// Only this module edits plans, so each is a new mission's or went through `save_plan`.
 pub type State {
   pub missions: store.Table<Text, Private<Mission>, store.InMemory, MissionIndexes> = store.Table(),
   pub crew: store.Table<(Text, Text), Role, store.InMemory, CrewIndexes> = store.Table(),
   pub passes: store.Table<(Text, Text), Private<Window>> = store.Table(),
   pub segments: store.Table<(Text, Text), Private<Segment>> = store.Table(),
-  pub plans: store.Table<Text, Private<SavedPlan>> = store.Table(),
-  pub revisions: store.Table<Text, Revisions, store.InMemory, RevisionIndexes> = store.Table(),
+  pub readonly plans: store.Table<Text, Private<SavedPlan>> = store.Table(),
+  pub readonly revisions: store.Table<Text, Revisions, store.InMemory, RevisionIndexes> =
+    store.Table(),
 }
 
 pub State is store.Tables
@@ -115,6 +117,12 @@ pub fn State.revisions_of(self, mission: Str) -> Revisions {
 
 pub fn State.plan_of(self, mission: Str) -> Private<SavedPlan> {
   @plans.get(mission) else panic("a mission has a plan from its founding")
+}
+
+// A new mission has nothing to plan, so its empty plan is up to date.
+pub fn State.start_planning(edit self, mission: Str, now: Moment) {
+  @plans.insert(mission, Private(mission, SavedPlan { computed_at: now }))
+  @revisions.insert(mission, Revisions {})
 }
 
 pub fn State.mark_plan_stale(edit self, mission: Str) {
@@ -267,11 +275,23 @@ pub State is saved_state.Stored {
       tx.keeps_rule("a revision only counts as planned once its plan is saved", names_plan)
     proved require kept_names_plan
 
+    // stored_plan.stet proves this of the rows that a plan was computed from. Those were read
+    // before the change, so only a check can tell that it's still true of the rows that are stored
+    // now.
+    fits_rows = plans.all_changes(before.plans, (mission, _, row) => {
+      reader = private_rows.read_as(mission)
+      plan = row?.read(reader) else return false
+      plan_checks.has_stored_segments(after, mission, plan)
+        and plan_checks.has_stored_passes(after, reader, plan)
+    })
+
+    tx.guard_rule("a plan has the stored segments and passes", fits_rows)
+
     lists_are_final = plans.all_changes(before.plans, (mission, was, row) => {
       reader = private_rows.read_as(mission)
       previous = was?.read(reader) else return true
       plan = row?.read(reader) else return false
-      plan_checks.keeps_begun_passes(after, mission, previous, plan, tx.now)
+      plan_checks.keeps_begun_passes(previous, plan, tx.now, id => passes.has((mission, id)))
     })
 
     tx.guard_rule(

@@ -167,7 +167,13 @@ test "a change to segments or passes makes the plan stale" {
 test "a plan is only replaced by a newer one" {
   planned = each(0, 1)
   is_saved = is_allowed("", state => {
-    put_plan(edit state, "aurora", Moment.epoch() + 1s, revision: planned)
+    plan = SavedPlan {
+      computed_at: Moment.epoch() + 1s,
+      revision: planned,
+      leftover_ids: ["first"],
+    }
+
+    state.plans.put("aurora", Private("aurora", plan))
     state.revisions.put("aurora", Revisions { latest: 1, planned })
   })
 
@@ -253,4 +259,59 @@ test "a pass that has begun keeps its list" {
     starts_at,
     state => plan_one_pass(edit state, ["late", "first"], []),
   ) == "The plan would change a pass that has begun."
+}
+
+// Returns whether a good plan may be saved once it's been edited. The mission has two segments of
+// 32 bits and one of 480, which is what its one pass carries.
+fn is_plan_allowed(make_edit: fn(edit SavedPlan)) -> Bool {
+  var before = one_mission()
+  add_segment(edit before, "second", "data")
+  add_segment(edit before, "big", "x".repeat(60))
+  add_pass(edit before, "aurora")
+  var plan = SavedPlan {
+    computed_at: Moment.epoch(),
+    revision: 4,
+    downlinks: [
+      SavedDownlink { pass_id: "new", window: window_of(1m), unused_bits: 0, segment_ids: ["big"] },
+    ],
+    leftover_ids: ["first", "second"],
+  }
+
+  make_edit(edit plan)
+  broken = broken_rule(before, "", state => state.save_plan("aurora", plan)) else return true
+  expect broken == "a plan has the stored segments and passes"
+  false
+}
+
+fn empty_downlink(pass_id: Str) -> SavedDownlink {
+  SavedDownlink { pass_id, window: window_of(1m), unused_bits: 480, segment_ids: [] }
+}
+
+test "only a stale plan may miss a segment or a pass, or have a canceled pass" {
+  expect is_plan_allowed(_ => {})
+
+  revision = each(3, 4)
+  is_saved = is_plan_allowed(plan => {
+    plan.revision = revision
+    match each(0..4) {
+      0 => plan.leftover_ids = ["first"]
+      1 => plan = SavedPlan { ..plan, downlinks: [], leftover_ids: ["big", "first", "second"] }
+      2 => plan.downlinks.push(empty_downlink("canceled"))
+      else => plan.downlinks[0].pass_id = "canceled"
+    }
+  })
+
+  expect is_saved == (revision == 3)
+}
+
+test "no plan has an extra segment, or repeats or misstates a pass" {
+  expect not is_plan_allowed(plan => {
+    plan.revision = each(3, 4)
+    match each(0..4) {
+      0 => plan.leftover_ids.push("big")
+      1 => plan.downlinks[0].segment_ids.push("unknown")
+      2 => plan.downlinks.push(empty_downlink("new"))
+      else => plan.downlinks[0].window = window_of(2m)
+    }
+  })
 }
