@@ -10,7 +10,8 @@
 // - A pass's list changes after it has begun. The claims in planner.stet, and `State.rules` if it
 //   begins while a plan is being computed.
 // - A stored segment is changed or lost. `State.rules`, whichever route tries.
-// - Someone outside a mission's crew reads its rows. The claim below and those in access.stet.
+// - Someone outside a mission's crew reads its rows. The claim below, and those in access.stet
+//   and privacy.stet.
 // - Someone makes a change that their role doesn't allow. `State.rules`, whichever route tries.
 
 import cores
@@ -29,6 +30,7 @@ import ./accounts
 import ./missions
 import ./passes
 import ./plans
+import ./privacy
 import ./replanning
 import ./segments
 import ./state { database, store_options }

@@ -3,7 +3,9 @@ import server/access_test { Customer }
 import server/request_search
 import server/scenarios { anonymous }
 import server/two_worlds
-import ./scenes { add_pass, add_segment, found_mission, hire, pass_json, sign_up, with_server }
+import ./scenes {
+  add_pass, add_segment, found_mission, hire, pass_json, sign_up, summary, with_server,
+}
 
 with scenarios
 
@@ -60,10 +62,34 @@ test "nobody outside a mission can tell what's been uploaded to it" {
 test "nobody else can tell that Ann has a mission" {
   two_worlds.run(with_server, worlds => {
     (ann, bo) = (sign_up("ann"), sign_up("bo"))
-    _ = worlds.secretly(
+    founded = worlds.secretly(
       owner: ann,
       outsiders: [bo, anonymous()],
       () => ann.post("/missions", `{"name":"Aurora"}`),
     )
+
+    // These two take inputs that the test can't make up.
+    mission = "/missions/{founded.text_at("id")}"
+    for outsider in [bo, anonymous()] {
+      _ = outsider.post("{mission}/passes", pass_json(hour: 23, bytes: 100))
+      _ = outsider.delete("{mission}/crew/ann")
+    }
+  })
+}
+
+test "a mission's lists and plan don't depend on what another mission stores" {
+  two_worlds.run(with_server, worlds => {
+    (ann, bo) = (sign_up("ann"), sign_up("bo"))
+    (anns, bos) = (found_mission(ann), found_mission(bo))
+    _ = add_pass(bo, bos, hour: 23, bytes: 10)
+    _ = add_segment(bo, bos, "b.tlm", priority: 1, "more than fits")
+    _ = worlds.secretly(owner: ann, outsiders: [bo], () => {
+      _ = add_pass(ann, anns, hour: 22, bytes: 100)
+      add_segment(ann, anns, "a.tlm", priority: 2, "telemetry")
+    })
+
+    _ = add_segment(bo, bos, "c.tlm", priority: 1, "fits")
+    expect summary(bo, bos) == "[c.tlm] left:b.tlm"
+    expect bo.delete("{anns}/crew/ann").status() == 404
   })
 }

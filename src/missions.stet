@@ -7,7 +7,7 @@ import server/private_rows { Private }
 import server/verbs { Verbs }
 import ./access
 import ./paging { Page, PageQuery }
-import ./state { database, max_missions_per_founder, Mission, Name, Role }
+import ./state { database, max_missions_per_founder, Mission, Name, Role, State }
 
 pub fn add_routes(edit router: http.Router<Text>) {
   router.write("POST /missions", create)
@@ -48,11 +48,7 @@ data CrewMemberView is Json { name: Text, role: Role }
 data CrewView is Json { crew: List<CrewMemberView> }
 
 fn list_crew(caller: SignedIn<Text>, request: Request, mission: Str) -> CrewView {
-  seats = database.read(request, state => {
-    _ = access.viewer_for(state, caller, mission)
-    state.crew.all().under(mission).to_list()
-  })
-
+  seats = database.read(request, state => read_crew(state, caller, mission))
   accounts = database.members()
   crew = seats.map((((_, id), role)) => {
     account = accounts.get(id) else panic("an account is never removed")
@@ -60,6 +56,11 @@ fn list_crew(caller: SignedIn<Text>, request: Request, mission: Str) -> CrewView
   })
 
   CrewView { crew }
+}
+
+pub fn read_crew(state: State, caller: SignedIn<Text>, mission: Str) -> List<((Text, Text), Role)> {
+  _ = access.viewer_for(state, caller, mission)
+  state.crew.all().under(mission).to_list()
 }
 
 data NewRole is Json { role: Role }

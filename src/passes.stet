@@ -7,7 +7,7 @@ import server/private_rows { Private }
 import server/verbs { Verbs }
 import ./access
 import ./paging { Page, PageQuery }
-import ./state { database, max_passes }
+import ./state { database, max_passes, State }
 import ./window { LinkRate, Window }
 
 pub fn add_routes(edit router: http.Router<Text>) {
@@ -79,13 +79,20 @@ fn list(
   mission: Str,
   query: PageQuery,
 ) -> Page<PassView> {
-  database.read(request, state => {
-    viewer = access.viewer_for(state, caller, mission)
-    rows = state.passes.all().under(mission)
-    Page.of(
-      rows.page(query.from, query.limit, ((_, id), stored) => PassView(id, viewer.read(stored)))
-    )
-  })
+  database.read(request, state => read_page(state, caller, mission, query))
+}
+
+pub fn read_page(
+  state: State,
+  caller: SignedIn<Text>,
+  mission: Str,
+  query: PageQuery,
+) -> Page<PassView> {
+  viewer = access.viewer_for(state, caller, mission)
+  rows = state.passes.all().under(mission)
+  Page.of(
+    rows.page(query.from, query.limit, ((_, id), stored) => PassView(id, viewer.read(stored)))
+  )
 }
 
 fn cancel(caller: SignedIn<Text>, request: Request, mission: Str, id: Str) -> Response {

@@ -40,12 +40,14 @@ fn show(caller: SignedIn<Text>, request: Request, mission: Str) -> Response {
     return http.json(202, `{"status":"planning"}`).header("retry-after", "1")
   }
 
-  database.read(request, state => {
-    http.json_of(200, view_plan(state, access.viewer_for(state, caller, mission), mission))
-  })
+  database.read(request, state => read_plan(state, caller, mission))
 }
 
-fn latest_revision(state: State, caller: SignedIn<Text>, mission: Str) -> Int {
+pub fn read_plan(state: State, caller: SignedIn<Text>, mission: Str) -> Response {
+  http.json_of(200, view_plan(state, access.viewer_for(state, caller, mission), mission))
+}
+
+pub fn latest_revision(state: State, caller: SignedIn<Text>, mission: Str) -> Int {
   claim if succeeds { state.revisions.row(mission)?.latest == result }
 
   _ = access.viewer_for(state, caller, mission)

@@ -103,13 +103,20 @@ fn list(
   mission: Str,
   query: PageQuery,
 ) -> Page<SegmentView> {
-  database.read(request, state => {
-    viewer = access.viewer_for(state, caller, mission)
-    rows = state.segments.all().under(mission)
-    Page.of(
-      rows.page(query.from, query.limit, ((_, id), stored) => SegmentView(id, viewer.read(stored)))
-    )
-  })
+  database.read(request, state => read_page(state, caller, mission, query))
+}
+
+pub fn read_page(
+  state: State,
+  caller: SignedIn<Text>,
+  mission: Str,
+  query: PageQuery,
+) -> Page<SegmentView> {
+  viewer = access.viewer_for(state, caller, mission)
+  rows = state.segments.all().under(mission)
+  Page.of(
+    rows.page(query.from, query.limit, ((_, id), stored) => SegmentView(id, viewer.read(stored)))
+  )
 }
 
 fn download(
@@ -119,10 +126,7 @@ fn download(
   mission: Str,
   id: Str,
 ) {
-  Segment { name, file, .. } = database.read(request, state => {
-    viewer = access.viewer_for(state, caller, mission)
-    copy viewer.read(error.found(state.segments.get((mission, id))))
-  })
+  Segment { name, file, .. } = database.read(request, state => read_one(state, caller, mission, id))
 
   attachments.send(
     request,
@@ -132,4 +136,14 @@ fn download(
     name,
     edit out,
   )
+}
+
+pub fn read_one(state: State, caller: SignedIn<Text>, mission: Str, id: Str) -> Segment {
+  // A member of the crew gets each stored segment, with its own file.
+  claim succeeds
+    == (state.crew.has((mission, caller.id)) and state.segment(mission, id) is not none)
+  claim if succeeds { state.segment(mission, id) == result }
+
+  viewer = access.viewer_for(state, caller, mission)
+  copy viewer.read(error.found(state.segments.get((mission, id))))
 }
