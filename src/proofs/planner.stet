@@ -46,8 +46,6 @@ proof fn reordering_keeps_lists(pass: Pass, a: [Segment], b: [Segment], now: Mom
   require is_permutation(a, b)
   claim is_permutation(planned_for(pass, a), planned_for(pass, b))
   claim is_final(pass, a, now) == is_final(pass, b, now)
-
-  permutation_filter(a, b, segment => segment.planned_pass_id == pass.id)
 }
 
 proof fn placing_keeps_final_lists(
@@ -71,25 +69,10 @@ proof fn placing_keeps_final_lists(
     }
   } by {
     downlink = was.downlinks[k]
-    next_segment(downlink.pass, segments, at)
-    prove downlink.segments == planned_for(downlink.pass, segments[..at])
-    prove downlink.has_place_for(segment, now) == (segment.planned_pass_id == downlink.pass.id)
 
     // The earlier passes have begun too, so none of them takes this one's segment.
     prove if segment.planned_pass_id == downlink.pass.id {
       every i in 0..k { not was.downlinks[i].has_place_for(segment, now) }
     }
-  }
-}
-
-proof fn next_segment(pass: Pass, segments: [Segment], at: Int) {
-  require 0 <= at < segments.size
-  claim if segments[at].planned_pass_id == pass.id {
-    planned_for(pass, segments[..at + 1]) == planned_for(pass, segments[..at]) + [segments[at]]
-      and planned_for(pass, segments).has(segments[at])
-      and total_bits(planned_for(pass, segments[..at])) + 8 * segments[at].size_bytes
-        <= total_bits(planned_for(pass, segments))
-  } else {
-    planned_for(pass, segments[..at + 1]) == planned_for(pass, segments[..at])
   }
 }

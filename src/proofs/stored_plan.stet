@@ -13,14 +13,6 @@ proof fn lists_only_what_was_given(plan: planner.Plan, segments: [planner.Segmen
   claim every downlink in plan.downlinks {
     every sent in downlink.segments { segments.has(sent) }
   }
-
-  prove every left in plan.leftovers { segments.has(left) } by { prove plan.count(left) > 0 }
-  prove every downlink in plan.downlinks {
-    every sent in downlink.segments { segments.has(sent) }
-  } by {
-    prove downlink.segments.count(listed => listed == sent) > 0
-    prove plan.count(sent) > 0
-  }
 }
 
 proof fn counts_by_id(saved: SavedPlan, plan: planner.Plan, segments: [planner.Segment], id: Text) {
@@ -39,21 +31,12 @@ proof fn counts_by_id(saved: SavedPlan, plan: planner.Plan, segments: [planner.S
       counts_agree(downlink.segments, found)
     }
 
-    counts_agree(plan.leftovers, found)
     sums_agree(
       saved.downlinks,
       plan.downlinks,
       downlink => downlink.segment_ids.count(listed => listed == id),
       downlink => downlink.segments.count(listed => listed == found),
     )
-    prove saved.count(id) == plan.count(found)
-  } else {
-    prove every downlink in saved.downlinks { not downlink.segment_ids.has(id) }
-    prove every downlink in saved.downlinks {
-      downlink.segment_ids.count(listed => listed == id) == 0
-    }
-
-    prove not saved.leftover_ids.has(id)
   }
 }
 
@@ -73,12 +56,6 @@ proof fn pass_counts_by_id(saved: SavedPlan, plan: planner.Plan, passes: [planne
   require is_permutation(plan.downlinks.map(downlink => downlink.pass), passes)
   claim saved.downlinks.count(downlink => downlink.pass_id == id)
     == if passes.any(pass => pass.id == id) { 1 } else { 0 }
-
-  in_order = plan.downlinks.map(downlink => downlink.pass)
-  prove saved.downlinks.map(downlink => downlink.pass_id) == in_order.map(pass => pass.id)
-  prove saved.downlinks.count(downlink => downlink.pass_id == id)
-    == in_order.count(pass => pass.id == id)
-  prove in_order.count(pass => pass.id == id) == passes.count(pass => pass.id == id)
 }
 
 proof fn bits_by_id(state: State, mission: Str, list: [planner.Segment]) {
@@ -104,8 +81,6 @@ proof fn list_is_valid(state: State, mission: Str, list: [planner.Segment], save
   }
 
   claim is_valid_list(state, mission, saved)
-
-  bits_by_id(state, mission, list)
 }
 
 proof fn planned_ids_match(
@@ -130,8 +105,6 @@ proof fn planned_ids_match(
     }
   } by {
     prove previous.count(segment.id) <= 1
-    prove other.segment_ids.count(listed => listed == segment.id) > 0
-    prove was.segment_ids.count(listed => listed == segment.id) > 0
   }
 }
 
@@ -161,15 +134,10 @@ proof fn list_is_kept(
   planned = planner.planned_for(downlink.pass, segments)
   ids = planned.map(segment => segment.id)
   prove planned.all_distinct(segment => segment.id)
-  prove ids.all_distinct(id => id)
-  prove was.segment_ids.all_distinct(id => id)
-  prove every id in ids { was.segment_ids.has(id) }
-  prove every id in was.segment_ids { ids.has(id) }
   same_members(ids, was.segment_ids)
   bits_by_id(state, mission, planned)
   prove planner.is_final(downlink.pass, segments, now)
   permutation_map(downlink.segments, planned, segment => segment.id)
-  prove is_permutation(saved.segment_ids, was.segment_ids)
   same_members_sorted(
     saved.segment_ids,
     was.segment_ids,
