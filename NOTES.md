@@ -24,6 +24,7 @@
    before I asked, even after a crash.
 6. The file that I download is exactly the one that was uploaded.
 7. Only a mission's crew can see its data, and each can change only what their role allows.
+8. A pass that has begun keeps its list, until it's canceled.
 
 ## Other rules
 - A priority is any 64-bit integer. Of two segments with the same one, the older recording goes
@@ -35,6 +36,8 @@
 - A new pass has to start in the future, end after it starts, and have a rate of at least 1 bit per
   second. Times are kept to the microsecond.
 - A pass whose set-up takes all of its time is accepted, and has a capacity of 0.
+- Whether a pass has begun goes by the server's clock. If that's set back to before a pass's start,
+  the pass is planned as an upcoming one again.
 - A pass can't be edited, so cancel it and enter another. A canceled pass is no longer listed.
 - A plan lists passes by their start, including those that are over. Only the latest plan is kept.
 - Each member of a crew has one role, and a mission always has a lead. A lead can add any account

@@ -56,27 +56,58 @@ Then, in another shell:
 
 ## What's proved, and what isn't
 
-Proved, of the capacity and the planner, for every input:
+Proved of the plan that's computed from a mission's stored segments and passes, whatever they are:
 - A pass's capacity is its length after set-up times its rate, rounded down to a whole bit, and
   working it out never overflows.
-- The plan has each pass once, and each segment once and whole, in a pass or in the leftovers.
-- A pass's segments never add up to more than its capacity.
+- The plan has each stored pass once, each stored segment once and whole, in a pass or in the
+  leftovers, and nothing else.
+- A pass's files never add up to more than its capacity, and `unused_bits` is what they leave.
 - No segment is put in a pass that starts before it was recorded, or added to one that has begun.
 - No leftover would fit in a pass that it could have joined, even if every segment of a lower
   priority were taken out of that pass.
-- Each pass's list goes from the highest priority to the lowest.
+- Each list goes from the highest priority to the lowest, then by recording time, and then by id.
+- A segment gets the earliest pass that it can join and that those ahead of it have left room in.
+- A pass that has begun keeps its list, given a previous plan that kept these rules.
+
+Proved of saving and showing it:
+- The planning job saves just the plan that it computed, and no route can save another.
+- Each upload, new pass and cancellation marks the plan to be recomputed. A change only counts as
+  planned once a plan computed after it is saved, and an older plan never replaces a newer one.
+- `GET /plan` shows a plan only after it has seen that every earlier change is planned. What it
+  shows has the saved plan's passes and lists, in order, with each segment's stored details.
+
+Proved of every route:
+- Only a lead changes the crew, only a planner or a lead the passes, and only an engineer or a lead
+  uploads. A new mission's founder is its lead.
+- A mission or a segment is never changed or removed, and a pass is never edited.
+- A mission never has more than 100,000 segments or 10,000 passes.
+- A route can only look inside a mission's name, segments, passes and plan for one of its crew.
+
+It's also proved that the reads behind today's GETs under `/missions/ID` give an outsider the same
+404, whatever is stored. A new GET has to be added to src/privacy.stet.
+
+The proofs take the store's word for what its tables do, and trust sign-in to name the right user.
+They stop short of reading a request and writing its JSON. They say what a call does if it returns,
+and not that a request is accepted or that a job ever runs.
 
 Checked each time that something is saved:
-- The caller's role allows the change, a stored segment is never changed or removed, and each change
-  to segments or passes marks the plan to be recomputed.
-- A new plan doesn't change the list of a pass that has begun.
+- A new plan doesn't change the list of a pass that began while the plan was being computed.
+- A plan that's marked as up to date has as many segments as are stored now, and just the stored
+  passes. This covers the time between reading the rows and saving the plan.
+- A mission keeps a lead, and its crew is within the quota.
 
 Only tested:
-- Handing the stored segments and passes to the planner, and saving and showing its plan, including
-  under races, crashes, power failures and a failing disk.
-- That a segment gets the earliest pass with room, and how ties are settled.
-- That a download is the file that was uploaded, and that missions can't see each other's data.
-- That a busy mission doesn't keep the others from getting plans.
+- That valid requests are accepted and stored as they were sent, and that the plans that come back
+  are those of a plain model of the service.
+- That acknowledged changes are kept and planned, under races, crashes, power failures and a failing
+  disk, and after a planning job or the task that queues it is stopped.
+- That ids sort in the order of upload or entry, which the rules for ties rely on.
+- That a download's bytes are those that were uploaded.
+- That an outsider learns nothing from a write or from the list of missions, and that one mission's
+  replies don't depend on another's data. Timing isn't covered.
+- That each mission's jobs have a tenant of their own, and that a busy mission doesn't keep the
+  others from getting plans.
+- The quota on missions, and the one on bytes, which is tried at 100 bytes in place of 4 TiB.
 
 slow/largest.py fills a mission with 100,000 segments and 10,000 passes, and sends a 4 GiB file. On
-four cores, recomputing and fetching that plan takes 2 to 4 s, and the server uses about 220 MB.
+four cores, recomputing and fetching that plan takes 2 to 4 s, and the server uses about 250 MB.

@@ -3,7 +3,9 @@
 // What must never happen, and what stops it:
 // - A pass's capacity is wrong or overflows. The claims in window.stet.
 // - A plan overfills a pass, loses or repeats a segment, or leaves over one that fits. The claims
-//   in planner.stet.
+//   in planner.stet, which stored_plan.stet carries over to the plan that's saved.
+// - The plan that's saved or shown isn't the one that was computed. The claims below, in
+//   replanning.stet and in plans.stet.
 // - A plan misses a change. `State.rules` makes each one mark the plan as stale, and plans.stet
 //   waits for a plan that covers it.
 // - A stale plan is shown as current. `State.rules` ties the count of planned changes to the plan.

@@ -134,6 +134,8 @@ fn stored_segments(state: State, viewer: Viewer, mission: Str) -> List<planner.S
 
   previous = state.plan_of(mission)
   planned = pass_of_each_segment(viewer.read(previous))
+
+  // A proof knows that `to_list` gives each row once, but doesn't know that of a walk's own `map`.
   state.segments.all().under(mission).to_list().map((((_, id), stored)) => {
     Segment { priority, recorded_at, file, .. } = viewer.read(stored)
     planned_pass_id = planned.get(id)
