@@ -110,4 +110,5 @@ Only tested:
 - The quota on missions, and the one on bytes, which is tried at 100 bytes in place of 4 TiB.
 
 slow/largest.py fills a mission with 100,000 segments and 10,000 passes, and sends a 4 GiB file. On
-four cores, recomputing and fetching that plan takes 2 to 4 s, and the server uses about 250 MB.
+four cores, recomputing and fetching that plan takes 2 to 3 s, or about twice that straight after a
+burst of uploads, and the server uses about 250 MB.
