@@ -74,16 +74,18 @@ fn main() {
   with saved_state.Store = database.open(store_options) { serve(host, port, replanning.replan) }
 }
 
-// `replan` is the job that plans a mission. Tests pass one that's slow, or that fails.
+// `replan` is the job that plans a mission. Tests pass one that's slow or that fails, or a
+// line that's short enough to fill.
 pub fn serve(
   host: net.Host,
   port: net.Port,
   replan: concurrent fn(Operator, Str) fails error.Error,
+  line_size: Size = replanning.max_missions_in_line,
 ) {
   cores.each(config.core_count(port), _ => {
     http.serve(host, port, http_config, sign_in, http.coded_errors, router => {
       add_routes(edit router)
-      replanning.start(edit router, replan)
+      replanning.start(edit router, replan, line_size)
     }, store: database.upkeep())
   })
 }

@@ -14,7 +14,7 @@ import ./state { database, SavedPlan, State }
 import ./stored_plan
 
 const worker_count = 4
-const max_missions_in_line = 1_000
+pub const max_missions_in_line = 1_000
 
 // These pauses follow each job. The first lets a burst of uploads share one plan.
 const pause_after_success = 100ms
@@ -39,13 +39,17 @@ fn Missions.remove(edit self, id: Str) { _ = @ids.swap_remove(id) }
 // A task's hold on a mission, which ends even if the task is stopped, as for lack of memory.
 unique type Hold { mission: Text } cleanup InHand.remove(mission)
 
-pub fn start(edit router: http.Router<Text>, job: concurrent fn(Operator, Str) fails error.Error) {
+pub fn start(
+  edit router: http.Router<Text>,
+  job: concurrent fn(Operator, Str) fails error.Error,
+  line_size: Size,
+) {
   from job
 
   database.background(edit router, operator => {
-    with PlanJobs = work_queue.new(max_missions_in_line, reserve: 0), InHand = Missions {} {
+    with PlanJobs = work_queue.new(line_size, reserve: 0), InHand = Missions {} {
       _ = tasks.all(
-        () => tasks.workers(max_tasks: max_missions_in_line, next_stale_mission, look_after),
+        () => tasks.workers(max_tasks: line_size, next_stale_mission, look_after),
         () => tasks.each_index(worker_count, _ => {
           work_queue.worker(PlanJobs, mission => job(operator, mission))
         }),

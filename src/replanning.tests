@@ -1,7 +1,7 @@
 import sim
 import system
 import server/saved_state
-import server/scenarios { checkpoint, move_clock, wait }
+import server/scenarios { checkpoint, move_clock, set_disk_fault, wait }
 import ./main
 import ./scenes { add_pass, add_sized, found_mission, sign_up, summary, with_other_server }
 import ./state { store_options }
@@ -153,5 +153,31 @@ test "a mission is planned again after its task is stopped, though nothing more 
     _ = add_sized(lead, mission, "a", priority: 1, bytes: 1)
     expect summary(lead, mission) == "left:a"
     expect since.was_logged("the task is stopped")
+  })
+}
+
+fn server_with_a_line_of_two() {
+  with saved_state.Store = database.open(store_options) {
+    main.serve("127.0.0.1", scenarios.port, replan, line_size: 2)
+  }
+}
+
+test "a mission gets its plan while the line is full of missions whose uploads never pause" {
+  with_other_server(server_with_a_line_of_two, () => {
+    lead = sign_up("ann")
+    busy = List.filled_by(2, _ => found_mission(lead))
+    quiet = found_mission(lead)
+    set_disk_fault(:slow(200ms))  // so that each job overlaps several uploads
+    _ = tasks.all(
+      () => tasks.each_index(200, i => {
+        wait(50ms * i)
+        expect add_sized(lead, busy[i % 2], "x", priority: 1, bytes: 1).status() == 201
+      }),
+      () => {
+        wait(2s)
+        _ = add_sized(lead, quiet, "a", priority: 1, bytes: 1)
+        expect summary(lead.with_timeout(3s), quiet) == "left:a"
+      },
+    )
   })
 }
