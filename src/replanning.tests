@@ -1,3 +1,4 @@
+import json
 import sim
 import system
 import server/saved_state
@@ -179,5 +180,47 @@ test "a mission gets its plan while the line is full of missions whose uploads n
         expect summary(lead.with_timeout(3s), quiet) == "left:a"
       },
     )
+  })
+}
+
+// A busy mission changes during each of its jobs, and a broken one's jobs all fail.
+type Habit = quiet | busy | broken
+type Habits = List<Habit> where it.size <= 7
+
+// Each mission is named after its habit.
+fn replan_by_habit(operator: Operator, mission: Str) {
+  stored = database.state().missions.get(mission) else panic("a mission is never removed")
+  habit = Habit.from_name(access.viewer_for_planning(operator, mission).read(stored).name)
+  if habit == :broken { fail error.unavailable("the job failed") }
+  plan = compute(operator, mission)
+  if habit == :busy {
+    database.change(rules.no_caller(), (state, _) => state.mark_plan_stale(mission))
+  }
+
+  save(mission, plan)
+}
+
+fn server_with_habits() {
+  with saved_state.Store = database.open(store_options) {
+    main.serve("127.0.0.1", scenarios.port, replan_by_habit, line_size: 2)
+  }
+}
+
+test "a mission that can be planned is, whatever older or newer missions do" (habits: Habits) {
+  set_time_limit(120s)
+  with_other_server(server_with_habits, () => {
+    lead = sign_up("ann")
+    missions = habits.map(habit => {
+      founded = lead.post("/missions", json.object().put("name", habit.name).finish())
+      "/missions/{founded.text_at("id")}"
+    })
+
+    // By the second upload, every busy or broken mission is wanting one job after another.
+    for (name, listed) in [("a", "left:a"), ("b", "left:a,b")] {
+      for at, mission in missions {
+        _ = add_sized(lead, mission, name, priority: 1, bytes: 1)
+        if habits[at] is not :broken { expect summary(lead, mission) == listed }
+      }
+    }
   })
 }
