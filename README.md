@@ -105,8 +105,8 @@ Only tested:
 - That a download's bytes are those that were uploaded.
 - That an outsider learns nothing from a write or from the list of missions, and that one mission's
   replies don't depend on another's data. Timing isn't covered.
-- That each mission's jobs have a tenant of their own, and that a busy mission doesn't keep the
-  others from getting plans.
+- That each mission's jobs have a tenant of their own, and that busy or failing missions don't keep
+  the others from getting plans, however many there are.
 - The quota on missions, and the one on bytes, which is tried at 100 bytes in place of 4 TiB.
 
 slow/largest.py fills a mission with 100,000 segments and 10,000 passes, and sends a 4 GiB file. On

@@ -9,6 +9,7 @@
 // - A plan misses a change. `State.rules` makes each one mark the plan as stale, and plans.stet
 //   waits for a plan that covers it.
 // - A stale plan is shown as current. `State.rules` ties the count of planned changes to the plan.
+// - A mission waits without end for its plan. Stale missions take turns, in replanning.stet.
 // - A pass's list changes after it has begun. The claims in planner.stet, and `State.rules` if it
 //   begins while a plan is being computed.
 // - A stored segment is changed or lost. `State.rules`, whichever route tries.

@@ -20,24 +20,38 @@ pub const max_missions_in_line = 1_000
 const pause_after_success = 100ms
 const pause_after_failure = 2s
 
-// A save wakes the search for stale plans at once. This is for a mission whose task was stopped.
-const recheck_interval = 10s
-
 // A job is a mission's id.
 shared port PlanJobs = work_queue.Queue<Text, ()>
 
-// The missions that have a task looking after them. A mission never has two, because each of its
-// plans builds on the one before.
-shared port InHand = Missions { all, add, remove }
+// More missions may be stale than fit in the line, so they take turns, of one job each. Every
+// mission in a round gets its turn before any gets another.
+shared port Turns = Rota { start_round, next, release, in_hand, released }
 
-type Missions { ids: Set<Text> = Set() }
+// A mission never has two turns at once, because each of its plans builds on the one before.
+type Rota {
+  waiting: Deque<Text> = Deque(),  // the rest of this round
+  missions_in_hand: Set<Text> = Set(),
+  on_release: tasks.Notify,
+}
 
-fn Missions.all(self) -> Set<Text> { @ids }
-fn Missions.add(edit self, id: Str) { @ids.add(id) }
-fn Missions.remove(edit self, id: Str) { _ = @ids.swap_remove(id) }
+// A mission's turn, which ends even if its task is stopped, as for lack of memory.
+unique type Turn { mission: Text } cleanup Turns.release(mission)
 
-// A task's hold on a mission, which ends even if the task is stopped, as for lack of memory.
-unique type Hold { mission: Text } cleanup InHand.remove(mission)
+fn Rota.start_round(edit self, take missions: List<Text>) { @waiting = Deque.of(missions) }
+
+fn Rota.next(edit self) -> Turn? {
+  mission = try @waiting.pop_front()
+  @missions_in_hand.add(mission)
+  Turn { mission }
+}
+
+fn Rota.release(edit self, mission: Str) {
+  _ = @missions_in_hand.swap_remove(mission)
+  @on_release.wake_all()
+}
+
+fn Rota.in_hand(self) -> Set<Text> { @missions_in_hand }
+fn Rota.released(self) -> tasks.Notify { @on_release }
 
 pub fn start(
   edit router: http.Router<Text>,
@@ -47,9 +61,10 @@ pub fn start(
   from job
 
   database.background(edit router, operator => {
-    with PlanJobs = work_queue.new(line_size, reserve: 0), InHand = Missions {} {
+    with PlanJobs = work_queue.new(line_size, reserve: 0),
+        Turns = Rota { on_release: tasks.Notify.new() } {
       _ = tasks.all(
-        () => tasks.workers(max_tasks: line_size, next_stale_mission, look_after),
+        () => tasks.workers(max_tasks: line_size, next_turn, take_turn),
         () => tasks.each_index(worker_count, _ => {
           work_queue.worker(PlanJobs, mission => job(operator, mission))
         }),
@@ -58,43 +73,42 @@ pub fn start(
   })
 }
 
-// Waits until a mission has a stale plan and isn't in hand, and then takes it in hand.
-fn next_stale_mission() -> tasks.Next<Hold> {
-  loop {
-    in_hand = InHand.all()
-    if first_stale(database.state(), in_hand) is some(mission) {
-      InHand.add(mission)
-      return :ok(Hold { mission })
-    }
-
-    news = database.watch(state => first_stale(state, in_hand) is not none)
-    _ = news.key.wait_until(recheck_interval, () => news.is_due())
-    if tasks.is_canceled() { return :done }
-  }
-}
-
-fn first_stale(state: State, in_hand: Set<Text>) -> Text? {
-  for row in state.revisions.all_by(it => it.stale) {
-    if not in_hand.has(row.key()) { return row.key() }
+// Each round is of the missions that are stale, and not in hand, as it starts.
+fn next_turn() -> tasks.Next<Turn> {
+  while not tasks.is_canceled() {
+    if Turns.next() is some(turn) { return :ok(turn) }
+    in_hand = Turns.in_hand()
+    round = stale_missions(database.state(), in_hand)
+    if round.is_empty() { wait_for_work(in_hand) } else { Turns.start_round(round) }
   }
 
-  none
+  :done
 }
 
-// Queues one job after another, each at the back of the line, until the plan is up to date.
-fn look_after(take hold: Hold) {
-  mission = hold.mission
+fn stale_missions(state: State, in_hand: Set<Text>) -> List<Text> {
+  state.revisions.all_by(it => it.stale).keys().filter(mission => not in_hand.has(mission))
+}
+
+// Waits until another mission is stale, or until a turn ends, since its mission may still be.
+fn wait_for_work(in_hand: Set<Text>) {
+  news = database.watch(state => not stale_missions(state, in_hand).is_empty())
+  _ = tasks.race(
+    () => news.key.wait_until(() => news.is_due()),
+    () => Turns.released().wait_until(() => Turns.in_hand().size < in_hand.size),
+  )
+}
+
+fn take_turn(take turn: Turn) {
+  mission = turn.mission
   runtime.set_tenant(tenant_number(mission))
-  while database.state().revisions_of(mission).is_stale() {
-    var pause = pause_after_success
-    work_queue.call(PlanJobs, copy mission) catch e {
-      if tasks.is_canceled() { return }
-      logging.warn("planning will be tried again", [("mission", "{mission}"), ("reason", "{e}")])
-      pause = pause_after_failure
-    }
-
-    if tasks.sleep(pause) is not :woke { return }
+  var pause = pause_after_success
+  work_queue.call(PlanJobs, copy mission) catch e {
+    if tasks.is_canceled() { return }
+    logging.warn("planning will be tried again", [("mission", "{mission}"), ("reason", "{e}")])
+    pause = pause_after_failure
   }
+
+  _ = tasks.sleep(pause)
 }
 
 // The queue knows a tenant by a number, which this takes from the random end of the mission's id.

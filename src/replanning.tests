@@ -224,3 +224,14 @@ test "a mission that can be planned is, whatever older or newer missions do" (ha
     }
   })
 }
+
+test "a job that keeps failing is tried every 2 s" {
+  with_other_server(server_with_habits, () => {
+    lead = sign_up("ann")
+    mission = "/missions/{lead.post("/missions", `{"name":"broken"}`).text_at("id")}"
+    since = checkpoint()
+    _ = add_sized(lead, mission, "a", priority: 1, bytes: 1)
+    wait(5s)
+    expect since.log_lines().count(line => line.contains("planning will be tried again")) == 3
+  })
+}
