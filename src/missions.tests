@@ -1,6 +1,13 @@
+import json
 import tasks
-import server/scenarios { anonymous, kill, start }
-import ./scenes { found_mission, hire, sign_up, with_server }
+import server/members
+import server/rules
+import server/saved_state
+import server/scenarios { anonymous, as_user, kill, start }
+import ./main
+import ./replanning
+import ./scenes { found_mission, hire, sign_up, with_other_server, with_server }
+import ./state { store_options }
 
 with scenarios
 
@@ -53,5 +60,46 @@ test "an account can found 1,000 missions" {
     for _ in 0..1_000 { _ = found_mission(ann) }
     expect ann.post("/missions", `{"name":"Aurora"}`).text_at("error") == "too_many_missions"
     expect sign_up("bo").post("/missions", `{"name":"Aurora"}`).status() == 201
+  })
+}
+
+fn send_login(path: Str, name: Str) -> scenarios.Reply {
+  anonymous()
+    .post(path, json.object().put("name", name).put("password", "a long password").finish())
+}
+
+test "nobody joins under an email address, since no lead could add them to a crew" {
+  with_server(() => {
+    refused = send_login("/join", "bo@example.com")
+    expect refused.status() == 400 and refused.text_at("error") == "bad_name"
+    expect send_login("/login", "bo@example.com").status() == 401
+  })
+}
+
+// It has an account that's named by an email address, as an older release's data may.
+fn server_with_an_address() {
+  with saved_state.Store = database.open(store_options) {
+    password = members.hash_password("a long password", database)
+    database.change(rules.no_caller(), (_, tx) => {
+      _ = members.add_account(edit tx, "bo@example.com", password, database)
+    })
+
+    main.serve("127.0.0.1", scenarios.port, replanning.replan)
+  }
+}
+
+test "a founder who's named by an email address can be demoted and dismissed" {
+  with_other_server(server_with_an_address, () => {
+    bo = as_user("bo").with_login(send_login("/login", "bo@example.com"))
+    mission = found_mission(bo)
+    ann = hire(bo, mission, "ann", "lead")
+    seat = "{mission}/crew/bo@example.com"
+    expect ann.put(seat, `{"role":"operator"}`).status() == 204
+    expect bo.get("/missions").text_at("items.0.role") == "operator"
+    expect ann.delete(seat).status() == 204
+    expect bo.get("{mission}/plan").status() == 404
+
+    // Nothing shows that the address is theirs, so it lets nobody in.
+    expect ann.put(seat, `{"role":"operator"}`).status() == 404
   })
 }
