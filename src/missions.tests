@@ -103,3 +103,30 @@ test "a founder who's named by an email address can be demoted and dismissed" {
     expect ann.put(seat, `{"role":"operator"}`).status() == 404
   })
 }
+
+// Each of these means something in a path, an address or a comparison of names.
+const odd_pieces: List<Text> = [
+  "@", ".", "/", "%2F", "?", "#", "+", " ", "*", "É", "ß", "example.com",
+]
+
+type PieceIndex = Int where 0 <= it < odd_pieces.size
+type Pieces = List<PieceIndex> where it.size <= 4
+
+test "whatever name an account is given, a lead can add it, list it and dismiss it" (
+  pieces: Pieces,
+) {
+  with_server(() => {
+    ann = sign_up("ann")
+    mission = found_mission(ann)
+    name = "Bo{pieces.map(at => odd_pieces[at]).join("")}b"
+    joined = send_login("/join", name)
+    if joined.status() == 400 and not pieces.is_empty() { return }
+
+    bo = as_user("bo").with_login(joined)
+    seat = "{mission}/crew/{name.percent_encode()}"
+    expect ann.put(seat, `{"role":"lead"}`).status() == 204
+    expect bo.get("{mission}/crew").text_at("crew.1.name") == name
+    expect ann.delete(seat).status() == 204
+    expect bo.get("{mission}/crew").status() == 404
+  })
+}
