@@ -42,6 +42,8 @@
 - A plan lists passes by their start, including those that are over. Only the latest plan is kept.
 - Each member of a crew has one role, and a mission always has a lead. A lead can add any account
   without asking its owner. Accounts and missions can't be deleted.
+- An account's name can't be an email address, which is any with an @ after its first character. An
+  older account that has one can be demoted or dismissed, but not added to a crew.
 - Someone outside a mission gets 404 for all of it, and a member whose role is wrong gets 403.
 - A segment may have 4 GiB. A mission may have 100,000 segments, 4 TiB of files, 10,000 passes and
   a crew of 1,000, and an account may found 1,000 missions.

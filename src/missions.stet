@@ -3,7 +3,9 @@
 import error
 import json { Json }
 import server/http { Created, Reply, Request, Response, SignedIn }
+import server/members { Member }
 import server/private_rows { Private }
+import server/saved_state { Tx }
 import server/verbs { Verbs }
 import ./access
 import ./paging { Page, PageQuery }
@@ -74,7 +76,7 @@ fn set_role(
 ) -> Response {
   database.write(request, caller, (state, tx) => {
     access.permit(state, tx, mission, :manage_crew)
-    account = error.found(tx.members.by_name(name))
+    account = error.found(crew_member(state, tx, mission, name) else tx.members.by_name(name))
     state.crew.put((mission, account.id), new.role)
     http.empty(204)
   })
@@ -83,10 +85,16 @@ fn set_role(
 fn dismiss(caller: SignedIn<Text>, request: Request, mission: Str, name: Str) -> Response {
   database.write(request, caller, (state, tx) => {
     access.permit(state, tx, mission, :manage_crew)
-    account = error.found(tx.members.by_name(name))
-    if not state.crew.has((mission, account.id)) { fail error.not_found() }
+    account = error.found(crew_member(state, tx, mission, name))
     state.crew.remove((mission, account.id))
     tx.withhold_stored_responses(account.id)
     http.empty(204)
   })
+}
+
+// An older account may be named by an email address that nobody has confirmed. That's no reason to
+// let it into a crew, but a lead has to be able to name it once it's there.
+fn crew_member(state: State, tx: Tx, mission: Str, name: Str) -> Member? {
+  account = try tx.members.any_by_name(name)
+  if state.crew.has((mission, account.id)) { account } else { none }
 }
