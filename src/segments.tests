@@ -1,4 +1,5 @@
 import codec
+import json
 import sha256
 import tasks
 import server/saved_state
@@ -56,6 +57,19 @@ test "a segment's name is only a label, even if it looks like a path" {
     expect made.text_at("name") == `../../"é`
     file = lead.get("{mission}/segments/{made.text_at("id")}/file")
     expect file.body == "x" and not file.header("content-disposition").contains("/")
+  })
+}
+
+test "neither a segment's name nor a mission's can have a control character" {
+  with_server(() => {
+    lead = sign_up("ann")
+    mission = found_mission(lead)
+    for code in 0..=0xa0 {
+      name = "a{Char(u8(code))}b"
+      expected = if code < 0x20 or 0x7f <= code <= 0x9f { 400 } else { 201 }
+      expect add_segment(lead, mission, name.percent_encode(), 1, "x").status() == expected
+      expect lead.post("/missions", json.object().put("name", name).finish()).status() == expected
+    }
   })
 }
 
