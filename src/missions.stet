@@ -9,7 +9,7 @@ import server/saved_state { Tx }
 import server/verbs { Verbs }
 import ./access
 import ./paging { Page, PageQuery }
-import ./state { database, max_missions_per_founder, Mission, Name, Role, State }
+import ./state { database, max_missions_per_founder, Mission, NewName, Role, State }
 
 pub fn add_routes(edit router: http.Router<Text>) {
   router.write("POST /missions", create)
@@ -19,7 +19,7 @@ pub fn add_routes(edit router: http.Router<Text>) {
   router.write("DELETE /missions/:mission/crew/:name", dismiss)
 }
 
-data NewMission is Json { name: Name }
+data NewMission is Json { name: NewName }
 data MissionView is Json { id: Text, name: Text, role: Role }
 
 fn create(caller: SignedIn<Text>, request: Request, new: NewMission) -> Response {

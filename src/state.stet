@@ -22,6 +22,9 @@ pub type Name = Text
   where not it.is_blank() and it.size <= 200 and it.bytes.all(byte => byte >= ' '),
     "must be 1 to 200 bytes, not blank, and have no control characters"
 
+// What a request may send. A stored `Name` may have DEL or a C1 control, and still has to be read.
+pub type NewName = Name where not it.has_controls(), "must have no control characters"
+
 pub data Mission { name: Name, founder_id: Text }
 pub data MissionIndexes { founder: store.Index<Text> }
 
