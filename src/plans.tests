@@ -1,3 +1,4 @@
+import json
 import tasks
 import server/scenarios {
   Reply, TestClient, checkpoint, kill, move_clock, set_disk_fault, start, wait,
@@ -174,5 +175,38 @@ test "a pass that has begun keeps its list, until it's canceled" {
 
     expect lead.delete("{mission}/passes/{flown}").status() == 204
     expect summary(lead, mission) == "[b,c] left:a"
+  })
+}
+
+fn upload_recorded_at(client: TestClient, mission: Str, recorded_at: Str) -> Reply {
+  query = "name=a&priority=1&recorded_at={recorded_at.percent_encode()}"
+  client.call_with_bytes("POST", "{mission}/segments?{query}", "x")
+}
+
+fn enter_pass(client: TestClient, mission: Str, starts_at: Str, ends_at: Str) -> Reply {
+  window = json.object()
+    .put("starts_at", starts_at)
+    .put("ends_at", ends_at)
+    .put("setup_seconds", 0)
+    .put("bits_per_second", 8)
+  client.post("{mission}/passes", window.finish())
+}
+
+test "a time is refused unless its year in UTC is 0 to 9999" {
+  with_server(() => {
+    lead = sign_up("ann")
+    mission = found_mission(lead)
+    for (sent, status) in [
+      ("9999-12-31T23:59:59.999999Z", 201),
+      ("9999-12-31T23:59:59-05:00", 400),
+      ("9999-12-31T23:59:60Z", 400),
+      ("+012000-01-01T00:00:00Z", 400),
+    ] {
+      expect upload_recorded_at(lead, mission, sent).status() == status
+      expect enter_pass(lead, mission, "2030-01-01T00:00:00Z", sent).status() == status
+    }
+
+    expect upload_recorded_at(lead, mission, "0000-01-01T00:00:00Z").status() == 201
+    expect upload_recorded_at(lead, mission, "0000-01-01T00:00:00+01:00").status() == 400
   })
 }
