@@ -1,5 +1,6 @@
 import json
 import tasks
+import time
 import server/scenarios {
   Reply, TestClient, checkpoint, kill, move_clock, set_disk_fault, start, wait,
 }
@@ -208,5 +209,34 @@ test "a time is refused unless its year in UTC is 0 to 9999" {
 
     expect upload_recorded_at(lead, mission, "0000-01-01T00:00:00Z").status() == 201
     expect upload_recorded_at(lead, mission, "0000-01-01T00:00:00+01:00").status() == 400
+  })
+}
+
+// Whether `path` has an RFC 3339 time, and it's this one.
+fn has_time(plan: Reply, path: Str, expected: Moment) -> Bool {
+  time.parse(plan.text_at(path)) == expected
+}
+
+test "any time that's accepted comes back in the plan as the same time, in RFC 3339" (
+  recorded_at: Moment,
+  starts_at: Moment,
+  ends_at: Moment,
+) {
+  with_server(() => {
+    lead = sign_up("ann")
+    (with_segment, with_pass) = (found_mission(lead), found_mission(lead))
+    if upload_recorded_at(lead, with_segment, "{recorded_at}").status() == 400 {
+      expect time.parse("{recorded_at}") is none
+    } else {
+      expect has_time(lead.get("{with_segment}/plan"), "leftovers.0.recorded_at", recorded_at)
+    }
+
+    if enter_pass(lead, with_pass, "{starts_at}", "{ends_at}").status() == 400 {
+      expect not (Clock.now() < starts_at < ends_at) or time.parse("{ends_at}") is none
+    } else {
+      plan = lead.get("{with_pass}/plan")
+      expect has_time(plan, "downlinks.0.pass.starts_at", starts_at)
+      expect has_time(plan, "downlinks.0.pass.ends_at", ends_at)
+    }
   })
 }
