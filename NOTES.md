@@ -34,7 +34,9 @@
 - An empty file is refused. A recording time may be in the future, and names needn't be unique.
 - A name is 1 to 200 bytes, isn't blank, and has no control characters.
 - A new pass has to start in the future, end after it starts, and have a rate of at least 1 bit per
-  second. Times are kept to the microsecond.
+  second.
+- A time has to be in the years 0 to 9999, in UTC. Times and set-up times are rounded down to the
+  microsecond.
 - A pass whose set-up takes all of its time is accepted, and has a capacity of 0.
 - Whether a pass has begun goes by the server's clock. If that's set back to before a pass's start,
   the pass is planned as an upcoming one again.

@@ -7,7 +7,7 @@ import server/private_rows { Private }
 import server/verbs { Verbs }
 import ./access
 import ./paging { Page, PageQuery }
-import ./state { database, max_passes, State }
+import ./state { database, max_passes, NewTime, State }
 import ./window { LinkRate, Window }
 
 pub fn add_routes(edit router: http.Router<Text>) {
@@ -49,8 +49,8 @@ pub spec fn PassView.shows(self, id: Text, window: Window) -> Bool {
 type SetupSeconds = time.Seconds where it >= 0s, "can't be negative"
 
 data NewPass is Json {
-  starts_at: Moment,
-  ends_at: Moment,
+  starts_at: NewTime,
+  ends_at: NewTime,
   setup_seconds: SetupSeconds,
   bits_per_second: LinkRate,
 }

@@ -9,7 +9,7 @@ import server/saved_state { Tx }
 import server/verbs { Verbs }
 import ./access
 import ./paging { Page, PageQuery }
-import ./state { database, max_segment_bytes, max_segments, NewName, Segment, State }
+import ./state { database, max_segment_bytes, max_segments, NewName, NewTime, Segment, State }
 
 pub fn add_routes(edit router: http.Router<Text>) {
   router.with(http.Options { max_body: max_segment_bytes, stream_body: true }, group => {
@@ -50,7 +50,7 @@ pub spec fn SegmentView.shows(self, id: Text, segment: Segment) -> Bool {
 }
 
 // The request's body is the file, so the rest comes in its query.
-data NewSegment is http.Query { name: NewName, priority: Int, recorded_at: Moment }
+data NewSegment is http.Query { name: NewName, priority: Int, recorded_at: NewTime }
 
 fn upload(
   caller: SignedIn<Text>,

@@ -1,6 +1,7 @@
 // The stored data, and the rules that every change to it has to follow.
 import error
 import json { Json }
+import time
 import server/attachments
 import server/private_rows { Private }
 import server/saved_state { Tx }
@@ -24,6 +25,10 @@ pub type Name = Text
 
 // What a request may send. A stored `Name` may have DEL or a C1 control, and still has to be read.
 pub type NewName = Name where not it.has_controls(), "must have no control characters"
+
+// A time that a request may send. Replies are in RFC 3339 and UTC, which can't write any other.
+pub type NewTime = Moment
+  where time.min_millis <= it.ms() <= time.max_millis, "must be in the years 0 to 9999, in UTC"
 
 pub data Mission { name: Name, founder_id: Text }
 pub data MissionIndexes { founder: store.Index<Text> }
