@@ -119,9 +119,12 @@ fn tenant_number(mission: Str) -> Int {
 // The job. It saves its plan even if the mission has changed meanwhile, so that a steady stream of
 // uploads can't keep every plan from being saved.
 pub fn replan(operator: Operator, mission: Str) {
-  // What it saves is just what was computed, for the same mission.
+  // What it saves is just what was computed, for the same mission and at the clock's time.
   claim before State.save_plan(_, saved_for, plan) {
-    saved_for == mission and stored_plan.compute_plan(_, _, mission, _) returned plan
+    saved_for == mission
+      and any Clock.now() returned now {
+        stored_plan.compute_plan(_, _, mission, now) returned plan
+      }
   }
 
   save(mission, compute(operator, mission))

@@ -116,6 +116,14 @@ pub const store_options = saved_state.Options {
 }
 
 pub fn State.allows(self, mission: Str, user_id: Str, action: Action) -> Bool {
+  // Every rule on roles goes by this function, so it says who has each right, and that they do.
+  claim result
+    == (@crew.row((mission, user_id)) is some(role) and match action {
+      :manage_crew => role is :lead
+      :upload_segments => role is :lead | :engineer
+      :schedule_passes => role is :lead | :planner
+    })
+
   @crew.get((mission, user_id)) is some(role) and may(role, action)
 }
 
