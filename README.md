@@ -69,8 +69,11 @@ Proved of the plan that's computed from a mission's stored segments and passes, 
 - A segment gets the earliest pass that it can join and that those ahead of it have left room in.
 - A pass that has begun keeps its list, given a previous plan that kept these rules.
 
+"Begun" goes by the server's clock, so setting that back reopens a pass (see NOTES.md).
+
 Proved of saving and showing it:
-- The planning job saves just the plan that it computed, and no route can save another.
+- The planning job saves just the plan that it computed at the clock's time, and no route can save
+  another.
 - Each upload, new pass and cancellation marks the plan to be recomputed. A change only counts as
   planned once a plan computed after it is saved, and an older plan never replaces a newer one.
 - `GET /plan` shows a plan only after it has seen that every earlier change is planned. What it
@@ -101,6 +104,8 @@ Only tested:
   are those of a plain model of the service.
 - That acknowledged changes are kept and planned, under races, crashes, power failures and a failing
   disk, and after a planning job or the task that queues it is stopped.
+- That a lead can add and dismiss a new account whatever its name, and that times come back in
+  RFC 3339.
 - That ids sort in the order of upload or entry, which the rules for ties rely on.
 - That a download's bytes are those that were uploaded.
 - That an outsider learns nothing from a write or from the list of missions, and that one mission's
@@ -111,4 +116,5 @@ Only tested:
 
 slow/largest.py fills a mission with 100,000 segments and 10,000 passes, and sends a 4 GiB file. On
 four cores, recomputing and fetching that plan takes 2 to 3 s, or about twice that straight after a
-burst of uploads, and the server uses about 250 MB.
+burst of uploads, and the server uses about 250 MB. It takes nearly 4 s if most of the passes have
+begun and have room left.
