@@ -217,10 +217,13 @@ fn has_time(plan: Reply, path: Str, expected: Moment) -> Bool {
   time.parse(plan.text_at(path)) == expected
 }
 
+// Up to about 8,000 years.
+type Hours = Int where 1 <= it <= 70_000_000
+
 test "any time that's accepted comes back in the plan as the same time, in RFC 3339" (
   recorded_at: Moment,
-  starts_at: Moment,
-  ends_at: Moment,
+  hours_ahead: Hours,
+  hours_long: Hours,
 ) {
   with_server(() => {
     lead = sign_up("ann")
@@ -231,8 +234,10 @@ test "any time that's accepted comes back in the plan as the same time, in RFC 3
       expect has_time(lead.get("{with_segment}/plan"), "leftovers.0.recorded_at", recorded_at)
     }
 
+    starts_at = Clock.now() + 1h * hours_ahead
+    ends_at = starts_at + 1h * hours_long
     if enter_pass(lead, with_pass, "{starts_at}", "{ends_at}").status() == 400 {
-      expect not (Clock.now() < starts_at < ends_at) or time.parse("{ends_at}") is none
+      expect time.parse("{ends_at}") is none
     } else {
       plan = lead.get("{with_pass}/plan")
       expect has_time(plan, "downlinks.0.pass.starts_at", starts_at)
