@@ -21,6 +21,7 @@ pub data PassView is Json {
   id: Text,
   starts_at: Moment,
   ends_at: Moment,
+  final_at: Moment,
   setup_seconds: time.Seconds,
   bits_per_second: Int,
   capacity_bits: i128,
@@ -31,6 +32,7 @@ pub fn PassView.new(id: Str, window: Window) -> PassView {
     id,
     starts_at: window.starts_at,
     ends_at: window.ends_at,
+    final_at: window.final_at,
     setup_seconds: window.setup,
     bits_per_second: window.bits_per_second,
     capacity_bits: window.capacity_bits(),
@@ -41,6 +43,7 @@ pub spec fn PassView.shows(self, id: Text, window: Window) -> Bool {
   @id == id
     and @starts_at == window.starts_at
     and @ends_at == window.ends_at
+    and @final_at == window.final_at
     and @setup_seconds == window.setup
     and @bits_per_second == window.bits_per_second
     and @capacity_bits == window.capacity_bits()
@@ -57,7 +60,7 @@ data NewPass is Json {
 
 fn create(caller: SignedIn<Text>, request: Request, mission: Str, new: NewPass) -> Response {
   NewPass { starts_at, ends_at, setup_seconds, bits_per_second } = new
-  window = Window { starts_at, ends_at, setup: setup_seconds, bits_per_second }
+  window = Window { starts_at, ends_at, final_at: starts_at, setup: setup_seconds, bits_per_second }
   database.write(request, caller, (state, tx) => {
     access.permit(state, tx, mission, :schedule_passes)
     if ends_at <= starts_at { fail error.bad_request("ends_at must be after starts_at") }

@@ -7,6 +7,7 @@ const start_time = Moment.epoch() + 1h
 const the_window = Window {
   starts_at: start_time,
   ends_at: start_time + 1m,
+  final_at: start_time,
   setup: 0s,
   bits_per_second: 8,
 }

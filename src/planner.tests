@@ -7,7 +7,13 @@ fn pass_of(id: Str, hour: Int, bits: LinkRate) -> Pass {
   starts_at = at_hour(hour)
   Pass {
     id,
-    window: Window { starts_at, ends_at: starts_at + 3s, setup: 2s, bits_per_second: bits },
+    window: Window {
+      starts_at,
+      ends_at: starts_at + 3s,
+      final_at: starts_at,
+      setup: 2s,
+      bits_per_second: bits,
+    },
   }
 }
 

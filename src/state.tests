@@ -85,7 +85,13 @@ test "a crew has at most 1,000 members" {
 // It starts an hour after the epoch, and carries as many bytes as it has seconds.
 fn window_of(length: Duration) -> Window {
   starts_at = Moment.epoch() + 1h
-  Window { starts_at, ends_at: starts_at + length, setup: 0s, bits_per_second: 8 }
+  Window {
+    starts_at,
+    ends_at: starts_at + length,
+    final_at: starts_at,
+    setup: 0s,
+    bits_per_second: 8,
+  }
 }
 
 fn add_pass(edit state: State, owner: Str, id: Str = "new", length: Duration = 1m) {

@@ -1,10 +1,36 @@
 // A ground pass's window, and how many bits it can carry.
 must not panic
 
+import server/store
+
 pub type LinkRate = Int where it >= 1, "must be at least 1 bit per second"
 pub type SetupTime = Duration where it >= 0s, "can't be negative"
 
-pub data Window { starts_at: Moment, ends_at: Moment, setup: SetupTime, bits_per_second: LinkRate }
+pub data Window {
+  starts_at: Moment,
+  ends_at: Moment,
+  final_at: Moment,  // when the pass's list stops changing
+  setup: SetupTime,
+  bits_per_second: LinkRate,
+} where final_at <= starts_at
+
+pub Window is store.Row {
+  version = 2
+
+  fn upgrade(take old: WindowV1) -> Window {
+    Window {
+      starts_at: old.starts_at,
+      ends_at: old.ends_at,
+      final_at: old.starts_at,
+      setup: old.setup,
+      bits_per_second: old.bits_per_second,
+    }
+  }
+}
+
+// What was stored when every list became final at its pass's start.
+data WindowV1 { starts_at: Moment, ends_at: Moment, setup: SetupTime, bits_per_second: LinkRate }
+pub WindowV1 is store.Row
 
 const micros_per_second = 1_000_000
 
