@@ -34,9 +34,9 @@ fn is_stale(state: State, mission: Str, plan: SavedPlan) -> Bool {
   state.revisions.get(mission) is some(revisions) and plan.revision < revisions.latest
 }
 
-// Whether each pass that has begun has the list in `plan` that it had in `previous`. The planner
-// sees to that, but a pass may begin while a plan is being computed.
-pub fn keeps_begun_passes(
+// Whether each list that's final is the same in `plan` as in `previous`. The planner sees to that,
+// but a list may become final while a plan is being computed.
+pub fn keeps_final_lists(
   previous: SavedPlan,
   plan: SavedPlan,
   now: Moment,
@@ -45,12 +45,12 @@ pub fn keeps_begun_passes(
   final_lists(previous, now, is_stored) == final_lists(plan, now, is_stored)
 }
 
-// The lists of the passes that have begun and aren't canceled. An empty one is left out, since a
-// pass may begin before it's in any plan.
+// The final lists of the passes that aren't canceled. An empty one is left out, since a list may
+// become final before its pass is in any plan.
 fn final_lists(plan: SavedPlan, now: Moment, is_stored: fn(Str) -> Bool) -> Map<Text, List<Text>> {
   var lists = Map<Text, List<Text>>()
   for downlink in plan.downlinks {
-    if downlink.window.starts_at > now or downlink.segment_ids.is_empty() { continue }
+    if downlink.window.final_at > now or downlink.segment_ids.is_empty() { continue }
     if is_stored(downlink.pass_id) { lists[downlink.pass_id] = downlink.segment_ids }
   }
 

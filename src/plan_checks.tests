@@ -1,19 +1,19 @@
 import ./state { SavedDownlink }
 import ./window { Window }
 
-const start_time = Moment.epoch() + 1h
+const final_time = Moment.epoch() + 1h
 
 // It carries 60 bytes.
 const the_window = Window {
-  starts_at: start_time,
-  ends_at: start_time + 1m,
-  final_at: start_time,
+  starts_at: final_time + 1h,
+  ends_at: final_time + 61m,
+  final_at: final_time,
   setup: 0s,
   bits_per_second: 8,
 }
 
 fn may_follow(previous: SavedPlan, plan: SavedPlan, now: Moment) -> Bool {
-  keeps_begun_passes(previous, plan, now, id => id == "p")
+  keeps_final_lists(previous, plan, now, id => id == "p")
 }
 
 fn plan_with(segment_ids: List<Text>) -> SavedPlan {
@@ -21,21 +21,21 @@ fn plan_with(segment_ids: List<Text>) -> SavedPlan {
   SavedPlan { computed_at: Moment.epoch(), downlinks: [downlink] }
 }
 
-test "a plan that would change a pass is refused once that pass has begun" {
+test "a plan that would change a pass is refused once its list is final" {
   previous = plan_with(["a", "b"])
   changed = each(plan_with(["a"]), plan_with(["b", "a"]), plan_with(["a", "b", "c"]))
-  expect may_follow(previous, changed, start_time - 1us)
-  expect not may_follow(previous, changed, start_time)
-  expect may_follow(previous, previous, start_time)
+  expect may_follow(previous, changed, final_time - 1us)
+  expect not may_follow(previous, changed, final_time)
+  expect may_follow(previous, previous, final_time)
 }
 
-test "a pass that began before it was ever planned stays empty, and any pass may be canceled" {
+test "a list that was final before it was ever planned stays empty, and any pass may be canceled" {
   no_passes = SavedPlan { computed_at: Moment.epoch() }
-  expect may_follow(no_passes, plan_with([]), start_time)
-  expect not may_follow(no_passes, plan_with(["a"]), start_time)
-  expect keeps_begun_passes(plan_with(["a"]), no_passes, start_time, _ => false)
+  expect may_follow(no_passes, plan_with([]), final_time)
+  expect not may_follow(no_passes, plan_with(["a"]), final_time)
+  expect keeps_final_lists(plan_with(["a"]), no_passes, final_time, _ => false)
 }
 
-test "a pass that has begun isn't dropped from the plan unless it's canceled" {
-  expect not may_follow(plan_with(["a"]), SavedPlan { computed_at: Moment.epoch() }, start_time)
+test "a final list isn't dropped from the plan unless its pass is canceled" {
+  expect not may_follow(plan_with(["a"]), SavedPlan { computed_at: Moment.epoch() }, final_time)
 }

@@ -1,8 +1,8 @@
 // Decides which segments come down in which pass. It takes the most urgent segment first, and gives
 // each one the earliest pass that it can join and that still has room for all of it.
 //
-// A pass that has begun can be joined only by the segments that it had. They fitted before, and
-// such passes come first, so they all go back into it.
+// A pass whose list is final can be joined only by the segments that it had. They fitted before,
+// and such passes are tried first, whenever they start, so they all go back into it.
 must only panic explicitly
 
 part proofs/planner
@@ -69,12 +69,13 @@ pub fn make_plan(segments: [Segment], passes: [Pass], now: Moment) -> Plan {
   claim every downlink in result.downlinks { is_by_rank(downlink.segments) }
   claim is_by_rank(result.leftovers)
 
-  // Each segment gets the earliest pass with room: any that it skipped was filled by those that
-  // rank above it.
   claim is_by_start(result.downlinks.map(downlink => downlink.pass))
+
+  // Unless it's in a final list, each segment gets the earliest pass with room: any that it skipped
+  // was filled by those that rank above it.
   claim result.skips_only_full_passes(now)
 
-  // A pass that has begun gets back all of the segments that it had, and no others. They're in
+  // A pass whose list is final gets back all of the segments that it had, and no others. They're in
   // order of rank, as they were before.
   claim if passes.all_distinct(pass => pass.id) {
     every downlink in result.downlinks {
@@ -84,7 +85,9 @@ pub fn make_plan(segments: [Segment], passes: [Pass], now: Moment) -> Plan {
     }
   }
 
-  in_order = passes.sorted_by(pass => (pass.window.starts_at, pass.id[..]))
+  in_order = passes.sorted_by(
+    pass => (not pass.window.is_list_final(now), pass.window.starts_at, pass.id[..])
+  )
   var plan = Plan { downlinks: in_order.map(pass => Downlink.empty(pass)) }
 
   by_urgency =
@@ -118,6 +121,7 @@ pub fn make_plan(segments: [Segment], passes: [Pass], now: Moment) -> Plan {
     }
   }
 
+  plan.downlinks.sort_by(downlink => (downlink.pass.window.starts_at, downlink.pass.id[..]))
   plan
 }
 
@@ -151,7 +155,7 @@ fn Downlink.empty(take pass: Pass) -> Downlink {
 fn Downlink.accepts(self, segment: Segment, now: Moment) -> Bool {
   segment.bits() <= @unused_bits
     and segment.recorded_at <= @pass.window.starts_at
-    and (not @pass.window.has_begun(now) or segment.planned_pass_id == @pass.id)
+    and (not @pass.window.is_list_final(now) or segment.planned_pass_id == @pass.id)
 }
 
 fn Downlink.add(edit self, take segment: Segment) {
@@ -170,9 +174,8 @@ pub spec fn total_bits(segments: [Segment]) -> Int {
 }
 
 spec fn could_join(segment: Segment, pass: Pass, now: Moment) -> Bool {
-  is_upcoming = now < pass.window.starts_at
-  segment.recorded_at <= pass.window.starts_at
-    and (is_upcoming or segment.planned_pass_id == pass.id)
+  is_open = now < pass.window.final_at
+  segment.recorded_at <= pass.window.starts_at and (is_open or segment.planned_pass_id == pass.id)
 }
 
 // How many times the plan lists this segment, in its passes and its leftovers together.
@@ -224,11 +227,20 @@ spec fn Downlink.had_no_place_for(self, segment: Segment, now: Moment) -> Bool {
     or ahead + 8 * segment.size_bytes > @pass.window.capacity_bits()
 }
 
+// Final lists come first, then the earlier start, and then the pass that was entered first.
+spec fn is_tried_before(a: Pass, b: Pass, now: Moment) -> Bool {
+  if (a.window.final_at <= now) != (b.window.final_at <= now) { return a.window.final_at <= now }
+  if a.window.starts_at != b.window.starts_at { return a.window.starts_at < b.window.starts_at }
+  a.id < b.id
+}
+
 spec fn Plan.skips_only_full_passes(self, now: Moment) -> Bool {
-  every i, skipped in @downlinks {
+  every skipped in @downlinks {
     (every left in @leftovers { skipped.had_no_place_for(left, now) })
-      and every j in i + 1..@downlinks.size {
-        every segment in @downlinks[j].segments { skipped.had_no_place_for(segment, now) }
+      and every chosen in @downlinks {
+        if is_tried_before(skipped.pass, chosen.pass, now) {
+          every segment in chosen.segments { skipped.had_no_place_for(segment, now) }
+        }
       }
   }
 }
@@ -238,9 +250,9 @@ pub spec fn planned_for(pass: Pass, segments: [Segment]) -> [Segment] {
   segments.filter(segment => segment.planned_pass_id == pass.id)
 }
 
-// Whether the pass has begun, with a list that was a valid one.
+// Whether the pass's list is final, and was a valid one.
 pub spec fn is_final(pass: Pass, segments: [Segment], now: Moment) -> Bool {
-  pass.window.starts_at <= now
+  pass.window.final_at <= now
     and total_bits(planned_for(pass, segments)) <= pass.window.capacity_bits()
     and every segment in planned_for(pass, segments) {
       segment.recorded_at <= pass.window.starts_at

@@ -3,14 +3,14 @@ import ./window { LinkRate }
 fn at_hour(hour: Int) -> Moment { Moment.epoch() + 1h * hour }
 
 // A pass that carries exactly `bits`.
-fn pass_of(id: Str, hour: Int, bits: LinkRate) -> Pass {
+fn pass_of(id: Str, hour: Int, bits: LinkRate, final_hours_early: Small = 0) -> Pass {
   starts_at = at_hour(hour)
   Pass {
     id,
     window: Window {
       starts_at,
       ends_at: starts_at + 3s,
-      final_at: starts_at,
+      final_at: starts_at - 1h * final_hours_early,
       setup: 2s,
       bits_per_second: bits,
     },
@@ -29,9 +29,9 @@ fn Plan.summary(self) -> Text {
   "{lists.join("")}left:{ids(@leftovers)}"
 }
 
-// Plans before any pass has begun.
+// Plans before any list is final.
 fn plan_ahead(segments: [Segment], passes: [Pass]) -> Plan {
-  make_plan(segments, passes, at_hour(-1))
+  make_plan(segments, passes, at_hour(-5))
 }
 
 test "a segment that fits exactly is sent, and one that's a bit too long isn't" {
@@ -109,15 +109,27 @@ test "it plans as a plain model does" (
   expect plan_ahead(segments, passes).summary() == "{expected}left:{ids(waiting)}"
 }
 
-test "a pass takes no new segment from the moment that it begins" {
-  (segments, passes) = ([segment_of("a", 1)], [pass_of("p", 1, 80)])
-  expect make_plan(segments, passes, at_hour(1) - 1us).summary() == "p:a left:"
-  expect make_plan(segments, passes, at_hour(1)).summary() == "p: left:a"
+test "a pass takes no new segment from the moment that its list is final" {
+  final_hours_early = each(0, 2)
+  (segments, passes) = ([segment_of("a", 1)], [pass_of("p", 3, 80, final_hours_early)])
+  final_at = at_hour(3 - final_hours_early)
+  expect make_plan(segments, passes, final_at - 1us).summary() == "p:a left:"
+  expect make_plan(segments, passes, final_at).summary() == "p: left:a"
 }
 
-test "a pass that has begun keeps its list, whatever is uploaded or canceled" (
+test "a segment stays in its final list though an earlier pass has room, until that's canceled" {
+  segments = [Segment { ..segment_of("a", 1), planned_pass_id: "q" }]
+  (p, q) = (pass_of("p", 2, 80), pass_of("q", 3, 80, final_hours_early: 2))
+  expect make_plan(segments, [p, q], at_hour(1) - 1us).summary() == "p:a q: left:"
+  expect make_plan(segments, [p, q], at_hour(1)).summary() == "p: q:a left:"
+  expect make_plan(segments, [p], at_hour(1)).summary() == "p:a left:"
+}
+
+type PassFate = kept | canceled | entered_late
+
+test "a final list is kept, whatever is uploaded, entered or canceled" (
   drawn: [(Small, Small, Bool)],
-  windows: [(Small, FewBits, Bool)],
+  windows: [(Small, FewBits, Small, PassFate)],
   hour_now: Small,
 ) {
   var segments = List<Segment>(), late_segments = List<Segment>()
@@ -126,10 +138,11 @@ test "a pass that has begun keeps its list, whatever is uploaded or canceled" (
     group.push(segment_of("s{i}", size + 1, priority))
   }
 
-  var passes = List<Pass>(), kept_passes = List<Pass>()
-  for i, (hour, bits, is_canceled) in windows {
-    passes.push(pass_of("p{i}", hour, bits))
-    if not is_canceled { kept_passes.push(pass_of("p{i}", hour, bits)) }
+  var passes = List<Pass>(), later_passes = List<Pass>()
+  for i, (hour, bits, final_hours_early, fate) in windows {
+    pass = pass_of("p{i}", hour, bits, final_hours_early)
+    if fate is not :entered_late { passes.push(pass) }
+    if fate is not :canceled { later_passes.push(pass) }
   }
 
   first = plan_ahead(segments, passes)
@@ -137,11 +150,13 @@ test "a pass that has begun keeps its list, whatever is uploaded or canceled" (
     segment.planned_pass_id = first.downlinks.first_where(it => it.segments.has(segment))?.pass.id
   }
 
-  second = make_plan(segments + late_segments, kept_passes, at_hour(hour_now))
+  second = make_plan(segments + late_segments, later_passes, at_hour(hour_now))
   for downlink in second.downlinks {
-    if downlink.pass.window.starts_at > at_hour(hour_now) { continue }
-    earlier =
-      first.downlinks.first_where(it => it.pass == downlink.pass) else panic("it was planned")
-    expect ids(downlink.segments) == ids(earlier.segments)
+    if downlink.pass.window.final_at > at_hour(hour_now) { continue }
+    if first.downlinks.first_where(it => it.pass == downlink.pass) is some(earlier) {
+      expect ids(downlink.segments) == ids(earlier.segments)
+    } else {
+      expect not passes.has(downlink.pass) and downlink.segments.is_empty()
+    }
   }
 }

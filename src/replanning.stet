@@ -138,7 +138,7 @@ fn compute(operator: Operator, mission: Str) -> SavedPlan {
     else fail error.unavailable("planning was interrupted")
 }
 
-// If a pass has begun meanwhile and its list would change, `State.rules` refuses this, and the job
+// If a list that would change has become final meanwhile, `State.rules` refuses this, and the job
 // is tried again.
 fn save(mission: Str, plan: SavedPlan) {
   database.change(rules.no_caller(), (state, _) => state.save_plan(mission, plan))

@@ -307,13 +307,13 @@ pub State is saved_state.Stored {
       reader = private_rows.read_as(mission)
       previous = was?.read(reader) else return true
       plan = row?.read(reader) else return false
-      plan_checks.keeps_begun_passes(previous, plan, tx.now, id => passes.has((mission, id)))
+      plan_checks.keeps_final_lists(previous, plan, tx.now, id => passes.has((mission, id)))
     })
 
     tx.guard_rule(
-      "a pass that has begun keeps its list",
+      "a final list is kept",
       lists_are_final,
-      message: "The plan would change a pass that has begun.",
+      message: "The plan would change a list that's final.",
     )
   }
 }

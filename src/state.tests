@@ -88,7 +88,7 @@ fn window_of(length: Duration) -> Window {
   Window {
     starts_at,
     ends_at: starts_at + length,
-    final_at: starts_at,
+    final_at: starts_at - 30m,
     setup: 0s,
     bits_per_second: 8,
   }
@@ -244,27 +244,27 @@ fn plan_one_pass(edit state: State, segment_ids: List<Text>, leftover_ids: List<
   })
 }
 
-test "a pass that has begun keeps its list" {
+test "a final list is kept" {
   var before = one_mission()
   add_pass(edit before, "aurora")
   plan_one_pass(edit before, ["first"], [])
   add_segment(edit before, "late", "data")
 
-  starts_at = window_of(1m).starts_at
+  final_at = window_of(1m).final_at
   expect broken_rule(
     before,
     "",
-    starts_at - 1ms,
+    final_at - 1ms,
     state => plan_one_pass(edit state, ["late", "first"], []),
   ) is none
-  expect broken_rule(before, "", starts_at, state => plan_one_pass(edit state, ["first"], ["late"]))
+  expect broken_rule(before, "", final_at, state => plan_one_pass(edit state, ["first"], ["late"]))
     is none
   expect broken_rule(
     before,
     "",
-    starts_at,
+    each(final_at, window_of(1m).starts_at),
     state => plan_one_pass(edit state, ["late", "first"], []),
-  ) == "The plan would change a pass that has begun."
+  ) == "The plan would change a list that's final."
 }
 
 // Returns whether a good plan may be saved once it's been edited. The mission has two segments of

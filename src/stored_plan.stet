@@ -42,11 +42,12 @@ pub fn compute_plan(state: State, viewer: Viewer, mission: Str, now: Moment) -> 
           - downlink.segment_ids.sum(id => state.bits_of(mission, id))
   }
 
-  // No leftover would fit in an upcoming pass that starts once it's been recorded.
+  // No leftover would fit in a pass whose list isn't final, and that starts once it's been
+  // recorded.
   claim every id in result.leftover_ids {
     every downlink in result.downlinks {
       if state.segment(mission, id) is some(left)
-          and now < downlink.window.starts_at
+          and now < downlink.window.final_at
           and left.recorded_at <= downlink.window.starts_at {
         state.bits_of(mission, id) > downlink.unused_bits
       }
@@ -56,13 +57,13 @@ pub fn compute_plan(state: State, viewer: Viewer, mission: Str, now: Moment) -> 
   // Each pass's list is in order, and was recorded in time.
   claim every downlink in result.downlinks { is_valid_list(state, mission, downlink) }
 
-  // A pass that has begun keeps its list, if the previous plan kept the rules above.
+  // A list that's final is kept, if the previous plan kept the rules above.
   claim if state.plan(mission) is some(previous) and has_no_repeats(previous) {
     every was in previous.downlinks {
       every downlink in result.downlinks {
         if downlink.pass_id == was.pass_id
             and downlink.window == was.window
-            and was.window.starts_at <= now
+            and was.window.final_at <= now
             and is_valid_list(state, mission, was) {
           downlink.segment_ids == was.segment_ids
         }
@@ -115,7 +116,7 @@ pub fn compute_plan(state: State, viewer: Viewer, mission: Str, now: Moment) -> 
       if has_no_repeats(previous)
           and downlink.pass.id == was.pass_id
           and downlink.pass.window == was.window
-          and was.window.starts_at <= now
+          and was.window.final_at <= now
           and is_valid_list(state, mission, was) {
         saved.downlinks[at].segment_ids == was.segment_ids
       }

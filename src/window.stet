@@ -46,6 +46,7 @@ pub fn Window.capacity_bits(self) -> i128 {
 }
 
 pub fn Window.has_begun(self, now: Moment) -> Bool { @starts_at <= now }
+pub fn Window.is_list_final(self, now: Moment) -> Bool { @final_at <= now }
 
 spec fn Window.usable_micros(self) -> Int {
   link_up = @starts_at.micros() + @setup.micros()

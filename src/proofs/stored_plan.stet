@@ -119,7 +119,7 @@ proof fn list_is_kept(
 ) {
   require are_stored_segments(segments, state, mission)
   require is_valid_list(state, mission, was), is_valid_list(state, mission, saved)
-  require was.window == downlink.pass.window, was.window.starts_at <= now
+  require was.window == downlink.pass.window, was.window.final_at <= now
   require saved.segment_ids == downlink.segments.map(segment => segment.id)
   require every segment in segments {
     (segment.planned_pass_id == downlink.pass.id) == was.segment_ids.has(segment.id)
