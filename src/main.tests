@@ -17,7 +17,7 @@ fn set_up_customer(name: Str) -> Customer {
   planner = hire(lead, mission, "{name}-planner", "planner")
   operator = hire(lead, mission, "{name}-operator", "operator")
   spare = hire(lead, mission, "{name}-spare", "lead")
-  _ = add_pass(planner, mission, hour: 23, bytes: 100)
+  _ = add_pass(planner, mission, hour: 23, bytes: 100, final_hour: 22)
   _ = add_segment(engineer, mission, "{name}.tlm", priority: 1, "telemetry of {name}")
   Customer {
     people: [lead, engineer, planner, operator],

@@ -8,7 +8,7 @@ type Small = Int where 0 <= it <= 2
 
 type Step =
   | upload(size: Small, priority: Small, hours_ahead: Small)
-  | schedule(size: Small, hours_ahead: Small)
+  | schedule(size: Small, hours_ahead: Small, final_hours_ahead: Small?)
   | cancel(Small)
   | let_an_hour_pass
   | crash
@@ -16,16 +16,21 @@ type Step =
 type Steps = List<Step> where it.size <= 12
 
 data ModelSegment { name: Text, bytes: Size, priority: Int, hour: Int }
-data ModelPass { id: Text, bytes: Size, hour: Int, names: List<Text> = [] }
+data ModelPass { id: Text, bytes: Size, hour: Int, final_hour: Int, names: List<Text> = [] }
 data Model { hour: Int = 9, segments: List<ModelSegment> = [], passes: List<ModelPass> = [] }
 
-// Fills one upcoming pass at a time, and returns the plan as `summary` writes it.
+// Leaves the final lists alone, and fills the other passes one at a time from the other segments.
+// Returns the plan as `summary` writes it.
 fn Model.replan(edit self) -> Text {
   var waiting = @segments.sorted_by(segment => (-segment.priority, segment.hour)), text = ""
   @passes.sort_by(pass => pass.hour)
   hour_now = @hour
+  for pass in @passes {
+    if pass.final_hour <= hour_now { waiting.retain(segment => not pass.names.has(segment.name)) }
+  }
+
   for edit pass in @passes {
-    if pass.hour > hour_now {
+    if pass.final_hour > hour_now {
       var room: Int = pass.bytes
       pass.names.clear()
       for segment in waiting {
@@ -42,10 +47,19 @@ fn Model.replan(edit self) -> Text {
   "{text}left:{waiting.map(segment => segment.name).join(",")}"
 }
 
-// Each run begins with these, so that even a short one has a full pass and a leftover.
-const opening: List<Step> = [:schedule(1, 0), :upload(1, 1, 0), :upload(0, 0, 0)]
+// Each run begins with these, so that even a short one has a full pass, a leftover, and a list
+// that's final two hours before its pass.
+const opening: List<Step> = [
+  :schedule(1, 0, none),
+  :upload(1, 1, 0),
+  :upload(0, 0, 0),
+  :schedule(0, 2, 0),
+  :upload(0, 0, 0),
+]
 
-test "the server's plan is a plain model's, as passes begin and are canceled" (steps: Steps) {
+test "the server's plan is a plain model's, as lists become final and passes are canceled" (
+  steps: Steps,
+) {
   set_time_limit(120s)
   with_server(() => {
     lead = sign_up("ann")
@@ -60,9 +74,11 @@ test "the server's plan is a plain model's, as passes begin and are canceled" (s
             == 201
           model.segments.push(ModelSegment { name, bytes, priority, hour })
         }
-        :schedule(size, hours_ahead) => {
+        :schedule(size, hours_ahead, final_hours_ahead) => {
           (bytes, hour) = (Size(10 + 15 * size), model.hour + 1 + hours_ahead)
-          model.passes.push(ModelPass { id: add_pass(lead, mission, hour, bytes), bytes, hour })
+          final_hour = final_hours_ahead.map(ahead => min(model.hour + 1 + ahead, hour))
+          id = add_pass(lead, mission, hour, bytes, final_hour)
+          model.passes.push(ModelPass { id, bytes, hour, final_hour: final_hour else hour })
         }
         :cancel(at) => {
           if at >= model.passes.size { continue }

@@ -54,17 +54,37 @@ type SetupSeconds = time.Seconds where it >= 0s, "can't be negative"
 data NewPass is Json {
   starts_at: NewTime,
   ends_at: NewTime,
+  final_at: NewTime? = none,
   setup_seconds: SetupSeconds,
   bits_per_second: LinkRate,
 }
 
+fn NewPass.checked_window(self, now: Moment) -> Window {
+  claim succeeds == (now < (@final_at else @starts_at) <= @starts_at < @ends_at)
+  claim if succeeds {
+    result.final_at == (@final_at else @starts_at) and result.starts_at == @starts_at
+  }
+
+  NewPass { starts_at, ends_at, final_at, setup_seconds, bits_per_second } = self
+  if ends_at <= starts_at { fail error.bad_request("ends_at must be after starts_at") }
+  if final_at is some(given) and (given <= now or given > starts_at) {
+    fail error.bad_request("final_at must be in the future, and no later than starts_at")
+  }
+
+  if starts_at <= now { fail error.bad_request("starts_at must be in the future") }
+  Window {
+    starts_at,
+    ends_at,
+    final_at: final_at else starts_at,
+    setup: setup_seconds,
+    bits_per_second,
+  }
+}
+
 fn create(caller: SignedIn<Text>, request: Request, mission: Str, new: NewPass) -> Response {
-  NewPass { starts_at, ends_at, setup_seconds, bits_per_second } = new
-  window = Window { starts_at, ends_at, final_at: starts_at, setup: setup_seconds, bits_per_second }
   database.write(request, caller, (state, tx) => {
     access.permit(state, tx, mission, :schedule_passes)
-    if ends_at <= starts_at { fail error.bad_request("ends_at must be after starts_at") }
-    if window.has_begun(tx.now) { fail error.bad_request("starts_at must be in the future") }
+    window = new.checked_window(tx.now)
     if state.passes.count_under(mission) >= max_passes {
       fail error.conflict(code: "too_many_passes")
     }

@@ -1,6 +1,7 @@
 // Steps that the scenario tests share.
 import json
-import server/scenarios { Reply, TestClient, anonymous, as_user }
+import time
+import server/scenarios { Reply, TestClient, anonymous, as_user, move_clock }
 import ./main
 
 pub fn with_server(scene: fn()) { scenarios.run(main.main, scene) }
@@ -34,20 +35,33 @@ pub fn hire(lead: TestClient, mission: Str, name: Str, role: Str) -> TestClient 
 // A scene begins at 09:00 on this day.
 pub fn today_at(clock: Str) -> Text { "2027-03-01T{clock}:00Z" }
 
+pub fn moment_at(clock: Str) -> Moment { time.parse(today_at(clock)) else panic("it's a time") }
+pub fn set_clock(clock: Str) { move_clock(moment_at(clock) - Clock.now()) }
+
 // A pass that begins on the hour, and has 10 s left after set-up, in which it carries `bytes`.
-pub fn pass_json(hour: Int, bytes: Int) -> Text {
+pub fn pass_json(hour: Int, bytes: Int, final_hour: Int? = none) -> Text {
   expect bytes % 5 == 0
-  json.object()
+  var pass = json.object()
     .put("starts_at", today_at("{hour.zero_pad(2)}:00"))
     .put("ends_at", today_at("{hour.zero_pad(2)}:01"))
     .put("setup_seconds", 50)
     .put("bits_per_second", bytes * 8 / 10)
-    .finish()
+  if final_hour is some(final) {
+    pass = pass.put("final_at", today_at("{final.zero_pad(2)}:00"))
+  }
+
+  pass.finish()
 }
 
 // Returns the new pass's id.
-pub fn add_pass(planner: TestClient, mission: Str, hour: Int, bytes: Int) -> Text {
-  planner.post("{mission}/passes", pass_json(hour, bytes)).text_at("id")
+pub fn add_pass(
+  planner: TestClient,
+  mission: Str,
+  hour: Int,
+  bytes: Int,
+  final_hour: Int? = none,
+) -> Text {
+  planner.post("{mission}/passes", pass_json(hour, bytes, final_hour)).text_at("id")
 }
 
 pub fn add_segment(

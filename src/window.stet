@@ -45,7 +45,6 @@ pub fn Window.capacity_bits(self) -> i128 {
   micros * @bits_per_second / micros_per_second
 }
 
-pub fn Window.has_begun(self, now: Moment) -> Bool { @starts_at <= now }
 pub fn Window.is_list_final(self, now: Moment) -> Bool { @final_at <= now }
 
 spec fn Window.usable_micros(self) -> Int {

@@ -1,0 +1,155 @@
+// A pass's list is final from its `final_at` on.
+import json
+import server/scenarios { Reply, TestClient, kill, start }
+import ./scenes { add_segment, found_mission, moment_at, set_clock, sign_up, summary, with_server }
+
+with scenarios
+
+// A pass of 10 s, with no set-up, which carries 200 bytes at the usual rate.
+fn short_pass(starts: Str, final: Str? = none, bits_per_second: Int = 160) -> Text {
+  starts_at = moment_at(starts)
+  var pass = json.object()
+    .put("starts_at", "{starts_at}")
+    .put("ends_at", "{starts_at + 10s}")
+    .put("setup_seconds", 0)
+    .put("bits_per_second", bits_per_second)
+  if final is some(clock) { pass = pass.put("final_at", "{moment_at(clock)}") }
+  pass.finish()
+}
+
+fn enter(planner: TestClient, mission: Str, pass: Str) -> Reply {
+  reply = planner.post("{mission}/passes", pass)
+  expect reply.status() == 201
+  reply
+}
+
+fn cancel(planner: TestClient, mission: Str, entered: Reply) {
+  expect planner.delete("{mission}/passes/{entered.text_at("id")}").status() == 204
+}
+
+// Uploads a segment that was recorded the day before, and returns the plan that follows.
+fn upload(engineer: TestClient, mission: Str, name: Str, priority: Int, bytes: Size = 100) -> Text {
+  query = "name={name}&priority={priority}&recorded_at=2027-02-28T09:00:00Z"
+  reply = engineer.call_with_bytes("POST", "{mission}/segments?{query}", name.repeat(bytes))
+  expect reply.status() == 201
+  summary(engineer, mission)
+}
+
+test "a list is kept from its final_at until its pass is canceled" {
+  with_server(() => {
+    lead = sign_up("ann")
+    mission = found_mission(lead)
+    a = enter(lead, mission, short_pass("12:00", final: "11:00"))
+    b = enter(lead, mission, short_pass("14:00"))
+    (listed, plan) = (lead.get("{mission}/passes"), lead.get("{mission}/plan"))
+    for i, final_at in ["2027-03-01T11:00:00.000Z", "2027-03-01T14:00:00.000Z"] {
+      expect [a, b][i].text_at("final_at") == final_at
+      expect listed.text_at("items.{i}.final_at") == final_at
+      expect plan.text_at("downlinks.{i}.pass.final_at") == final_at
+    }
+
+    expect upload(lead, mission, "a", priority: 1) == "[a] [] left:"
+    expect upload(lead, mission, "b", priority: 2) == "[b,a] [] left:"
+    set_clock("10:30")
+    expect upload(lead, mission, "c", priority: 3) == "[c,b] [a] left:"
+
+    set_clock("11:00")
+    expect upload(lead, mission, "d", priority: 9) == "[c,b] [d,a] left:"
+
+    set_clock("11:10")
+    c = enter(lead, mission, short_pass("11:30", bits_per_second: 320))
+    expect summary(lead, mission) == "[d,a] [c,b] [] left:"
+    with_c = lead.get("{mission}/plan")
+    expect with_c.text_at("downlinks.0.unused_bits") == "1600"
+    for i, pass in [c, a, b] {
+      expect with_c.text_at("downlinks.{i}.pass.id") == pass.text_at("id")
+    }
+
+    kill()
+    start([])
+    expect lead.get("{mission}/plan").body == with_c.body
+
+    set_clock("11:20")
+    cancel(lead, mission, a)
+    expect summary(lead, mission) == "[d,c,b,a] [] left:"
+  })
+}
+
+test "a recording time is compared with the start, and nothing joins a final list that has room" {
+  with_server(() => {
+    lead = sign_up("ann")
+    mission = found_mission(lead)
+    _ = enter(lead, mission, short_pass("12:00", final: "11:00"))
+    _ = add_segment(lead, mission, "e", priority: 1, "e".repeat(100), recorded: "11:30")
+    expect summary(lead, mission) == "[e] left:"
+
+    set_clock("11:05")
+    expect upload(lead, mission, "f", priority: 9, bytes: 1) == "[e] left:f"
+    expect lead.get("{mission}/plan").text_at("downlinks.0.unused_bits") == "800"
+  })
+}
+
+test "a canceled pass's segments don't join a later pass whose list is final" {
+  with_server(() => {
+    lead = sign_up("ann")
+    mission = found_mission(lead)
+    p = enter(lead, mission, short_pass("12:00"))
+    _ = enter(lead, mission, short_pass("14:00", final: "10:00"))
+    expect upload(lead, mission, "a", priority: 3) == "[a] [] left:"
+    expect upload(lead, mission, "b", priority: 2) == "[a,b] [] left:"
+    expect upload(lead, mission, "c", priority: 1) == "[a,b] [c] left:"
+
+    set_clock("10:30")
+    cancel(lead, mission, p)
+    expect summary(lead, mission) == "[c] left:a,b"
+  })
+}
+
+// A pass at 12:00, with this JSON as its `final_at`.
+fn noon_pass(final_at: Str) -> Text {
+  "{short_pass("12:00").trim_suffix("}")},\"final_at\":{final_at}}"
+}
+
+test "final_at has to be a time in the future, and no later than the start" {
+  with_server(() => {
+    lead = sign_up("ann")
+    mission = found_mission(lead)
+    set_clock("09:00")
+    for bad in [
+      noon_pass(`"2027-03-01T12:00:00.000001Z"`),
+      noon_pass(`"2027-03-01T09:00:00Z"`),
+      noon_pass(`"2027-03-01T08:00:00Z"`),
+      noon_pass(`"soon"`),
+      noon_pass(`""`),
+      noon_pass("1"),
+      noon_pass(`"9999-12-31T23:59:59-05:00"`),
+      short_pass("08:00", final: "08:00"),
+    ] {
+      reply = lead.post("{mission}/passes", bad)
+      expect reply.status() == 400 and reply.text_at("message").contains("final_at")
+    }
+
+    expect lead.get("{mission}/passes").int_at("items.size") == 0
+    for good in [
+      `"2027-03-01T12:00:00Z"`,
+      "null",
+      `"2027-03-01T13:00:00+01:00"`,
+      `"2027-03-01T12:00:00.000000999Z"`,
+    ] {
+      expect enter(lead, mission, noon_pass(good)).text_at("final_at") == "2027-03-01T12:00:00.000Z"
+    }
+  })
+}
+
+test "setting the clock back to before a final_at reopens that list" {
+  with_server(() => {
+    lead = sign_up("ann")
+    mission = found_mission(lead)
+    _ = enter(lead, mission, short_pass("12:00", final: "11:00"))
+    set_clock("11:00")
+    expect upload(lead, mission, "a", priority: 1) == "[] left:a"
+
+    set_clock("10:59")
+    expect upload(lead, mission, "b", priority: 2) == "[b,a] left:"
+  })
+}
