@@ -1,7 +1,12 @@
 // A pass's list is final from its `final_at` on.
 import json
-import server/scenarios { Reply, TestClient, kill, start }
-import ./scenes { add_segment, found_mission, moment_at, set_clock, sign_up, summary, with_server }
+import tasks
+import server/scenarios {
+  Reply, TestClient, kill, move_clock, power_loss, set_disk_fault, start, wait,
+}
+import ./scenes {
+  add_segment, add_sized, found_mission, moment_at, set_clock, sign_up, summary, with_server,
+}
 
 with scenarios
 
@@ -151,5 +156,66 @@ test "setting the clock back to before a final_at reopens that list" {
 
     set_clock("10:59")
     expect upload(lead, mission, "b", priority: 2) == "[b,a] left:"
+  })
+}
+
+// Returns a mission whose one pass has a and b, in a list that's final at 11:00.
+fn nearly_final(lead: TestClient, time_left: Duration) -> Text {
+  mission = found_mission(lead)
+  _ = enter(lead, mission, short_pass("12:00", final: "11:00"))
+  _ = upload(lead, mission, "a", priority: 2)
+  expect upload(lead, mission, "b", priority: 1) == "[a,b] left:"
+  wait(1s)
+  set_clock("11:00")
+  move_clock(-time_left)
+  mission
+}
+
+// The upload takes 3 s to save, and then its plan takes 1 s.
+test "a list that's fetched at final_at is the last, even if a plan is still on its way to disk" {
+  time_left = each(2.5s, 3.5s, 4.5s)
+  with_server(() => {
+    lead = sign_up("ann")
+    mission = nearly_final(lead, time_left)
+    set_disk_fault(:slow(1s))
+    (_, fetched) = tasks.all(
+      () => add_sized(lead, mission, "c", priority: 9, bytes: 100),
+      () => {
+        wait(time_left)
+        summary(lead, mission)
+      },
+    )
+
+    set_disk_fault(:ok)
+    is_in_time = time_left > 3s
+    expect fetched == if is_in_time { "[c,a] left:b" } else { "[a,b] left:" }
+    power_loss()
+    start([])
+    expect upload(lead, mission, "d", priority: 10)
+      == if is_in_time { "[c,a] left:d,b" } else { "[a,b] left:d,c" }
+  })
+}
+
+// This runs with a crash, a power failure, a full disk or a failed sync at each write in turn.
+test "whatever fails around final_at, each list that's fetched from then on is the same" {
+  with_server(() => {
+    lead = sign_up("ann")
+    mission = nearly_final(lead, time_left: 1m)
+    fetched = simulate(() => {
+      _ = add_sized(lead, mission, "c", priority: 9, bytes: 100)
+      move_clock(1m)
+      (first, _) = tasks.all(
+        () => lead.get("{mission}/plan"),
+        () => add_sized(lead, mission, "d", priority: 10, bytes: 100),
+      )
+
+      [first, lead.get("{mission}/plan")]
+    })
+
+    _ = enter(lead, mission, short_pass("11:59"))
+    last = lead.get("{mission}/plan").json_at("downlinks.1.segments")
+    for plan in fetched {
+      if plan.end is :status(200) { expect plan.json_at("downlinks.0.segments") == last }
+    }
   })
 }

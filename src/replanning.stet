@@ -10,6 +10,7 @@ import server/rules
 import server/saved_state { Operator }
 import server/work_queue
 import ./access
+import ./plan_checks
 import ./state { database, SavedPlan, State }
 import ./stored_plan
 
@@ -127,7 +128,7 @@ pub fn replan(operator: Operator, mission: Str) {
       }
   }
 
-  save(mission, compute(operator, mission))
+  save(operator, mission, compute(operator, mission))
 }
 
 fn compute(operator: Operator, mission: Str) -> SavedPlan {
@@ -138,8 +139,21 @@ fn compute(operator: Operator, mission: Str) -> SavedPlan {
     else fail error.unavailable("planning was interrupted")
 }
 
-// If a list that would change has become final meanwhile, `State.rules` refuses this, and the job
-// is tried again.
-fn save(mission: Str, plan: SavedPlan) {
-  database.change(rules.no_caller(), (state, _) => state.save_plan(mission, plan))
+// If a list that would change has become final meanwhile, this fails, and the job is tried again.
+fn save(operator: Operator, mission: Str, plan: SavedPlan) {
+  viewer = access.viewer_for_planning(operator, mission)
+  database.change(rules.no_caller(), (state, tx) => {
+    previous = state.plan_of(mission)
+    is_in_time = plan_checks.keeps_final_lists(
+      viewer.read(previous),
+      plan,
+      tx.now,
+      id => state.passes.has((mission, id)),
+    )
+    if not is_in_time {
+      fail error.conflict("a list became final while it was being planned")
+    }
+
+    state.save_plan(mission, plan)
+  })
 }

@@ -13,7 +13,7 @@ with scenarios
 fn replan_slowly(operator: Operator, mission: Str) {
   plan = compute(operator, mission)
   _ = tasks.sleep(4s)
-  save(mission, plan)
+  save(operator, mission, plan)
 }
 
 fn slow_server() {
@@ -22,11 +22,12 @@ fn slow_server() {
   }
 }
 
-test "a pass that begins while a plan is being computed keeps its list" {
+test "a list that becomes final while a plan is being computed is kept" {
   with_other_server(slow_server, () => {
     lead = sign_up("ann")
     mission = found_mission(lead)
-    _ = (add_pass(lead, mission, 10, 100), add_pass(lead, mission, 12, 100))
+    _ = add_pass(lead, mission, hour: each(10, 11), bytes: 100, final_hour: 10)
+    _ = add_pass(lead, mission, hour: 12, bytes: 100)
     _ = add_sized(lead, mission, "a", priority: 1, bytes: 60)
     expect summary(lead, mission) == "[a] [] left:"
 
@@ -34,11 +35,11 @@ test "a pass that begins while a plan is being computed keeps its list" {
     since = checkpoint()
     _ = add_sized(lead, mission, "b", priority: 9, bytes: 70)
     wait(1s)
-    has_begun = each(true, false)
-    if has_begun { move_clock(1h) }
+    is_final = each(true, false)
+    if is_final { move_clock(1h) }
 
-    expect summary(lead, mission) == if has_begun { "[a] [b] left:" } else { "[b] [a] left:" }
-    expect since.was_logged("planning will be tried again") == has_begun
+    expect summary(lead, mission) == if is_final { "[a] [b] left:" } else { "[b] [a] left:" }
+    expect since.was_logged("planning will be tried again") == is_final
   })
 }
 
@@ -197,7 +198,7 @@ fn replan_by_habit(operator: Operator, mission: Str) {
     database.change(rules.no_caller(), (state, _) => state.mark_plan_stale(mission))
   }
 
-  save(mission, plan)
+  save(operator, mission, plan)
 }
 
 fn server_with_habits() {
