@@ -1,7 +1,7 @@
 #!/usr/bin/env python3
 """Fills one mission to its quotas on the built server, checks its plan, and sends the largest file.
 
-Run it with the server's path in PROGRAM. It takes about two minutes and about 6 GB of temporary disk.
+Run it with the server's path in PROGRAM. It takes about three minutes and about 6 GB of temporary disk.
 """
 import hashlib
 import http.client
@@ -20,6 +20,9 @@ MAX_PASSES, MAX_SEGMENTS, MAX_SEGMENT_BYTES = 10_000, 100_000, 4 << 30
 PORT = int(os.environ.get("PORT", 8099))
 RECORDED_AT = "2020-01-01T00:00:00Z"
 LONGEST_NAME = '"' * 200  # JSON doubles its size.
+
+# Every other list is final at this time, which is meant to be after the mission has been filled.
+FINAL_AT = datetime.now(timezone.utc) + timedelta(minutes=2)
 
 local = threading.local()
 headers = {"content-type": "application/json"}
@@ -65,6 +68,7 @@ def add_pass(mission, number, status=201):
     window = {
         "starts_at": starts_at.isoformat(),
         "ends_at": (starts_at + timedelta(seconds=11)).isoformat(),
+        "final_at": FINAL_AT.isoformat() if number % 2 else None,
         "setup_seconds": 10,
         "bits_per_second": 800,
     }
@@ -90,8 +94,17 @@ def check_plan(plan, segment_ids, pass_count):
     for downlink in plan["downlinks"]:
         listed += [segment["id"] for segment in downlink["segments"]]
         unused = 800 - 8 * sum(segment["size_bytes"] for segment in downlink["segments"])
-        assert 0 <= unused < 8 * smallest_left and unused == int(downlink["unused_bits"])
+        assert 0 <= unused == int(downlink["unused_bits"])
+        assert unused < 8 * smallest_left or is_final(downlink, plan["computed_at"])
     assert sorted(listed) == sorted(segment_ids)
+
+
+def is_final(downlink, at):
+    return datetime.fromisoformat(downlink["pass"]["final_at"]) <= datetime.fromisoformat(at)
+
+
+def final_lists(plan):
+    return [downlink for downlink in plan["downlinks"] if is_final(downlink, FINAL_AT.isoformat())]
 
 
 def fill_mission(mission):
@@ -136,6 +149,10 @@ with tempfile.TemporaryDirectory() as folder:
         plan = timed("get the plan", lambda: call("GET", f"{mission}/plan"))
         check_plan(plan, segment_ids, MAX_PASSES)
 
+        time.sleep(max((FINAL_AT - datetime.now(timezone.utc)).total_seconds(), 0))
+        fetched = final_lists(call("GET", f"{mission}/plan"))
+        assert len(fetched) == MAX_PASSES // 2
+
         # The kill comes before the new plan is saved.
         call("DELETE", f"{mission}/passes/{pass_ids[0]}", status=204)
         server.kill()
@@ -143,6 +160,7 @@ with tempfile.TemporaryDirectory() as folder:
         server = timed("restart", lambda: start_server(folder))
         plan = timed("plan again", lambda: call("GET", f"{mission}/plan"))
         check_plan(plan, segment_ids, MAX_PASSES - 1)
+        assert final_lists(plan) == fetched
         timed("send and fetch the largest file", lambda: send_largest_file(found_mission()))
     finally:
         server.kill()
