@@ -94,7 +94,7 @@ pub fn make_plan(segments: [Segment], passes: [Pass], now: Moment) -> Plan {
     segments.sorted_by(segment => (-i128(segment.priority), segment.recorded_at, segment.id[..]))
   spec has_distinct_passes = passes.all_distinct(pass => pass.id)
   prove in_order.all_distinct(pass => pass.id) == has_distinct_passes
-  prove is_by_start(in_order)
+  prove is_in_turn(in_order, now)
   prove every pass in in_order {
     is_permutation(planned_for(pass, by_urgency), planned_for(pass, segments))
       and is_final(pass, by_urgency, now) == is_final(pass, segments, now)
@@ -109,7 +109,7 @@ pub fn make_plan(segments: [Segment], passes: [Pass], now: Moment) -> Plan {
     }
 
     invariant plan.is_sound(now)
-    invariant plan.skips_only_full_passes(now)
+    invariant plan.is_first_fit(now)
     invariant every later in by_urgency[at..] { plan.outranks(later) }
 
     invariant if has_distinct_passes { plan.keeps_final_lists(by_urgency, at, now) }
@@ -121,7 +121,10 @@ pub fn make_plan(segments: [Segment], passes: [Pass], now: Moment) -> Plan {
     }
   }
 
+  spec as_tried = plan
+  proof first_fit_skips_only_full_passes(plan, now)
   plan.downlinks.sort_by(downlink => (downlink.pass.window.starts_at, downlink.pass.id[..]))
+  proof reordering_keeps_plan(as_tried, plan, now)
   plan
 }
 
@@ -133,9 +136,7 @@ fn Plan.place(edit self, take segment: Segment, now: Moment) {
   }
 
   claim if (old self).is_sound(now) and (old self).outranks(old segment) { @is_sound(now) }
-  claim if (old self).skips_only_full_passes(now) and (old self).outranks(old segment) {
-    @skips_only_full_passes(now)
-  }
+  claim if (old self).is_first_fit(now) and (old self).outranks(old segment) { @is_first_fit(now) }
 
   claim every later: Segment {
     if (old self).outranks(later) and ranks_with_or_above(old segment, later) { @outranks(later) }

@@ -19,7 +19,24 @@ spec fn Plan.is_sound(self, now: Moment) -> Bool {
   }
 }
 
-// Whether each pass that has begun has got back its share of the first `done` segments.
+// Whether the passes are in the order in which they're tried.
+spec fn is_in_turn(passes: [Pass], now: Moment) -> Bool {
+  every j in 0..passes.size {
+    every i in 0..j { not is_tried_before(passes[j], passes[i], now) }
+  }
+}
+
+// `skips_only_full_passes`, going by each pass's place in the list.
+spec fn Plan.is_first_fit(self, now: Moment) -> Bool {
+  every i, skipped in @downlinks {
+    (every left in @leftovers { skipped.had_no_place_for(left, now) })
+      and every j in i + 1..@downlinks.size {
+        every segment in @downlinks[j].segments { skipped.had_no_place_for(segment, now) }
+      }
+  }
+}
+
+// Whether each final list has got back its share of the first `done` segments.
 spec fn Plan.keeps_final_lists(self, segments: [Segment], done: Int, now: Moment) -> Bool {
   0 <= done <= segments.size and every downlink in @downlinks {
     if is_final(downlink.pass, segments, now) {
@@ -56,7 +73,7 @@ proof fn placing_keeps_final_lists(
   now: Moment,
 ) {
   require 0 <= at < segments.size
-  require is_by_start(was.downlinks.map(downlink => downlink.pass))
+  require is_in_turn(was.downlinks.map(downlink => downlink.pass), now)
   require was.downlinks.map(downlink => downlink.pass).all_distinct(pass => pass.id)
   require was.keeps_final_lists(segments, at, now)
   require plan.adds_to_first_with_room(was, segments[at], now)
@@ -70,9 +87,28 @@ proof fn placing_keeps_final_lists(
   } by {
     downlink = was.downlinks[k]
 
-    // The earlier passes have begun too, so none of them takes this one's segment.
+    // The lists that are tried earlier are final too, so none of them takes this one's segment.
     prove if segment.planned_pass_id == downlink.pass.id {
       every i in 0..k { not was.downlinks[i].has_place_for(segment, now) }
     }
   }
+}
+
+proof fn first_fit_skips_only_full_passes(plan: Plan, now: Moment) {
+  require plan.is_first_fit(now), is_in_turn(plan.downlinks.map(downlink => downlink.pass), now)
+  claim plan.skips_only_full_passes(now)
+}
+
+proof fn reordering_keeps_plan(was: Plan, plan: Plan, now: Moment) {
+  require is_permutation(plan.downlinks, was.downlinks), plan.leftovers == was.leftovers
+  require was.skips_only_full_passes(now)
+  claim plan.skips_only_full_passes(now)
+  claim every segment: Segment { plan.count(segment) == was.count(segment) }
+  claim every downlink in plan.downlinks { was.downlinks.has(downlink) }
+  claim is_permutation(
+    plan.downlinks.map(downlink => downlink.pass),
+    was.downlinks.map(downlink => downlink.pass),
+  )
+
+  permutation_map(plan.downlinks, was.downlinks, downlink => downlink.pass)
 }
