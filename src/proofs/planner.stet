@@ -109,6 +109,4 @@ proof fn reordering_keeps_plan(was: Plan, plan: Plan, now: Moment) {
     plan.downlinks.map(downlink => downlink.pass),
     was.downlinks.map(downlink => downlink.pass),
   )
-
-  permutation_map(plan.downlinks, was.downlinks, downlink => downlink.pass)
 }

@@ -24,12 +24,6 @@ proof fn counts_by_id(saved: SavedPlan, plan: planner.Plan, segments: [planner.S
   if segments.first_where(segment => segment.id == id) is some(found) {
     prove every segment in segments { (segment.id == id) == (segment == found) }
     prove segments.count(given => given == found) == 1
-    prove every at, downlink in plan.downlinks {
-      saved.downlinks[at].segment_ids.count(listed => listed == id)
-        == downlink.segments.count(listed => listed == found)
-    } by {
-      counts_agree(downlink.segments, found)
-    }
 
     sums_agree(
       saved.downlinks,
@@ -38,12 +32,6 @@ proof fn counts_by_id(saved: SavedPlan, plan: planner.Plan, segments: [planner.S
       downlink => downlink.segments.count(listed => listed == found),
     )
   }
-}
-
-proof fn counts_agree(list: [planner.Segment], found: planner.Segment) {
-  require every segment in list { (segment.id == found.id) == (segment == found) }
-  claim list.map(segment => segment.id).count(listed => listed == found.id)
-    == list.count(listed => listed == found)
 }
 
 proof fn sums_agree<A: Exact, B: Exact>(a: [A], b: [B], f: fn(A) -> Int, g: fn(B) -> Int) {
