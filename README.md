@@ -5,12 +5,19 @@ in each ground pass. It takes the highest priority first, and gives each segment
 that it can join and that has room for all of it. The rest are listed as leftovers. The plan is
 recomputed in the background after each upload, new pass or cancellation.
 
+A pass's list is final from its `final_at` on, so it can be fetched then and sent up to the
+satellite. It stays the same until the pass is canceled. That goes by the server's clock, and
+setting the clock back to before a `final_at` reopens that list.
+
 ## Running it
 
     stet build
     tmp/main
 
 It listens on `HOST` and `PORT` (127.0.0.1:8080), and keeps its data in the folder `DATA` (data).
+Sign-up is open to anyone who can reach it, so the server belongs on the team's own network. It
+opens data from before there was a `final_at`, but going back to such a build takes a backup.
+
 Then, in another shell:
 
     api=http://127.0.0.1:8080
@@ -21,7 +28,8 @@ Then, in another shell:
     mission=$api/missions/$(call $api/missions --json '{"name": "Aurora"}' | field id)
 
     call $mission/passes --json '{"starts_at": "2035-01-01T10:00:00Z",
-      "ends_at": "2035-01-01T10:10:00Z", "setup_seconds": 30, "bits_per_second": 2000000}'
+      "ends_at": "2035-01-01T10:10:00Z", "final_at": "2035-01-01T09:00:00Z",
+      "setup_seconds": 30, "bits_per_second": 2000000}'
     segment=$(call "$mission/segments?name=readme.tlm&priority=5&recorded_at=2027-01-01T08:00:00Z" \
       --data-binary @README.md | field id)
 
@@ -42,7 +50,7 @@ Then, in another shell:
 | `POST /segments?name=&priority=&recorded_at=` | engineer | Stores the request's body as a segment |
 | `GET /segments` | any role | Lists the segments, each with its size and SHA-256 |
 | `GET /segments/ID/file` | any role | Downloads one |
-| `POST /passes` | planner | Enters a pass, as above |
+| `POST /passes` | planner | Enters a pass, as above. `final_at` is optional |
 | `GET /passes` | any role | Lists the passes |
 | `DELETE /passes/ID` | planner | Cancels one |
 | `GET /plan` | any role | Returns `downlinks`, each a `pass` with its ordered `segments`, and `leftovers` |
@@ -62,14 +70,14 @@ Proved of the plan that's computed from a mission's stored segments and passes, 
 - The plan has each stored pass once, each stored segment once and whole, in a pass or in the
   leftovers, and nothing else.
 - A pass's files never add up to more than its capacity, and `unused_bits` is what they leave.
-- No segment is put in a pass that starts before it was recorded, or added to one that has begun.
-- No leftover would fit in a pass that it could have joined, even if every segment of a lower
-  priority were taken out of that pass.
+- No segment is put in a pass that starts before it was recorded, or added to a list that's final.
+- No leftover would fit in a pass whose list isn't final and that starts once it's been recorded,
+  even if every segment of a lower priority were taken out of that pass.
 - Each list goes from the highest priority to the lowest, then by recording time, and then by id.
-- A segment gets the earliest pass that it can join and that those ahead of it have left room in.
-- A pass that has begun keeps its list, given a previous plan that kept these rules.
-
-"Begun" goes by the server's clock, so setting that back reopens a pass (see NOTES.md).
+- Unless it's in a final list, a segment gets the earliest pass that it can join and that those
+  ahead of it have left room in.
+- A pass whose list is final keeps it, in the same order, given a previous plan that kept these
+  rules.
 
 Proved of saving and showing it:
 - The planning job saves just the plan that it computed at the clock's time, and no route can save
@@ -94,7 +102,8 @@ They stop short of reading a request and writing its JSON. They say what a call 
 and not that a request is accepted or that a job ever runs.
 
 Checked each time that something is saved:
-- A new plan doesn't change the list of a pass that began while the plan was being computed.
+- A new plan doesn't change a final list, even one that became final while it was being computed.
+- A pass's `final_at` is no later than its start.
 - A plan that's marked as up to date has as many segments as are stored now, and just the stored
   passes. This covers the time between reading the rows and saving the plan.
 - A mission keeps a lead, and its crew is within the quota.
@@ -104,6 +113,9 @@ Only tested:
   are those of a plain model of the service.
 - That acknowledged changes are kept and planned, under races, crashes, power failures and a failing
   disk, and after a planning job or the task that queues it is stopped.
+- That a list that's fetched at or after its `final_at` is the one in every later plan, through
+  races, crashes and a failing disk. The proofs above are about one plan and the one before it.
+- That a `final_at` that has passed is refused, and that older data opens with the same lists.
 - That a lead can add and dismiss a new account whatever its name, and that times come back in
   RFC 3339.
 - That ids sort in the order of upload or entry, which the rules for ties rely on.
@@ -116,5 +128,5 @@ Only tested:
 
 slow/largest.py fills a mission with 100,000 segments and 10,000 passes, and sends a 4 GiB file. On
 four cores, recomputing and fetching that plan takes 2 to 3 s, or about twice that straight after a
-burst of uploads, and the server uses about 250 MB. It takes nearly 4 s if most of the passes have
-begun and have room left.
+burst of uploads, and the server uses about 250 MB. It can take nearly 4 s if most of the lists are
+final and have room left.
