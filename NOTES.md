@@ -43,7 +43,8 @@ None.
 - A plan is computed again 2 s later if a list that it would change becomes final meanwhile. So in a
   mission at its quotas, lists that become final every few seconds can hold up its plan.
 - Setting the server's clock back to before a `final_at` reopens that list, and the next change
-  plans it afresh. A segment that never came down can then count as sent, until the pass is canceled.
+  plans it afresh. A segment that never came down can then count as sent, unless its pass is
+  canceled.
 - Once a pass begins, its segments count as sent. Nothing reports what really came down, so cancel a
   pass that failed.
 - A pass can be canceled at any time. Its segments are then planned again, among the passes whose
