@@ -1,7 +1,9 @@
 # Notes
 
 ## Open questions
-None.
+- Should a mission that's at a quota have a way out? A reported pass can't be canceled, so it counts
+  toward the 10,000 passes for good. And at 1,000,000 misses, a file that turns out to be damaged
+  can't be reported, so it keeps its `received_in`. For now the only remedy is a new mission.
 
 ## Rules that must always hold
 1. A pass's capacity is its length after set-up times its link rate, in bits, however long or fast
@@ -9,16 +11,20 @@ None.
 2. No pass is given more than it can carry, and no segment is split.
 3. Every stored segment is in exactly one pass or in the leftover list.
 4. No segment is left over that would fit in the unused capacity of a pass it could have joined,
-   which is one that isn't canceled, whose list isn't final, and that starts no earlier than the
-   segment was recorded.
-5. The plan that I'm shown covers every upload, new pass and cancellation that was acknowledged
-   before I asked, even after a crash.
+   which is one that isn't canceled or reported, whose list isn't final, and that starts no earlier
+   than the segment was recorded.
+5. The plan that I'm shown covers every upload, new pass, cancellation and report that was
+   acknowledged before I asked, even after a crash.
 6. The file that I download is exactly the one that was uploaded.
 7. Only a mission's crew can see its data, and each can change only what their role allows.
 8. If I ask for the plan at or after a pass's `final_at`, by the server's clock, the list that I get
-   for it is the one that every later plan has, in the same order, until the pass is canceled. A
-   crash doesn't change that.
+   for it is the one that every later plan has, in the same order, less what that pass's reports
+   missed, until the pass is canceled. A crash doesn't change that.
 9. However busy other missions are, mine gets its turn to be planned.
+10. A segment that a pass's latest report has as received is in that pass, and is never planned for
+    another. One that a report missed never counts as sent in that pass again.
+11. Nothing ever joins a reported pass, even if the server's clock is set back.
+12. In any one plan, a pass with a `reported_at` lists no segment that its first report missed.
 
 ## Other rules
 - A priority is any 64-bit integer, and the higher one is more urgent. Of two segments with the same
@@ -37,18 +43,28 @@ None.
 - A time has to be in the years 0 to 9999, in UTC. Times and set-up times are rounded down to the
   microsecond.
 - A pass whose set-up takes all of its time is accepted, and has a capacity of 0.
-- A list is final from the instant of its pass's `final_at`. Nothing joins or leaves it, even if an
-  earlier pass has room, and lists needn't become final in the order that their passes start.
+- A list is final from the instant of its pass's `final_at`. Nothing joins it, and only a miss
+  leaves it, even if an earlier pass has room. Lists needn't become final in the order that their
+  passes start.
 - A change that's acknowledged just before a `final_at` may be planned too late for that list.
 - A plan is computed again 2 s later if a list that it would change becomes final meanwhile. So in a
   mission at its quotas, lists that become final every few seconds can hold up its plan.
-- Setting the server's clock back to before a `final_at` reopens that list, and the next change
-  plans it afresh. A segment that never came down can then count as sent, unless its pass is
-  canceled.
-- Once a pass begins, its segments count as sent. Nothing reports what really came down, so cancel a
-  pass that failed.
-- A pass can be canceled at any time. Its segments are then planned again, among the passes whose
-  lists aren't final.
+- Setting the server's clock back to before a `final_at` reopens that list, unless its pass has a
+  report, and the next change plans it afresh. A segment that never came down can then count as
+  sent, unless its pass is canceled or reported.
+- Once a pass begins, its segments count as sent, until a report misses them.
+- A report is refused with the first of these, after 404 and 403: 409 `pass_not_over` before the
+  pass's `ends_at`; 400 if `received` has an id twice, or one that was never in the final list; 409
+  `already_missed` if it has one that an earlier report missed; and 409 `too_many_misses`.
+- A malformed report gets its 400 before any of those, and before 404 and 403, as on every route.
+  Its body may have 8 MiB, which is over twice what the longest list needs.
+- If the clock is set back to before a reported pass's `ends_at`, even the same report again gets
+  `pass_not_over`. The earlier one stands.
+- A plan that's fetched while a report is being made may not cover it. Its pass's `reported_at` and
+  list are then from before the report, though each `received_in` may be from after it.
+- A pass can be canceled at any time until it's reported, and then gets 409 `pass_reported`. The
+  segments of a canceled pass, and those that a report missed, are planned again among the passes
+  whose lists aren't final.
 - A pass can't be edited, so cancel it and enter another. A canceled pass is no longer listed.
 - A plan lists passes by their start, including those that are over. Only the latest plan is kept.
 - Anyone who can reach the server may sign up and found missions. The quotas are for each mission,
@@ -62,5 +78,6 @@ None.
 - An account's name can't be an email address, which is any with an @ after its first character. An
   older account that has one can be demoted or dismissed, but not added to a crew.
 - Someone outside a mission gets 404 for all of it, and a member whose role is wrong gets 403.
-- A segment may have 4 GiB. A mission may have 100,000 segments, 4 TiB of files, 10,000 passes and
-  a crew of 1,000, and an account may found 1,000 missions.
+- A segment may have 4 GiB. A mission may have 100,000 segments, 4 TiB of files, 10,000 passes,
+  1,000,000 misses and a crew of 1,000, and an account may found 1,000 missions. A segment counts as
+  one miss for each pass that missed it.
