@@ -14,6 +14,7 @@ pub const max_segment_bytes = 4 << 30
 
 // Each mission's quotas.
 pub const max_crew = 1_000
+pub const max_misses = 1_000_000
 pub const max_passes = 10_000
 pub const max_segments = 100_000
 const max_stored_bytes = 4 << 40
@@ -67,6 +68,27 @@ pub CrewIndexes is store.Indexes<(Text, Text), Role> {
 
 pub data Segment { name: Name, priority: Int, recorded_at: Moment, file: attachments.File }
 
+// What came down in a pass. The rest of `flown_ids` was missed.
+pub data Report {
+  reported_at: Moment,      // the time of the pass's first report
+  flown_ids: List<Text>,    // the pass's final list
+  received_ids: Set<Text>,  // by its latest report
+}
+
+pub fn Report.miss_count(self) -> Size { Size(@flown_ids.size - @received_ids.size) }
+
+// A report can be large, and this way looking one up doesn't copy it.
+pub type StoredReport = Private<Frozen<Report>>
+
+pub data ReportIndexes { misses: store.Index<Text> }
+
+pub ReportIndexes is store.Indexes<(Text, Text), StoredReport> {
+  fn add_keys(edit self, key: (Text, Text), stored: StoredReport) {
+    (mission, _) = key
+    @misses.add_amount(mission, stored.read_for_index(@misses).miss_count())
+  }
+}
+
 // A plan names its segments by id. It keeps each pass's window, since that may since have been
 // canceled.
 pub data SavedDownlink { pass_id: Text, window: Window, unused_bits: i128, segment_ids: List<Text> }
@@ -78,8 +100,8 @@ pub data SavedPlan {
   leftover_ids: List<Text> = [],
 }
 
-// `latest` counts the changes to a mission's segments and passes, and `planned` is how many of them
-// its saved plan covers.
+// `latest` counts the changes to a mission's segments, passes and reports, and `planned` is how
+// many of them its saved plan covers.
 pub data Revisions { latest: Int = 0, planned: Int = 0 }
 
 pub fn Revisions.is_stale(self) -> Bool { @planned < @latest }
@@ -99,6 +121,8 @@ pub type State {
   pub crew: store.Table<(Text, Text), Role, store.InMemory, CrewIndexes> = store.Table(),
   pub passes: store.Table<(Text, Text), Private<Window>> = store.Table(),
   pub segments: store.Table<(Text, Text), Private<Segment>> = store.Table(),
+  pub reports: store.Table<(Text, Text), StoredReport, store.InMemory, ReportIndexes> =
+    store.Table(),
   pub readonly plans: store.Table<Text, Private<SavedPlan>> = store.Table(),
   pub readonly revisions: store.Table<Text, Revisions, store.InMemory, RevisionIndexes> =
     store.Table(),
@@ -133,6 +157,14 @@ pub fn State.revisions_of(self, mission: Str) -> Revisions {
 
 pub fn State.plan_of(self, mission: Str) -> Private<SavedPlan> {
   @plans.get(mission) else panic("a mission has a plan from its founding")
+}
+
+pub fn State.miss_count(self, mission: Str) -> Size { @reports.sum_by(it => it.misses, mission) }
+
+// A pass that's in no plan yet has an empty list.
+pub fn SavedPlan.list_of(self, pass_id: Str) -> List<Text> {
+  downlink = @downlinks.first_where(it => it.pass_id == pass_id) else return []
+  downlink.segment_ids
 }
 
 // A new mission has nothing to plan, so its empty plan is up to date.
@@ -172,7 +204,7 @@ pub State is saved_state.Stored {
 
   fn rules(before: State, after: State, edit tx: Tx) {
     // A new table won't compile until it's listed here.
-    State { missions, crew, passes, segments, plans, revisions } = after
+    State { missions, crew, passes, segments, reports, plans, revisions } = after
 
     only_added =
       missions.all_changes(before.missions, (id, was, row) => was is none and row?.owner == id)
@@ -231,6 +263,61 @@ pub State is saved_state.Stored {
     kept_segments_stay = tx.keeps_rule("a segment is never changed or removed", segments_stay)
     proved require kept_segments_stay
 
+    reported_by_planner = reports.all_changes(before.reports, ((mission, _), _, row) => {
+      before.allows(mission, tx.user_id, :schedule_passes) and is_owned_by(row, mission)
+    })
+
+    kept_reported_by_planner =
+      tx.keeps_rule("only a planner or a lead reports a pass", reported_by_planner)
+    proved require kept_reported_by_planner
+
+    is_over = reports.all_changes(before.reports, ((mission, id), _, _) => {
+      stored = passes.get((mission, id)) else return false
+      stored.read(private_rows.read_as(mission)) is some(window) and window.ends_at <= tx.now
+    })
+
+    kept_is_over = tx.keeps_rule("a pass is only reported once it's over", is_over)
+    proved require kept_is_over
+
+    reported_stay =
+      passes.all_changes(before.passes, (key, _, row) => row is not none or not reports.has(key))
+    kept_reported_stay = tx.keeps_rule("a reported pass is never canceled", reported_stay)
+    proved require kept_reported_stay
+
+    is_as_flown = reports.all_changes(before.reports, ((mission, id), was, row) => {
+      if was is not none { return true }
+      reader = private_rows.read_as(mission)
+      report = row?.read(reader) else return false
+      stored = plans.get(mission) else return false
+      stored.read(reader) is some(plan)
+        and report.flown_ids == plan.list_of(id)
+        and Set.of(report.flown_ids).has_all(report.received_ids)
+        and report.reported_at == tx.now
+    })
+
+    kept_is_as_flown = tx.keeps_rule("a first report is of the pass's final list", is_as_flown)
+    proved require kept_is_as_flown
+
+    misses_stay = reports.all_changes(before.reports, ((mission, _), was, row) => {
+      reader = private_rows.read_as(mission)
+      earlier = was?.read(reader) else return was is none
+      later = row?.read(reader) else return false
+      later.reported_at == earlier.reported_at
+        and later.flown_ids == earlier.flown_ids
+        and earlier.received_ids.has_all(later.received_ids)
+    })
+
+    kept_misses_stay = tx.keeps_rule("a report only changes by missing more", misses_stay)
+    proved require kept_misses_stay
+
+    misses_fit = reports.all_changes(
+      before.reports,
+      ((mission, _), _, _) => after.miss_count(mission) <= max_misses,
+    )
+
+    kept_misses_fit = tx.keeps_rule("a mission's misses are within their quota", misses_fit)
+    proved require kept_misses_fit
+
     within_quotas = passes.all_changes(before.passes, ((mission, _), _, row) => {
       row is none or passes.count_under(mission) <= max_passes
     })
@@ -253,6 +340,14 @@ pub State is saved_state.Stored {
 
     kept_is_noted = tx.keeps_rule("a change to segments or passes makes the plan stale", is_noted)
     proved require kept_is_noted
+
+    report_is_noted = reports.all_changes(
+      before.reports,
+      ((mission, _), _, _) => is_revised(before, after, mission),
+    )
+
+    kept_report_is_noted = tx.keeps_rule("a report makes the plan stale", report_is_noted)
+    proved require kept_report_is_noted
 
     moves_forward = plans.all_changes(before.plans, (mission, was, row) => {
       is_newer =
@@ -328,6 +423,11 @@ pub spec fn State.segment(self, mission: Str, id: Str) -> Segment? {
 pub spec fn State.pass(self, mission: Str, id: Str) -> Window? {
   stored = try @passes.row((mission, id))
   stored.read(private_rows.read_as(stored.owner))
+}
+
+pub spec fn State.report(self, mission: Str, pass_id: Str) -> Report? {
+  stored = try @reports.row((mission, pass_id))
+  stored.read(private_rows.read_as(stored.owner))?.value
 }
 
 pub spec fn State.plan(self, mission: Str) -> SavedPlan? {

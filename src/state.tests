@@ -321,3 +321,116 @@ test "no plan has an extra segment, or repeats or misstates a pass" {
     }
   })
 }
+
+const pass_end = window_of(1m).ends_at
+
+// Its pass "new" has the segments "first" and "second", and its plan is up to date.
+fn flown_mission() -> State {
+  var state = one_mission()
+  add_segment(edit state, "second", "data")
+  add_pass(edit state, "aurora")
+  plan_one_pass(edit state, ["first", "second"], [])
+  state
+}
+
+fn report_with(received: List<Text>) -> Report {
+  Report { reported_at: pass_end, flown_ids: ["first", "second"], received_ids: Set.of(received) }
+}
+
+fn put_report(edit state: State, take report: Report, id: Str = "new", owner: Str = "aurora") {
+  state.reports.put(("aurora", id), Private(owner, Frozen.of(report)))
+  state.mark_plan_stale("aurora")
+}
+
+// It has been reported with just "first", and not yet planned again.
+fn reported_mission() -> State {
+  var state = flown_mission()
+  put_report(edit state, report_with(["first"]))
+  state
+}
+
+// Returns the first rule that a lead would break by this report, as the pass ends.
+fn broken_by_report(before: State, report: Report, id: Str = "new") -> Text? {
+  broken_rule(before, "lead", pass_end, state => put_report(edit state, report, id))
+}
+
+test "only a planner or a lead reports a pass" {
+  (role, owner) = (each(Role.all), each("aurora", "borealis"))
+  broken = broken_rule(flown_mission(), role.name, pass_end, state => {
+    put_report(edit state, report_with([]), owner: owner)
+  })
+
+  if role is :lead | :planner and owner == "aurora" {
+    expect broken is none
+  } else {
+    expect broken == "only a planner or a lead reports a pass"
+  }
+}
+
+test "a pass is only reported once it's over" {
+  rule = "a pass is only reported once it's over"
+  expect broken_by_report(flown_mission(), report_with([]), "unknown") == rule
+  expect broken_rule(each(flown_mission(), reported_mission()), "lead", pass_end - 1us, state => {
+    put_report(edit state, report_with([]))
+  }) == rule
+}
+
+test "a reported pass is never canceled" {
+  broken = broken_rule(reported_mission(), "lead", pass_end, state => {
+    state.passes.remove(("aurora", "new"))
+    state.mark_plan_stale("aurora")
+  })
+
+  expect broken == "a reported pass is never canceled"
+}
+
+// Reports that have only "first" as received, but misstate when they were made or what was flown.
+fn misstated_reports() -> List<Report> {
+  good = report_with(["first"])
+  [
+    Report { ..good, reported_at: pass_end - 1us },
+    Report { ..good, flown_ids: ["first"] },
+    Report { ..good, flown_ids: ["second", "first"] },
+  ]
+}
+
+test "a first report is of the pass's final list" {
+  expect broken_by_report(flown_mission(), report_with(["second", "first"])) is none
+  for bad in misstated_reports() + [report_with(["unknown"])] {
+    expect broken_by_report(flown_mission(), bad) == "a first report is of the pass's final list"
+  }
+}
+
+test "a report only changes by missing more" {
+  rule = "a report only changes by missing more"
+  expect broken_by_report(reported_mission(), report_with([])) is none
+  for bad in misstated_reports() + [report_with(["second"]), report_with(["first", "second"])] {
+    expect broken_by_report(reported_mission(), bad) == rule
+  }
+
+  expect broken_rule(reported_mission(), "lead", pass_end, state => {
+    state.reports.remove(("aurora", "new"))
+    state.mark_plan_stale("aurora")
+  }) == rule
+}
+
+test "a mission has at most 1,000,000 misses" {
+  var before = flown_mission()
+  earlier = Frozen.of(Report { ..report_with([]), flown_ids: List.filled_by(999, i => "{i}") })
+  for i in 0..1_001 {
+    before.reports.put(("aurora", "{i}"), Private("aurora", earlier))
+  }
+
+  expect broken_by_report(before, report_with(["first"])) is none
+  expect broken_by_report(before, report_with([])) == "a mission's misses are within their quota"
+}
+
+test "a report makes the plan stale" {
+  broken = broken_rule(flown_mission(), "lead", pass_end, state => {
+    revisions = state.revisions_of("aurora")
+    put_report(edit state, report_with(["first", "second"]))
+    state.revisions.put("aurora", revisions)
+  })
+
+  expect broken == "a report makes the plan stale"
+}
