@@ -7,7 +7,7 @@ import server/saved_state { Operator, Tx }
 import ./state { Action, State }
 
 // The right to read one mission's rows.
-pub check Viewer { reader: Reader }
+pub check Viewer { pub readonly reader: Reader }
 
 // Every member of a mission's crew may read all of it. Anyone else gets 404, as if it didn't exist.
 pub fn viewer_for(state: State, caller: SignedIn<Text>, mission: Str) -> Viewer {

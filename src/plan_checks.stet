@@ -1,7 +1,7 @@
 // What `State.rules` checks of each plan as it's saved, whatever computed it. These don't call the
 // planner, so that one slip can't be in both.
 import server/private_rows { Reader }
-import ./state { SavedPlan, State }
+import ./state { Report, SavedDownlink, SavedPlan, State }
 
 // Whether the plan lists as many segments as are stored. One that's already stale may lack the
 // latest uploads. Counting is enough, since a plan is proved to list segments that were stored,
@@ -30,28 +30,91 @@ pub fn has_stored_passes(state: State, reader: Reader, plan: SavedPlan) -> Bool 
     or (stored_count == listed.size and stored_count == state.passes.count_under(mission))
 }
 
+// Whether each pass has its `reported_at`, and as many segments as it received. Counting is enough,
+// since `may_replace` lets none of those go. A plan that's already stale may lack a report.
+pub fn has_stored_reports(state: State, reader: Reader, plan: SavedPlan) -> Bool {
+  is_stale(state, reader.owner, plan) or plan.downlinks.all(downlink => {
+    report = state.report_of(reader, downlink.pass_id) else return downlink.reported_at is none
+    downlink.reported_at == report.reported_at
+      and downlink.segment_ids.size == report.received_ids.size
+  })
+}
+
 fn is_stale(state: State, mission: Str, plan: SavedPlan) -> Bool {
   state.revisions.get(mission) is some(revisions) and plan.revision < revisions.latest
 }
 
-// Whether each list that's final is the same in `plan` as in `previous`. The planner sees to that,
-// but a list may become final while a plan is being computed.
-pub fn keeps_final_lists(
+// Whether `plan` leaves the final lists alone, apart from their misses. The planner sees to that,
+// but a list may become final, or be reported, while a plan is being computed.
+pub fn may_replace(
+  state: State,
+  reader: Reader,
   previous: SavedPlan,
   plan: SavedPlan,
   now: Moment,
-  is_stored: fn(Str) -> Bool,
 ) -> Bool {
-  final_lists(previous, now, is_stored) == final_lists(plan, now, is_stored)
+  mission = reader.owner
+  keeps_final_lists(
+    previous,
+    plan,
+    now,
+    id => state.passes.has((mission, id)) and not state.reports.has((mission, id)),
+  ) and keeps_reported_lists(state, reader, previous, plan)
 }
 
-// The final lists of the passes that aren't canceled. An empty one is left out, since a list may
-// become final before its pass is in any plan.
-fn final_lists(plan: SavedPlan, now: Moment, is_stored: fn(Str) -> Bool) -> Map<Text, List<Text>> {
+// This doesn't go by the clock, which may have been set back.
+fn keeps_reported_lists(
+  state: State,
+  reader: Reader,
+  previous: SavedPlan,
+  plan: SavedPlan,
+) -> Bool {
+  mission = reader.owner
+  (was, lists) = (reported_lists(state, mission, previous), reported_lists(state, mission, plan))
+  state.reports.all().under(mission).keys().all(((_, id)) => {
+    report = state.report_of(reader, id) else panic("its key was just read")
+
+    // A pass may be reported before it's in any plan.
+    only_loses_misses(was.get(id) else [], lists.get(id) else [], report.value)
+  })
+}
+
+fn reported_lists(state: State, mission: Str, plan: SavedPlan) -> Map<Text, List<Text>> {
+  var lists = Map<Text, List<Text>>()
+  for SavedDownlink { pass_id, segment_ids, .. } in plan.downlinks {
+    if state.reports.has((mission, pass_id)) { lists[pass_id] = segment_ids }
+  }
+
+  lists
+}
+
+// Whether `list` is `was`, in the same order, with at most the report's misses taken out.
+fn only_loses_misses(was: [Text], list: [Text], report: Report) -> Bool {
+  var kept = 0
+  for id in was {
+    if list.get(kept) == id { kept += 1 } else if report.received_ids.has(id) { return false }
+  }
+
+  kept == list.size
+}
+
+// Whether each list that's final is the same in `plan` as in `previous`, for the passes that
+// `is_covered` picks.
+fn keeps_final_lists(
+  previous: SavedPlan,
+  plan: SavedPlan,
+  now: Moment,
+  is_covered: fn(Str) -> Bool,
+) -> Bool {
+  final_lists(previous, now, is_covered) == final_lists(plan, now, is_covered)
+}
+
+// An empty list is left out, since one may become final before its pass is in any plan.
+fn final_lists(plan: SavedPlan, now: Moment, is_covered: fn(Str) -> Bool) -> Map<Text, List<Text>> {
   var lists = Map<Text, List<Text>>()
   for downlink in plan.downlinks {
     if downlink.window.final_at > now or downlink.segment_ids.is_empty() { continue }
-    if is_stored(downlink.pass_id) { lists[downlink.pass_id] = downlink.segment_ids }
+    if is_covered(downlink.pass_id) { lists[downlink.pass_id] = downlink.segment_ids }
   }
 
   lists

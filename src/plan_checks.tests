@@ -1,4 +1,3 @@
-import ./state { SavedDownlink }
 import ./window { Window }
 
 const final_time = Moment.epoch() + 1h
@@ -38,4 +37,18 @@ test "a list that was final before it was ever planned stays empty, and any pass
 
 test "a final list isn't dropped from the plan unless its pass is canceled" {
   expect not may_follow(plan_with(["a"]), SavedPlan { computed_at: Moment.epoch() }, final_time)
+}
+
+test "a reported list may lose any of its misses, and can't change in any other way" {
+  was: List<Text> = ["a", "b", "c", "d"]
+  report = Report { reported_at: final_time, flown_ids: was, received_ids: Set.of(["a", "c"]) }
+  for list in ["a b c d", "a c d", "a b c", "a c"] {
+    expect only_loses_misses(was, list.words().map(id => copy id), report)
+  }
+
+  for list in ["", "a", "b c d", "c a", "a c b", "a c e", "a a c"] {
+    expect not only_loses_misses(was, list.words().map(id => copy id), report)
+  }
+
+  expect not only_loses_misses(["a", "c"], ["a", "b", "c"], report)
 }

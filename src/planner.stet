@@ -1,8 +1,8 @@
 // Decides which segments come down in which pass. It takes the most urgent segment first, and gives
 // each one the earliest pass that it can join and that still has room for all of it.
 //
-// A pass whose list is final can be joined only by the segments that it had. They fitted before,
-// and such passes are tried first, whenever they start, so they all go back into it.
+// A pass whose list is final can be joined only by the segments that it had and didn't miss. They
+// fitted before, and such passes are tried first, whenever they start, so they all go back into it.
 must only panic explicitly
 
 part proofs/planner
@@ -15,10 +15,15 @@ pub data Segment {
   size_bytes: Size,
   priority: Int,
   recorded_at: Moment,
-  planned_pass_id: Text? = none,  // its pass in the previous plan
+  planned_pass_id: Text? = none,  // its pass in the previous plan, unless that missed it
 }
 
-pub data Pass { id: Text, window: Window }
+pub data Pass { id: Text, window: Window, reported_at: Moment? = none }
+
+// A report makes a list final for good, even if the clock is then set back.
+fn Pass.is_list_final(self, now: Moment) -> Bool {
+  @reported_at is not none or @window.is_list_final(now)
+}
 
 // A pass, and the segments to send in it, in order.
 pub type Downlink {
@@ -85,9 +90,8 @@ pub fn make_plan(segments: [Segment], passes: [Pass], now: Moment) -> Plan {
     }
   }
 
-  in_order = passes.sorted_by(
-    pass => (not pass.window.is_list_final(now), pass.window.starts_at, pass.id[..])
-  )
+  in_order =
+    passes.sorted_by(pass => (not pass.is_list_final(now), pass.window.starts_at, pass.id[..]))
   var plan = Plan { downlinks: in_order.map(pass => Downlink.empty(pass)) }
 
   by_urgency =
@@ -156,7 +160,7 @@ fn Downlink.empty(take pass: Pass) -> Downlink {
 fn Downlink.accepts(self, segment: Segment, now: Moment) -> Bool {
   segment.bits() <= @unused_bits
     and segment.recorded_at <= @pass.window.starts_at
-    and (not @pass.window.is_list_final(now) or segment.planned_pass_id == @pass.id)
+    and (not @pass.is_list_final(now) or segment.planned_pass_id == @pass.id)
 }
 
 fn Downlink.add(edit self, take segment: Segment) {
@@ -174,9 +178,13 @@ pub spec fn total_bits(segments: [Segment]) -> Int {
   segments.sum(segment => 8 * segment.size_bytes)
 }
 
+spec fn is_open(pass: Pass, now: Moment) -> Bool {
+  now < pass.window.final_at and pass.reported_at is none
+}
+
 spec fn could_join(segment: Segment, pass: Pass, now: Moment) -> Bool {
-  is_open = now < pass.window.final_at
-  segment.recorded_at <= pass.window.starts_at and (is_open or segment.planned_pass_id == pass.id)
+  segment.recorded_at <= pass.window.starts_at
+    and (is_open(pass, now) or segment.planned_pass_id == pass.id)
 }
 
 // How many times the plan lists this segment, in its passes and its leftovers together.
@@ -230,7 +238,7 @@ spec fn Downlink.had_no_place_for(self, segment: Segment, now: Moment) -> Bool {
 
 // Final lists come first, then the earlier start, and then the pass that was entered first.
 spec fn is_tried_before(a: Pass, b: Pass, now: Moment) -> Bool {
-  if (a.window.final_at <= now) != (b.window.final_at <= now) { return a.window.final_at <= now }
+  if is_open(a, now) != is_open(b, now) { return is_open(b, now) }
   if a.window.starts_at != b.window.starts_at { return a.window.starts_at < b.window.starts_at }
   a.id < b.id
 }
@@ -246,14 +254,14 @@ spec fn Plan.skips_only_full_passes(self, now: Moment) -> Bool {
   }
 }
 
-// The segments that the previous plan had in this pass.
+// The segments that the previous plan had in this pass, and that it didn't miss.
 pub spec fn planned_for(pass: Pass, segments: [Segment]) -> [Segment] {
   segments.filter(segment => segment.planned_pass_id == pass.id)
 }
 
 // Whether the pass's list is final, and was a valid one.
 pub spec fn is_final(pass: Pass, segments: [Segment], now: Moment) -> Bool {
-  pass.window.final_at <= now
+  not is_open(pass, now)
     and total_bits(planned_for(pass, segments)) <= pass.window.capacity_bits()
     and every segment in planned_for(pass, segments) {
       segment.recorded_at <= pass.window.starts_at

@@ -125,6 +125,13 @@ test "a segment stays in its final list though an earlier pass has room, until t
   expect make_plan(segments, [p], at_hour(1)).summary() == "p:a left:"
 }
 
+test "a reported pass keeps what it has and takes nothing more, even with the clock set back" {
+  segments = [Segment { ..segment_of("a", 1), planned_pass_id: "q" }, segment_of("missed", 1)]
+  q = Pass { ..pass_of("q", 3, 80), reported_at: at_hour(4) }
+  expect plan_ahead(segments, [q]).summary() == "q:a left:missed"
+  expect plan_ahead(segments, [pass_of("p", 2, 80), q]).summary() == "p:missed q:a left:"
+}
+
 type PassFate = kept | canceled | entered_late
 
 test "a final list is kept, whatever is uploaded, entered or canceled" (

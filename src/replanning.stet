@@ -144,13 +144,7 @@ fn save(operator: Operator, mission: Str, plan: SavedPlan) {
   viewer = access.viewer_for_planning(operator, mission)
   database.change(rules.no_caller(), (state, tx) => {
     previous = state.plan_of(mission)
-    is_in_time = plan_checks.keeps_final_lists(
-      viewer.read(previous),
-      plan,
-      tx.now,
-      id => state.passes.has((mission, id)),
-    )
-    if not is_in_time {
+    if not plan_checks.may_replace(state, viewer.reader, viewer.read(previous), plan, tx.now) {
       fail error.conflict("a list became final while it was being planned")
     }
 

@@ -3,7 +3,7 @@ import error
 import json { Json }
 import time
 import server/attachments
-import server/private_rows { Private }
+import server/private_rows { Private, Reader }
 import server/saved_state { Tx }
 import server/store
 import ./plan_checks
@@ -91,7 +91,13 @@ pub ReportIndexes is store.Indexes<(Text, Text), StoredReport> {
 
 // A plan names its segments by id. It keeps each pass's window, since that may since have been
 // canceled.
-pub data SavedDownlink { pass_id: Text, window: Window, unused_bits: i128, segment_ids: List<Text> }
+pub data SavedDownlink {
+  pass_id: Text,
+  window: Window,
+  unused_bits: i128,
+  segment_ids: List<Text>,
+  reported_at: Moment? = none,  // none unless the plan covers a report of the pass
+}
 
 pub data SavedPlan {
   computed_at: Moment,
@@ -157,6 +163,11 @@ pub fn State.revisions_of(self, mission: Str) -> Revisions {
 
 pub fn State.plan_of(self, mission: Str) -> Private<SavedPlan> {
   @plans.get(mission) else panic("a mission has a plan from its founding")
+}
+
+pub fn State.report_of(self, reader: Reader, pass_id: Str) -> Frozen<Report>? {
+  stored = try @reports.get((reader.owner, pass_id))
+  copy (stored.read(reader) else panic("a row belongs to the mission in its key"))
 }
 
 pub fn State.miss_count(self, mission: Str) -> Size { @reports.sum_by(it => it.misses, mission) }
@@ -402,7 +413,7 @@ pub State is saved_state.Stored {
       reader = private_rows.read_as(mission)
       previous = was?.read(reader) else return true
       plan = row?.read(reader) else return false
-      plan_checks.keeps_final_lists(previous, plan, tx.now, id => passes.has((mission, id)))
+      plan_checks.may_replace(after, reader, previous, plan, tx.now)
     })
 
     tx.guard_rule(
@@ -410,6 +421,14 @@ pub State is saved_state.Stored {
       lists_are_final,
       message: "The plan would change a list that's final.",
     )
+
+    fits_reports = plans.all_changes(before.plans, (mission, _, row) => {
+      reader = private_rows.read_as(mission)
+      plan = row?.read(reader) else return false
+      plan_checks.has_stored_reports(after, reader, plan)
+    })
+
+    tx.guard_rule("a plan that's up to date covers every report", fits_reports)
   }
 }
 

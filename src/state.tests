@@ -232,9 +232,21 @@ test "a plan isn't saved for a revision that's planned already, or that doesn't 
 }
 
 // Saves a plan that's up to date, for a mission that has the segment "first" and the pass "new".
-fn plan_one_pass(edit state: State, segment_ids: List<Text>, leftover_ids: List<Text>) {
+fn plan_one_pass(
+  edit state: State,
+  segment_ids: List<Text>,
+  leftover_ids: List<Text>,
+  reported_at: Moment? = none,
+) {
   unused_bits = 480 - 32 * segment_ids.size
-  downlink = SavedDownlink { pass_id: "new", window: window_of(1m), unused_bits, segment_ids }
+  downlink = SavedDownlink {
+    pass_id: "new",
+    window: window_of(1m),
+    unused_bits,
+    segment_ids,
+    reported_at,
+  }
+
   revision = state.revisions_of("aurora").latest
   state.save_plan("aurora", SavedPlan {
     computed_at: Moment.epoch(),
@@ -433,4 +445,44 @@ test "a report makes the plan stale" {
   })
 
   expect broken == "a report makes the plan stale"
+}
+
+test "a reported list only loses its misses, whatever the clock says" {
+  now = each(Moment.epoch(), pass_end)
+  expect broken_rule(reported_mission(), "", now, state => {
+    plan_one_pass(edit state, ["first"], ["second"], pass_end)
+  }) is none
+
+  broken = broken_rule(reported_mission(), "", now, state => match each(0, 1, 2) {
+    0 => plan_one_pass(edit state, [], ["first", "second"], pass_end)
+    1 => plan_one_pass(edit state, ["second"], ["first"], pass_end)
+    else => {
+      // Only a stale plan may lack a pass at all.
+      state.mark_plan_stale("aurora")
+      state.save_plan("aurora", SavedPlan { computed_at: now, revision: 4 })
+    }
+  })
+
+  expect broken == "The plan would change a list that's final."
+}
+
+test "a plan that's up to date covers every report" {
+  broken = match each(0, 1, 2) {
+    0 => broken_rule(
+      reported_mission(),
+      "",
+      state => plan_one_pass(edit state, ["first"], ["second"]),
+    )
+    1 => broken_rule(
+      reported_mission(),
+      "",
+      state => plan_one_pass(edit state, ["first", "second"], [], pass_end),
+    )
+    else => broken_rule(flown_mission(), "", state => {
+      state.mark_plan_stale("aurora")
+      plan_one_pass(edit state, ["first", "second"], [], pass_end)
+    })
+  }
+
+  expect broken == "a plan that's up to date covers every report"
 }

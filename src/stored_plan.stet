@@ -24,7 +24,7 @@ pub fn compute_plan(state: State, viewer: Viewer, mission: Str, now: Moment) -> 
     result.count(id) == if state.segment(mission, id) is none { 0 } else { 1 }
   }
 
-  // So is each stored pass, with its own window.
+  // So is each stored pass, with its own window and the time of its first report.
   claim every id: Text {
     result.downlinks.count(downlink => downlink.pass_id == id)
       == if state.pass(mission, id) is none { 0 } else { 1 }
@@ -32,6 +32,7 @@ pub fn compute_plan(state: State, viewer: Viewer, mission: Str, now: Moment) -> 
 
   claim every downlink in result.downlinks {
     state.pass(mission, downlink.pass_id) == downlink.window
+      and state.report(mission, downlink.pass_id)?.reported_at == downlink.reported_at
   }
 
   // A pass's stored files fit in it, and `unused_bits` is what they leave.
@@ -42,12 +43,13 @@ pub fn compute_plan(state: State, viewer: Viewer, mission: Str, now: Moment) -> 
           - downlink.segment_ids.sum(id => state.bits_of(mission, id))
   }
 
-  // No leftover would fit in a pass whose list isn't final, and that starts once it's been
-  // recorded.
+  // No leftover would fit in a pass that isn't reported, whose list isn't final, and that starts
+  // once it's been recorded.
   claim every id in result.leftover_ids {
     every downlink in result.downlinks {
       if state.segment(mission, id) is some(left)
           and now < downlink.window.final_at
+          and downlink.reported_at is none
           and left.recorded_at <= downlink.window.starts_at {
         state.bits_of(mission, id) > downlink.unused_bits
       }
@@ -57,15 +59,24 @@ pub fn compute_plan(state: State, viewer: Viewer, mission: Str, now: Moment) -> 
   // Each pass's list is in order, and was recorded in time.
   claim every downlink in result.downlinks { is_valid_list(state, mission, downlink) }
 
-  // A list that's final is kept, if the previous plan kept the rules above.
+  // A reported pass lists only what it received, whatever the clock and the previous plan say.
+  claim every downlink in result.downlinks {
+    if state.report(mission, downlink.pass_id) is some(report) {
+      every id in downlink.segment_ids { report.received_ids.has(id) }
+    }
+  }
+
+  // A list that's final or reported loses its misses and is otherwise kept, if the previous plan
+  // kept the rules above.
   claim if state.plan(mission) is some(previous) and has_no_repeats(previous) {
     every was in previous.downlinks {
       every downlink in result.downlinks {
         if downlink.pass_id == was.pass_id
             and downlink.window == was.window
-            and was.window.final_at <= now
+            and (was.window.final_at <= now or state.report(mission, was.pass_id) is not none)
             and is_valid_list(state, mission, was) {
-          downlink.segment_ids == was.segment_ids
+          downlink.segment_ids
+            == was.segment_ids.filter(id => counts_as_sent(state, mission, was.pass_id, id))
         }
       }
     }
@@ -134,7 +145,7 @@ fn stored_segments(state: State, viewer: Viewer, mission: Str) -> List<planner.S
   claim state.plan(mission) is some(plan) and have_passes_from(result, plan)
 
   previous = state.plan_of(mission)
-  planned = pass_of_each_segment(viewer.read(previous))
+  planned = pass_of_each_segment(state, viewer, viewer.read(previous))
 
   // A proof knows that `to_list` gives each row once, but doesn't know that of a walk's own `map`.
   state.segments.all().under(mission).to_list().map((((_, id), stored)) => {
@@ -144,7 +155,8 @@ fn stored_segments(state: State, viewer: Viewer, mission: Str) -> List<planner.S
   })
 }
 
-fn pass_of_each_segment(plan: SavedPlan) -> Map<Text, Text> {
+// A segment that its pass missed is left out, so it's planned as a leftover would be.
+fn pass_of_each_segment(state: State, viewer: Viewer, plan: SavedPlan) -> Map<Text, Text> {
   claim every id, pass_id in result {
     plan.downlinks.any(downlink => downlink.pass_id == pass_id and downlink.segment_ids.has(id))
   }
@@ -155,7 +167,11 @@ fn pass_of_each_segment(plan: SavedPlan) -> Map<Text, Text> {
 
   var passes = Map<Text, Text>()
   for downlink in plan.downlinks {
-    for id in downlink.segment_ids { passes[id] = downlink.pass_id }
+    report = state.report_of(viewer.reader, downlink.pass_id)
+    for id in downlink.segment_ids {
+      if report is some(latest) and not latest.received_ids.has(id) { continue }
+      passes[id] = downlink.pass_id
+    }
   }
 
   passes
@@ -169,10 +185,11 @@ fn stored_passes(state: State, viewer: Viewer, mission: Str) -> List<planner.Pas
 
   claim every pass in result { state.pass(mission, pass.id) == pass.window }
 
-  state.passes.all()
-    .under(mission)
-    .to_list()
-    .map((((_, id), stored)) => planner.Pass { id, window: viewer.read(stored) })
+  state.passes.all().under(mission).to_list().map((((_, id), stored)) => planner.Pass {
+    id,
+    window: viewer.read(stored),
+    reported_at: state.report_of(viewer.reader, id)?.reported_at,
+  })
 }
 
 fn by_id(plan: planner.Plan, now: Moment, revision: Int) -> SavedPlan {
@@ -184,6 +201,7 @@ fn by_id(plan: planner.Plan, now: Moment, revision: Int) -> SavedPlan {
     window: downlink.pass.window,
     unused_bits: downlink.unused_bits,
     segment_ids: downlink.segments.map(segment => segment.id),
+    reported_at: downlink.pass.reported_at,
   })
 
   leftover_ids = plan.leftovers.map(segment => segment.id)
@@ -198,6 +216,7 @@ spec fn is_same_plan(saved: SavedPlan, plan: planner.Plan) -> Bool {
     and every at, downlink in plan.downlinks {
       saved.downlinks[at].pass_id == downlink.pass.id
         and saved.downlinks[at].window == downlink.pass.window
+        and saved.downlinks[at].reported_at == downlink.pass.reported_at
         and saved.downlinks[at].unused_bits == downlink.unused_bits
         and saved.downlinks[at].segment_ids == downlink.segments.map(segment => segment.id)
     }
@@ -216,6 +235,12 @@ spec fn are_stored_segments(segments: [planner.Segment], state: State, mission: 
     and every id: Text {
       if state.segment(mission, id) is not none { segments.any(segment => segment.id == id) }
     }
+}
+
+// Of a segment in this pass's list.
+spec fn counts_as_sent(state: State, mission: Str, pass_id: Str, id: Text) -> Bool {
+  report = state.report(mission, pass_id) else return true
+  report.received_ids.has(id)
 }
 
 // Whether each segment names the pass that it has in `plan`, if any.
