@@ -58,8 +58,9 @@
   `already_missed` if it has one that an earlier report missed; and 409 `too_many_misses`.
 - A malformed report gets its 400 before any of those, and before 404 and 403, as on every route.
   Its body may have 8 MiB, which is over twice what the longest list needs.
-- If the clock is set back to before a reported pass's `ends_at`, even the same report again gets
-  `pass_not_over`. The earlier one stands.
+- A report's time is rounded down to the millisecond. If the clock is set back by over a minute, to
+  before a reported pass's `ends_at`, even the same report again gets `pass_not_over`. The earlier
+  one stands.
 - A plan that's fetched while a report is being made may not cover it. Its pass's `reported_at` and
   list are then from before the report, though each `received_in` may be from after it.
 - A pass can be canceled at any time until it's reported, and then gets 409 `pass_reported`. The

@@ -1,43 +1,17 @@
 // A pass's list is final from its `final_at` on.
-import json
 import tasks
 import server/scenarios {
   Reply, TestClient, kill, move_clock, power_loss, set_disk_fault, start, wait,
 }
 import ./scenes {
-  add_segment, add_sized, found_mission, moment_at, set_clock, sign_up, summary, with_server,
+  add_segment, add_sized, enter, found_mission, set_clock, short_pass, sign_up, summary, upload,
+  with_server,
 }
 
 with scenarios
 
-// A pass of 10 s, with no set-up, which carries 200 bytes at the usual rate.
-fn short_pass(starts: Str, final: Str? = none, bits_per_second: Int = 160) -> Text {
-  starts_at = moment_at(starts)
-  var pass = json.object()
-    .put("starts_at", "{starts_at}")
-    .put("ends_at", "{starts_at + 10s}")
-    .put("setup_seconds", 0)
-    .put("bits_per_second", bits_per_second)
-  if final is some(clock) { pass = pass.put("final_at", "{moment_at(clock)}") }
-  pass.finish()
-}
-
-fn enter(planner: TestClient, mission: Str, pass: Str) -> Reply {
-  reply = planner.post("{mission}/passes", pass)
-  expect reply.status() == 201
-  reply
-}
-
 fn cancel(planner: TestClient, mission: Str, entered: Reply) {
   expect planner.delete("{mission}/passes/{entered.text_at("id")}").status() == 204
-}
-
-// Uploads a segment that was recorded the day before, and returns the plan that follows.
-fn upload(engineer: TestClient, mission: Str, name: Str, priority: Int, bytes: Size = 100) -> Text {
-  query = "name={name}&priority={priority}&recorded_at=2027-02-28T09:00:00Z"
-  reply = engineer.call_with_bytes("POST", "{mission}/segments?{query}", name.repeat(bytes))
-  expect reply.status() == 201
-  summary(engineer, mission)
 }
 
 test "a list is kept from its final_at until its pass is canceled" {

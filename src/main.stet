@@ -35,6 +35,7 @@ import ./passes
 import ./plans
 import ./privacy
 import ./replanning
+import ./reports
 import ./segments
 import ./state { database, store_options }
 
@@ -55,6 +56,7 @@ fn add_routes(edit router: http.Router<Text>) {
   accounts.add_routes(edit router)
   missions.add_routes(edit router)
   passes.add_routes(edit router)
+  reports.add_routes(edit router)
   segments.add_routes(edit router)
   plans.add_routes(edit router)
   router.health("/healthz", () => true)

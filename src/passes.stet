@@ -122,6 +122,7 @@ fn cancel(caller: SignedIn<Text>, request: Request, mission: Str, id: Str) -> Re
   database.write(request, caller, (state, tx) => {
     access.permit(state, tx, mission, :schedule_passes)
     if not state.passes.has((mission, id)) { fail error.not_found() }
+    if state.reports.has((mission, id)) { fail error.conflict(code: "pass_reported") }
     state.passes.remove((mission, id))
     state.mark_plan_stale(mission)
     http.empty(204)

@@ -100,10 +100,7 @@ fn view_plan(state: State, viewer: Viewer, mission: Str) -> PlanView {
 fn view_segments(state: State, viewer: Viewer, mission: Str, ids: [Text]) -> List<SegmentView> {
   claim shows_segments(result, state, mission, ids)
 
-  ids.map(id => {
-    stored = state.segments.get((mission, id)) else panic("a segment is never removed")
-    SegmentView(id, viewer.read(stored))
-  })
+  ids.map(id => segments.view(state, viewer, mission, id))
 }
 
 spec fn shows_segments(shown: [SegmentView], state: State, mission: Str, ids: [Text]) -> Bool {

@@ -6,6 +6,7 @@ import ./missions
 import ./paging { PageQuery }
 import ./passes
 import ./plans
+import ./reports
 import ./segments
 import ./state { State }
 
@@ -13,6 +14,7 @@ import ./state { State }
 pub type Read =
   | crew
   | pass_page(PageQuery)
+  | report(pass_id: Text)
   | segment_page(PageQuery)
   | segment_file(id: Text)
   | plan_revision
@@ -39,6 +41,7 @@ fn make_read(state: State, caller: SignedIn<Text>, mission: Str, asked: Read) {
   match asked {
     :crew => _ = missions.read_crew(state, caller, mission)
     :pass_page(query) => _ = passes.read_page(state, caller, mission, query)
+    :report(pass_id) => _ = reports.read_report(state, caller, mission, pass_id)
     :segment_page(query) => _ = segments.read_page(state, caller, mission, query)
     :segment_file(id) => _ = segments.read_one(state, caller, mission, id)
     :plan_revision => _ = plans.latest_revision(state, caller, mission)

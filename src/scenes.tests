@@ -95,3 +95,39 @@ pub fn summary(client: TestClient, mission: Str) -> Text {
 pub fn add_sized(client: TestClient, mission: Str, name: Str, priority: Int, bytes: Size) -> Reply {
   add_segment(client, mission, name, priority, name.repeat(bytes))
 }
+
+// A pass of 10 s, with no set-up, which carries 200 bytes at the usual rate.
+pub fn short_pass(starts: Str, final: Str? = none, bits_per_second: Int = 160) -> Text {
+  starts_at = moment_at(starts)
+  var pass = json.object()
+    .put("starts_at", "{starts_at}")
+    .put("ends_at", "{starts_at + 10s}")
+    .put("setup_seconds", 0)
+    .put("bits_per_second", bits_per_second)
+  if final is some(clock) { pass = pass.put("final_at", "{moment_at(clock)}") }
+  pass.finish()
+}
+
+pub fn enter(planner: TestClient, mission: Str, pass: Str) -> Reply {
+  reply = planner.post("{mission}/passes", pass)
+  expect reply.status() == 201
+  reply
+}
+
+// Uploads a segment that was recorded the day before, and returns the plan that follows.
+pub fn upload(
+  engineer: TestClient,
+  mission: Str,
+  name: Str,
+  priority: Int,
+  bytes: Size = 100,
+) -> Text {
+  query = "name={name}&priority={priority}&recorded_at=2027-02-28T09:00:00Z"
+  reply = engineer.call_with_bytes("POST", "{mission}/segments?{query}", name.repeat(bytes))
+  expect reply.status() == 201
+  summary(engineer, mission)
+}
+
+pub fn send_report(planner: TestClient, mission: Str, pass_id: Str, received: List<Text>) -> Reply {
+  planner.put("{mission}/passes/{pass_id}/report", json.object().put("received", received).finish())
+}

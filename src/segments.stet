@@ -7,7 +7,7 @@ import server/private_rows { Private }
 import server/rules
 import server/saved_state { Tx }
 import server/verbs { Verbs }
-import ./access
+import ./access { Viewer }
 import ./paging { Page, PageQuery }
 import ./state { database, max_segment_bytes, max_segments, NewName, NewTime, Segment, State }
 
@@ -38,6 +38,12 @@ pub fn SegmentView.new(id: Str, segment: Segment) -> SegmentView {
     size_bytes: segment.file.blob.size,
     sha256: segment.file.sha256,
   }
+}
+
+// For an id that's in a plan or a report.
+pub fn view(state: State, viewer: Viewer, mission: Str, id: Str) -> SegmentView {
+  stored = state.segments.get((mission, id)) else panic("a segment is never removed")
+  SegmentView(id, viewer.read(stored))
 }
 
 pub spec fn SegmentView.shows(self, id: Text, segment: Segment) -> Bool {

@@ -1,0 +1,249 @@
+// The ticket's cases, and the edges of a report's refusals.
+import server/scenarios { Reply, TestClient, kill, move_clock, start }
+import ./scenes {
+  enter, found_mission, hire, moment_at, send_report, set_clock, short_pass, sign_up, summary,
+  upload, with_server,
+}
+
+with scenarios
+
+// A mission whose passes and segments go by their names.
+data Story { lead: TestClient, mission: Text, ids: Map<Text, Text> = Map() }
+
+fn Story.new(lead: TestClient) -> Story { Story { lead, mission: found_mission(lead) } }
+
+fn Story.id(self, name: Str) -> Text { @ids.get(name) else panic("it was entered or uploaded") }
+fn Story.path(self, pass: Str) -> Text { "{@mission}/passes/{@id(pass)}" }
+fn Story.lists(self) -> Text { summary(@lead, @mission) }
+fn Story.plan(self) -> Reply { @lead.get("{@mission}/plan") }
+
+// The pass carries three segments.
+fn Story.enter(edit self, name: Str, starts: Str, final: Str? = none) {
+  pass = short_pass(starts, final, bits_per_second: 240)
+  @ids[name] = enter(@lead, @mission, pass).text_at("id")
+  _ = @lists()
+}
+
+// The last of them gets `lowest` as its priority, and each one before it gets one more.
+fn Story.upload(edit self, names: Str, lowest: Int = 1) {
+  words = names.words().list()
+  for at, name in words {
+    _ = upload(@lead, @mission, name, priority: lowest + words.size - 1 - at)
+    listed = @lead.get("{@mission}/segments")
+    @ids[name] = listed.text_at("items.{listed.int_at("items.size") - 1}.id")
+  }
+}
+
+fn Story.report(self, pass: Str, names: Str) -> Reply {
+  send_report(@lead, @mission, @id(pass), names.words().map(name => @id(name)))
+}
+
+// Such as "a:true b:false".
+fn Story.flown(self, pass: Str) -> Text {
+  report = @lead.get("{@path(pass)}/report")
+  List
+    .filled_by(Size(report.int_at("segments.size")), i => {
+      "{report.text_at("segments.{i}.name")}:{report.json_at("segments.{i}.received")}"
+    })
+    .join(" ")
+}
+
+fn is_conflict(reply: Reply, code: Str) -> Bool {
+  reply.status() == 409 and reply.text_at("error") == code
+}
+
+fn is_bad_received(reply: Reply) -> Bool {
+  reply.status() == 400
+    and reply.text_at("field") == "received"
+    and reply.text_at("message").contains("received")
+}
+
+// A scene's clock can only be set to the millisecond, and a request may take one more to arrive.
+// The last test here has the exact microsecond.
+fn set_clock_to(moment: Moment) { move_clock(1ms * (moment.ms() - Clock.now().ms())) }
+
+fn is_end_of_a(time: Str) -> Bool {
+  time is "2027-03-01T10:00:10.000Z" | "2027-03-01T10:00:10.001Z"
+}
+
+// It leaves the clock just before the end of A.
+fn case_1() -> Story {
+  var story = Story(sign_up("ann"))
+  for (name, starts) in [("A", "10:00"), ("B", "11:00"), ("C", "12:00")] {
+    story.enter(name, starts)
+  }
+
+  story.upload("a b c d e f g")
+  expect story.lists() == "[a,b,c] [d,e,f] [g] left:"
+  expect story.lead.get("{story.path("A")}/report").status() == 404
+
+  set_clock_to(moment_at("10:00") + 10s - 2ms)
+  expect is_conflict(story.report("A", "a c"), "pass_not_over")
+  story
+}
+
+fn expect_case_2(story: Story) {
+  expect story.lists() == "[a,c] [b,d,e] [f,g] left:"
+  expect story.plan().text_at("downlinks.0.unused_bits") == "800"
+  expect story.flown("A") == "a:true b:false c:true"
+  expect is_end_of_a(story.lead.get("{story.path("A")}/report").text_at("reported_at"))
+}
+
+fn case_2(story: Story) {
+  set_clock_to(moment_at("10:00") + 10s)
+  expect story.report("A", "c a").status() == 204
+  expect_case_2(story)
+  kill()
+  start([])
+  expect_case_2(story)
+}
+
+fn case_3(story: Story) {
+  set_clock("10:05")
+  before = story.plan().body
+  expect story.report("A", "a c").status() == 204
+  expect is_conflict(story.report("A", "a b c"), "already_missed")
+  for names in ["a d", "a a", "b d", "b b"] { expect is_bad_received(story.report("A", names)) }
+  for body in [`{}`, `{"received":null}`] {
+    expect is_bad_received(story.lead.put("{story.path("A")}/report", body))
+  }
+
+  expect is_conflict(story.lead.delete(story.path("A")), "pass_reported")
+  expect_case_2(story)
+  expect story.plan().body == before
+}
+
+fn case_4(story: Story) {
+  set_clock("11:30")
+  expect story.report("B", "").status() == 204
+  expect story.lists() == "[a,c] [] [b,d,e] left:f,g"
+  expect story.plan().text_at("downlinks.1.unused_bits") == "2400"
+  expect story.flown("B") == "b:false d:false e:false"
+
+  expect story.report("A", "a").status() == 204
+  expect story.lists() == "[a] [] [b,c,d] left:e,f,g"
+  expect story.flown("A") == "a:true b:false c:false"
+  expect is_end_of_a(story.lead.get("{story.path("A")}/report").text_at("reported_at"))
+}
+
+fn case_5(edit story: Story) {
+  set_clock("12:30")
+  expect story.report("C", "b c d").status() == 204
+  story.enter("D", "14:00")
+  expect story.lists() == "[a] [] [b,c,d] [e,f,g] left:"
+  expect story.flown("A") == "a:true b:false c:false"
+
+  set_clock("09:30")
+  story.upload("h", lowest: 9)
+  expect story.lists() == "[a] [] [b,c,d] [h,e,f] left:g"
+}
+
+test "missed segments are planned again, and received ones stay for good" {
+  with_server(() => {
+    var story = case_1()
+    case_2(story)
+    case_3(story)
+    case_4(story)
+    case_5(edit story)
+  })
+}
+
+test "a miss joins no final list, and a pass with no report is as it was" {
+  with_server(() => {
+    var story = Story(sign_up("ann"))
+    story.enter("P", "10:00")
+    story.enter("Q", "11:00", final: "09:30")
+    story.enter("R", "12:00")
+    story.upload("a b c d")
+    expect story.lists() == "[a,b,c] [d] [] left:"
+
+    set_clock("10:30")
+    expect story.report("P", "a").status() == 204
+    expect story.lists() == "[a] [d] [b,c] left:"
+    expect story.lead.delete(story.path("R")).status() == 204
+    expect story.lists() == "[a] [d] left:b,c"
+
+    set_clock("11:30")
+    expect story.lists() == "[a] [d] left:b,c"
+    expect story.lead.delete(story.path("Q")).status() == 204
+    expect story.lists() == "[a] left:b,c,d"
+    expect story.report("Q", "d").status() == 404
+  })
+}
+
+// Its one pass, A, is over, and has a and b.
+fn flown_story(lead: TestClient) -> Story {
+  set_clock("09:00")
+  var story = Story(lead)
+  story.enter("A", "10:00")
+  story.upload("a b")
+  set_clock("10:30")
+  story
+}
+
+test "a planner or a lead reports a pass, and only its own mission's crew reads that" {
+  with_server(() => {
+    lead = sign_up("ann")
+    (story, other) = (flown_story(lead), flown_story(lead))
+    crew = ["engineer", "operator", "planner"].map(role => hire(lead, story.mission, role, role))
+    for at, status in [403, 403, 204] {
+      expect Story { ..story, lead: crew[at] }.report("A", "a").status() == status
+    }
+
+    for member in crew {
+      expect Story { ..story, lead: member }.flown("A") == "a:true b:false"
+    }
+
+    for stranger in [
+      Story { ..story, lead: sign_up("bo") },
+      Story { ..story, mission: other.mission },
+    ] {
+      expect stranger.report("A", "a").status() == 404
+      expect stranger.lead.get("{stranger.path("A")}/report").status() == 404
+    }
+
+    expect is_bad_received(send_report(lead, other.mission, other.id("A"), [story.id("a")]))
+  })
+}
+
+test "a pass that isn't over is refused before its ids are looked at, even if it has a report" {
+  with_server(() => {
+    story = flown_story(sign_up("ann"))
+    if each(true, false) { expect story.report("A", "a").status() == 204 }
+    set_clock("10:00")
+    for names in ["a", "a a", "a b"] {
+      expect is_conflict(story.report("A", names), "pass_not_over")
+    }
+  })
+}
+
+const the_end = Moment.epoch() + 1h
+
+// Returns the code or the field that refuses this report, of a pass that has already missed c.
+fn refusal(received: List<Text>, now: Moment = the_end, misses: Size = 1) -> Text? {
+  earlier = Report {
+    reported_at: the_end,
+    flown_ids: ["a", "b", "c"],
+    received_ids: Set.of(["a", "b"]),
+  }
+
+  _ = next_report(earlier, received, the_end, now, misses) catch e {
+    return "{e.status} {e.code}{error.field_of(e)}"
+  }
+
+  none
+}
+
+test "a mission may have 1,000,000 misses, and that's the last thing to be checked" {
+  expect refusal(["a"], misses: 999_999) is none
+  expect refusal([], misses: 999_999) == "409 too_many_misses"
+  expect refusal(["b", "a"], misses: 1_000_000) is none
+  expect refusal(["a"], misses: 1_000_000) == "409 too_many_misses"
+  expect refusal(["c"], misses: 1_000_000) == "409 already_missed"
+  expect refusal(["d"], misses: 1_000_000) == "400 received"
+}
+
+test "a pass is over from the microsecond of its ends_at" {
+  expect refusal(["a"], the_end - 1us) == "409 pass_not_over"
+  expect refusal(["a"], the_end) is none
+}
