@@ -17,7 +17,7 @@ pub fn add_routes(edit router: http.Router<Text>) {
 }
 
 // `capacity_bits` is sent in quotes, since it can be too large for a client's numbers.
-pub data PassView is Json {
+pub data PassView {
   id: Text,
   starts_at: Moment,
   ends_at: Moment,
@@ -25,9 +25,12 @@ pub data PassView is Json {
   setup_seconds: time.Seconds,
   bits_per_second: Int,
   capacity_bits: i128,
+  reported_at: Moment?,
 }
 
-pub fn PassView.new(id: Str, window: Window) -> PassView {
+pub PassView is Json { writes_null = true }
+
+pub fn PassView.new(id: Str, window: Window, reported_at: Moment?) -> PassView {
   PassView {
     id,
     starts_at: window.starts_at,
@@ -36,10 +39,11 @@ pub fn PassView.new(id: Str, window: Window) -> PassView {
     setup_seconds: window.setup,
     bits_per_second: window.bits_per_second,
     capacity_bits: window.capacity_bits(),
+    reported_at,
   }
 }
 
-pub spec fn PassView.shows(self, id: Text, window: Window) -> Bool {
+pub spec fn PassView.shows(self, id: Text, window: Window, reported_at: Moment?) -> Bool {
   @id == id
     and @starts_at == window.starts_at
     and @ends_at == window.ends_at
@@ -47,6 +51,7 @@ pub spec fn PassView.shows(self, id: Text, window: Window) -> Bool {
     and @setup_seconds == window.setup
     and @bits_per_second == window.bits_per_second
     and @capacity_bits == window.capacity_bits()
+    and @reported_at == reported_at
 }
 
 type SetupSeconds = time.Seconds where it >= 0s, "can't be negative"
@@ -92,7 +97,7 @@ fn create(caller: SignedIn<Text>, request: Request, mission: Str, new: NewPass) 
     id = tx.new_id()
     state.passes.insert((mission, id), Private(mission, window))
     state.mark_plan_stale(mission)
-    Created(PassView(id, window)).respond()
+    Created(PassView(id, window, reported_at: none)).respond()
   })
 }
 
@@ -113,9 +118,9 @@ pub fn read_page(
 ) -> Page<PassView> {
   viewer = access.viewer_for(state, caller, mission)
   rows = state.passes.all().under(mission)
-  Page.of(
-    rows.page(query.from, query.limit, ((_, id), stored) => PassView(id, viewer.read(stored)))
-  )
+  Page.of(rows.page(query.from, query.limit, ((_, id), stored) => {
+    PassView(id, viewer.read(stored), state.report_of(viewer.reader, id)?.reported_at)
+  }))
 }
 
 fn cancel(caller: SignedIn<Text>, request: Request, mission: Str, id: Str) -> Response {

@@ -80,7 +80,7 @@ fn view_plan(state: State, viewer: Viewer, mission: Str) -> PlanView {
     and result.downlinks.size == saved.downlinks.size
     and every at, downlink in saved.downlinks {
       shown = result.downlinks[at]
-      shown.pass.shows(downlink.pass_id, downlink.window)
+      shown.pass.shows(downlink.pass_id, downlink.window, downlink.reported_at)
         and shown.unused_bits == downlink.unused_bits
         and shows_segments(shown.segments, state, mission, downlink.segment_ids)
     }
@@ -88,7 +88,7 @@ fn view_plan(state: State, viewer: Viewer, mission: Str) -> PlanView {
   stored = state.plan_of(mission)
   plan = viewer.read(stored)
   downlinks = plan.downlinks.map(downlink => DownlinkView {
-    pass: PassView(downlink.pass_id, downlink.window),
+    pass: PassView(downlink.pass_id, downlink.window, downlink.reported_at),
     unused_bits: downlink.unused_bits,
     segments: view_segments(state, viewer, mission, downlink.segment_ids),
   })

@@ -1,8 +1,8 @@
 // The ticket's cases, and the edges of a report's refusals.
 import server/scenarios { Reply, TestClient, kill, move_clock, start }
 import ./scenes {
-  enter, found_mission, hire, moment_at, send_report, set_clock, short_pass, sign_up, summary,
-  upload, with_server,
+  add_sized, enter, found_mission, hire, moment_at, send_report, set_clock, short_pass, sign_up,
+  summary, upload, with_server,
 }
 
 with scenarios
@@ -48,6 +48,30 @@ fn Story.flown(self, pass: Str) -> Text {
     .join(" ")
 }
 
+// The received segments, such as "a:A c:A". The plan has to say the same.
+fn Story.receipts(self) -> Text {
+  listed = @lead.get("{@mission}/segments")
+  var receipts = List<Text>()
+  for i in 0..listed.int_at("items.size") {
+    expect @plan().body.contains(listed.json_at("items.{i}"))
+    if listed.json_at("items.{i}.received_in") == "null" { continue }
+    pass_id = listed.text_at("items.{i}.received_in")
+    pass = @ids.keys().first_where(name => @id(name) == pass_id) else panic("it was entered")
+    receipts.push("{listed.text_at("items.{i}.name")}:{pass}")
+  }
+
+  receipts.join(" ")
+}
+
+// Each pass's `reported_at`, as JSON. The plan has to say the same.
+fn Story.report_times(self) -> List<Text> {
+  listed = @lead.get("{@mission}/passes")
+  List.filled_by(Size(listed.int_at("items.size")), i => {
+    expect @plan().json_at("downlinks.{i}.pass") == listed.json_at("items.{i}")
+    listed.json_at("items.{i}.reported_at")
+  })
+}
+
 fn is_conflict(reply: Reply, code: Str) -> Bool {
   reply.status() == 409 and reply.text_at("error") == code
 }
@@ -75,6 +99,7 @@ fn case_1() -> Story {
 
   story.upload("a b c d e f g")
   expect story.lists() == "[a,b,c] [d,e,f] [g] left:"
+  expect story.report_times() == ["null", "null", "null"] and story.receipts() == ""
   expect story.lead.get("{story.path("A")}/report").status() == 404
 
   set_clock_to(moment_at("10:00") + 10s - 2ms)
@@ -86,7 +111,10 @@ fn expect_case_2(story: Story) {
   expect story.lists() == "[a,c] [b,d,e] [f,g] left:"
   expect story.plan().text_at("downlinks.0.unused_bits") == "800"
   expect story.flown("A") == "a:true b:false c:true"
-  expect is_end_of_a(story.lead.get("{story.path("A")}/report").text_at("reported_at"))
+  expect story.receipts() == "a:A c:A"
+  report = story.lead.get("{story.path("A")}/report")
+  expect is_end_of_a(report.text_at("reported_at"))
+  expect story.report_times() == [report.json_at("reported_at"), "null", "null"]
 }
 
 fn case_2(story: Story) {
@@ -124,6 +152,8 @@ fn case_4(story: Story) {
   expect story.lists() == "[a] [] [b,c,d] left:e,f,g"
   expect story.flown("A") == "a:true b:false c:false"
   expect is_end_of_a(story.lead.get("{story.path("A")}/report").text_at("reported_at"))
+  expect is_end_of_a(story.report_times()[0].trim_chars("\""))
+  expect story.receipts() == "a:A"
 }
 
 fn case_5(edit story: Story) {
@@ -132,6 +162,12 @@ fn case_5(edit story: Story) {
   story.enter("D", "14:00")
   expect story.lists() == "[a] [] [b,c,d] [e,f,g] left:"
   expect story.flown("A") == "a:true b:false c:false"
+  expect story.receipts() == "a:A b:C c:C d:C"
+
+  // A report has each segment's usual details, and `received` beside them.
+  b = story.lead.get("{story.mission}/segments").json_at("items.1")
+  expect story.lead.get("{story.path("A")}/report").json_at("segments.1")
+    == b.trim_suffix("}") + `,"received":false}`
 
   set_clock("09:30")
   story.upload("h", lowest: 9)
@@ -164,10 +200,19 @@ test "a miss joins no final list, and a pass with no report is as it was" {
     expect story.lists() == "[a] [d] left:b,c"
 
     set_clock("11:30")
-    expect story.lists() == "[a] [d] left:b,c"
+    expect story.lists() == "[a] [d] left:b,c" and story.receipts() == "a:P"
     expect story.lead.delete(story.path("Q")).status() == 204
     expect story.lists() == "[a] left:b,c,d"
     expect story.report("Q", "d").status() == 404
+  })
+}
+
+test "a new pass or segment is shown with a null for what's yet to be reported" {
+  with_server(() => {
+    lead = sign_up("ann")
+    mission = found_mission(lead)
+    expect enter(lead, mission, short_pass("10:00")).json_at("reported_at") == "null"
+    expect add_sized(lead, mission, "a", priority: 1, bytes: 1).json_at("received_in") == "null"
   })
 }
 

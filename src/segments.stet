@@ -20,16 +20,19 @@ pub fn add_routes(edit router: http.Router<Text>) {
   router.stream("GET /missions/:mission/segments/:id/file", download)
 }
 
-pub data SegmentView is Json {
+pub data SegmentView {
   id: Text,
   name: Text,
   priority: Int,
   recorded_at: Moment,
   size_bytes: Int,
   sha256: Text,
+  received_in: Text?,
 }
 
-pub fn SegmentView.new(id: Str, segment: Segment) -> SegmentView {
+pub SegmentView is Json { writes_null = true }
+
+pub fn SegmentView.new(id: Str, segment: Segment, take received_in: Text?) -> SegmentView {
   SegmentView {
     id,
     name: segment.name,
@@ -37,13 +40,14 @@ pub fn SegmentView.new(id: Str, segment: Segment) -> SegmentView {
     recorded_at: segment.recorded_at,
     size_bytes: segment.file.blob.size,
     sha256: segment.file.sha256,
+    received_in,
   }
 }
 
 // For an id that's in a plan or a report.
 pub fn view(state: State, viewer: Viewer, mission: Str, id: Str) -> SegmentView {
   stored = state.segments.get((mission, id)) else panic("a segment is never removed")
-  SegmentView(id, viewer.read(stored))
+  SegmentView(id, viewer.read(stored), state.received_in(mission, id))
 }
 
 pub spec fn SegmentView.shows(self, id: Text, segment: Segment) -> Bool {
@@ -91,7 +95,7 @@ fn upload(
 
       state.segments.insert((mission, id), Private(mission, segment))
       state.mark_plan_stale(mission)
-      Created(SegmentView(id, segment)).respond()
+      Created(SegmentView(id, segment, received_in: none)).respond()
     },
   )
 }
@@ -120,9 +124,9 @@ pub fn read_page(
 ) -> Page<SegmentView> {
   viewer = access.viewer_for(state, caller, mission)
   rows = state.segments.all().under(mission)
-  Page.of(
-    rows.page(query.from, query.limit, ((_, id), stored) => SegmentView(id, viewer.read(stored)))
-  )
+  Page.of(rows.page(query.from, query.limit, ((_, id), stored) => {
+    SegmentView(id, viewer.read(stored), state.received_in(mission, id))
+  }))
 }
 
 fn download(

@@ -80,12 +80,13 @@ pub fn Report.miss_count(self) -> Size { Size(@flown_ids.size - @received_ids.si
 // A report can be large, and this way looking one up doesn't copy it.
 pub type StoredReport = Private<Frozen<Report>>
 
-pub data ReportIndexes { misses: store.Index<Text> }
+pub data ReportIndexes { misses: store.Index<Text>, received: store.Index<(Text, Text)> }
 
 pub ReportIndexes is store.Indexes<(Text, Text), StoredReport> {
   fn add_keys(edit self, key: (Text, Text), stored: StoredReport) {
     (mission, _) = key
     @misses.add_amount(mission, stored.read_for_index(@misses).miss_count())
+    for id in stored.read_for_index(@received).received_ids { @received.add_unique((mission, id)) }
   }
 }
 
@@ -171,6 +172,12 @@ pub fn State.report_of(self, reader: Reader, pass_id: Str) -> Frozen<Report>? {
 }
 
 pub fn State.miss_count(self, mission: Str) -> Size { @reports.sum_by(it => it.misses, mission) }
+
+// The id of the pass whose latest report has this segment as received.
+pub fn State.received_in(self, mission: Str, id: Str) -> Text? {
+  ((_, pass_id), _) = try @reports.find(it => it.received, (mission, id))
+  pass_id
+}
 
 // A pass that's in no plan yet has an empty list.
 pub fn SavedPlan.list_of(self, pass_id: Str) -> List<Text> {
