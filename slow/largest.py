@@ -1,7 +1,9 @@
 #!/usr/bin/env python3
 """Fills one mission to its quotas on the built server, checks its plan, and sends the largest file.
+Then it reports the longest list, over and over, up to the quota on misses.
 
-Run it with the server's path in PROGRAM. It takes about three minutes and about 6 GB of temporary disk.
+Run it with the server's path in PROGRAM. If OLD_PROGRAM names a build from before there were
+reports, that one writes the longest list. It takes about six minutes and 6 GB of temporary disk.
 """
 import hashlib
 import http.client
@@ -17,6 +19,7 @@ from datetime import datetime, timedelta, timezone
 from urllib.parse import urlencode
 
 MAX_PASSES, MAX_SEGMENTS, MAX_SEGMENT_BYTES = 10_000, 100_000, 4 << 30
+MAX_MISSES = 1_000_000
 PORT = int(os.environ.get("PORT", 8099))
 RECORDED_AT = "2020-01-01T00:00:00Z"
 LONGEST_NAME = '"' * 200  # JSON doubles its size.
@@ -53,10 +56,9 @@ def timed(what, work):
     return result
 
 
-def start_server(folder):
+def start_server(folder, program=os.environ["PROGRAM"]):
     settings = os.environ | {"PORT": str(PORT), "DATA": f"{folder}/data"}
     with open(f"{folder}/log", "a") as log:
-        program = os.environ["PROGRAM"]
         server = subprocess.Popen([program], env=settings, stdout=subprocess.PIPE, stderr=log)
     assert server.stdout.readline(), "the server didn't start"
     reconnect()
@@ -139,11 +141,71 @@ def found_mission():
     return "/missions/" + call("POST", "/missions", {"name": "Aurora"}, 201)["id"]
 
 
+def sign_up():
+    headers.pop("authorization", None)
+    token = call("POST", "/join", {"name": "ann", "password": "a long password"})["token"]
+    headers["authorization"] = f"Bearer {token}"
+
+
+def ids_of(segments):
+    return [segment["id"] for segment in segments]
+
+
+def fly_pass(mission):
+    """Waits out a pass that carries every 1-byte segment, and returns its path and its list."""
+    ends_at = datetime.now(timezone.utc) + timedelta(seconds=6)
+    window = {
+        "starts_at": (ends_at - timedelta(seconds=1)).isoformat(),
+        "ends_at": ends_at.isoformat(),
+        "setup_seconds": 0,
+        "bits_per_second": 8 * MAX_SEGMENTS,
+    }
+    pass_id = call("POST", f"{mission}/passes", window, 201)["id"]
+    flown = ids_of(call("GET", f"{mission}/plan")["downlinks"][-1]["segments"])
+    assert len(flown) == MAX_SEGMENTS
+    time.sleep(max((ends_at - datetime.now(timezone.utc)).total_seconds(), 0) + 0.01)
+    return f"{mission}/passes/{pass_id}", flown
+
+
+def report(path, received, status=204):
+    body = json.dumps({"received": random.sample(received, len(received))}, indent=8)
+    return timed(f"report {len(received)}", lambda: call("PUT", f"{path}/report", body, status))
+
+
+def report_longest_list(mission, path, flown):
+    (downlink,) = call("GET", f"{mission}/plan")["downlinks"]
+    assert ids_of(downlink["segments"]) == flown and downlink["pass"]["reported_at"] is None
+
+    report(path, flown[1:])
+    plan = timed("get the plan", lambda: call("GET", f"{mission}/plan"))
+    assert ids_of(plan["downlinks"][0]["segments"]) == flown[1:]
+    assert ids_of(plan["leftovers"]) == flown[:1]
+
+    segments = timed("get the report", lambda: call("GET", f"{path}/report"))["segments"]
+    assert ids_of(segments) == flown
+    expected = [(False, None)] + [(True, downlink["pass"]["id"])] * (MAX_SEGMENTS - 1)
+    assert [(segment["received"], segment["received_in"]) for segment in segments] == expected
+
+    report(path, flown[2:])
+    report(path, [])
+
+
+def use_up_misses(mission):
+    """Follows one pass that missed everything, and returns the last pass's path and list."""
+    for _ in range(MAX_MISSES // MAX_SEGMENTS - 1):
+        report(fly_pass(mission)[0], [])
+
+    path, flown = fly_pass(mission)
+    assert report(path, flown[1:], status=409)["error"] == "too_many_misses"
+    call("GET", f"{path}/report", status=404)
+    report(path, flown)
+    return path, flown
+
+
 with tempfile.TemporaryDirectory() as folder:
     server = start_server(folder)
     try:
-        token = call("POST", "/join", {"name": "ann", "password": "a long password"})["token"]
-        headers["authorization"] = f"Bearer {token}"
+        sign_up()
         mission = found_mission()
         pass_ids, segment_ids = fill_mission(mission)
         plan = timed("get the plan", lambda: call("GET", f"{mission}/plan"))
@@ -162,6 +224,33 @@ with tempfile.TemporaryDirectory() as folder:
         check_plan(plan, segment_ids, MAX_PASSES - 1)
         assert final_lists(plan) == fetched
         timed("send and fetch the largest file", lambda: send_largest_file(found_mission()))
+    finally:
+        server.kill()
+        server.wait()
+
+with tempfile.TemporaryDirectory() as folder:
+    server = start_server(folder, os.environ.get("OLD_PROGRAM", os.environ["PROGRAM"]))
+    try:
+        sign_up()
+        mission = found_mission()
+        with ThreadPoolExecutor(32) as pool:
+            paths = [upload_path(mission, number % 100) for number in range(MAX_SEGMENTS)]
+            list(pool.map(lambda path: call("POST", path, b"x", 201), paths))
+        reconnect()
+        path, flown = fly_pass(mission)
+
+        server.kill()
+        server.wait()
+        server = start_server(folder)
+        report_longest_list(mission, path, flown)
+        path, flown = use_up_misses(mission)
+
+        server.kill()
+        server.wait()
+        server = timed("restart", lambda: start_server(folder))
+        assert report(path, flown[1:], status=409)["error"] == "too_many_misses"
+        plan = timed("get the plan", lambda: call("GET", f"{mission}/plan"))
+        assert [ids_of(downlink["segments"]) for downlink in plan["downlinks"]] == [[]] * 10 + [flown]
     finally:
         server.kill()
         server.wait()
