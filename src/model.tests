@@ -1,6 +1,7 @@
 // Runs the whole server beside a plain model of one mission, written from SPEC.md and NOTES.md.
-import server/scenarios { kill, move_clock, start }
-import ./scenes { add_pass, add_segment, found_mission, sign_up, summary, with_server }
+import json
+import server/scenarios { TestClient, kill, move_clock, start }
+import ./scenes { add_pass, add_segment, found_mission, send_report, sign_up, summary, with_server }
 
 with scenarios
 
@@ -10,13 +11,28 @@ type Step =
   | upload(size: Small, priority: Small, hours_ahead: Small)
   | schedule(size: Small, hours_ahead: Small, final_hours_ahead: Small?)
   | cancel(Small)
+  | report(pass: Small, received: [Bool; 3])  // by each segment's place in the list, modulo 3
   | let_an_hour_pass
+  | set_the_clock_back_and_upload
   | crash
 
+// These keep every pass within the day.
 type Steps = List<Step> where it.size <= 12
+type LaterSteps = List<Step> where it.size <= 10
 
-data ModelSegment { name: Text, bytes: Size, priority: Int, hour: Int }
-data ModelPass { id: Text, bytes: Size, hour: Int, final_hour: Int, names: List<Text> = [] }
+data ModelSegment { id: Text, name: Text, bytes: Size, priority: Int, hour: Int }
+
+data ModelPass {
+  id: Text,
+  bytes: Size,
+  hour: Int,
+  final_hour: Int,
+  names: List<Text> = [],
+  flown: List<Text>? = none,  // the names that it had at its first report
+}
+
+fn ModelPass.is_open(self, hour: Int) -> Bool { @final_hour > hour and @flown is none }
+
 data Model { hour: Int = 9, segments: List<ModelSegment> = [], passes: List<ModelPass> = [] }
 
 // Leaves the final lists alone, and fills the other passes one at a time from the other segments.
@@ -26,11 +42,11 @@ fn Model.replan(edit self) -> Text {
   @passes.sort_by(pass => pass.hour)
   hour_now = @hour
   for pass in @passes {
-    if pass.final_hour <= hour_now { waiting.retain(segment => not pass.names.has(segment.name)) }
+    if not pass.is_open(hour_now) { waiting.retain(segment => not pass.names.has(segment.name)) }
   }
 
   for edit pass in @passes {
-    if pass.final_hour > hour_now {
+    if pass.is_open(hour_now) {
       var room: Int = pass.bytes
       pass.names.clear()
       for segment in waiting {
@@ -57,23 +73,60 @@ const opening: List<Step> = [
   :upload(0, 0, 0),
 ]
 
-test "the server's plan is a plain model's, as lists become final and passes are canceled" (
-  steps: Steps,
-) {
-  set_time_limit(120s)
+fn Model.id_of(self, name: Str) -> Text {
+  @segments.first_where(segment => segment.name == name)?.id else panic("it was uploaded")
+}
+
+fn Model.upload(edit self, lead: TestClient, mission: Str, bytes: Size, priority: Int, hour: Int) {
+  name = "s{@segments.size}"
+  reply = add_segment(lead, mission, name, priority, "x".repeat(bytes), "{hour.zero_pad(2)}:00")
+  expect reply.status() == 201
+  @segments.push(ModelSegment { id: reply.text_at("id"), name, bytes, priority, hour })
+}
+
+fn Model.report(edit self, lead: TestClient, mission: Str, at: Size, picks: [Bool; 3]) {
+  pass = @passes[at]
+  flown = pass.flown else pass.names
+  var received = List<Text>()
+  for i, name in flown {
+    if picks[i % 3] { received.push(name) }
+  }
+
+  reply = send_report(lead, mission, pass.id, received.reversed().map(name => @id_of(name)))
+  if pass.hour >= @hour {
+    expect reply.text_at("error") == "pass_not_over"
+  } else if received.any(name => not pass.names.has(name)) {
+    expect reply.text_at("error") == "already_missed"
+  } else {
+    expect reply.status() == 204
+    @passes[at] = ModelPass { ..pass, names: received, flown }
+  }
+}
+
+fn Model.expect_reports(self, lead: TestClient, mission: Str) {
+  for pass in @passes {
+    flown = pass.flown else continue
+    report = lead.get("{mission}/passes/{pass.id}/report")
+    expect report.int_at("segments.size") == flown.size
+    for i, name in flown {
+      receiver = @passes.first_where(it => it.flown is not none and it.names.has(name))
+      expect report.text_at("segments.{i}.name") == name
+      expect report.json_at("segments.{i}.received") == "{pass.names.has(name)}"
+      expect report.json_at("segments.{i}.received_in")
+        == if receiver is some(found) { json.quote(found.id) } else { "null" }
+    }
+  }
+}
+
+fn run_beside_model(steps: [Step]) {
   with_server(() => {
     lead = sign_up("ann")
     mission = found_mission(lead)
     var model = Model {}
-    for number, step in opening + steps {
+    for step in steps {
       match step {
-        :upload(size, priority, hours_ahead) => {
-          (name, bytes, hour) = ("s{number}", Size(10 + 10 * size), model.hour + hours_ahead)
-          recorded = "{hour.zero_pad(2)}:00"
-          expect add_segment(lead, mission, name, priority, "x".repeat(bytes), recorded).status()
-            == 201
-          model.segments.push(ModelSegment { name, bytes, priority, hour })
-        }
+        :upload(size, priority, hours_ahead) =>
+          model.upload(lead, mission, Size(10 + 10 * size), priority, model.hour + hours_ahead)
         :schedule(size, hours_ahead, final_hours_ahead) => {
           (bytes, hour) = (Size(10 + 15 * size), model.hour + 1 + hours_ahead)
           final_hour = final_hours_ahead.map(ahead => min(model.hour + 1 + ahead, hour))
@@ -82,11 +135,27 @@ test "the server's plan is a plain model's, as lists become final and passes are
         }
         :cancel(at) => {
           if at >= model.passes.size { continue }
-          expect lead.delete("{mission}/passes/{model.passes.remove(at).id}").status() == 204
+          reply = lead.delete("{mission}/passes/{model.passes[at].id}")
+          if model.passes[at].flown is none {
+            expect reply.status() == 204
+            _ = model.passes.remove(at)
+          } else {
+            expect reply.text_at("error") == "pass_reported"
+          }
+        }
+        :report(at, received) => {
+          if at >= model.passes.size { continue }
+          model.report(lead, mission, at, received)
         }
         :let_an_hour_pass => {
           move_clock(1h)
           model.hour += 1
+        }
+        // It takes a change to plan the lists that this reopens.
+        :set_the_clock_back_and_upload => {
+          move_clock(1h * (9 - model.hour))
+          model.hour = 9
+          model.upload(lead, mission, bytes: 10, priority: 2, hour: 9)
         }
         :crash => {
           kill()
@@ -95,6 +164,27 @@ test "the server's plan is a plain model's, as lists become final and passes are
       }
 
       expect summary(lead, mission) == model.replan()
+      model.expect_reports(lead, mission)
     }
   })
+}
+
+test "the server's plan is a plain model's, as lists become final and passes are canceled" (
+  steps: Steps,
+) {
+  set_time_limit(120s)
+  run_beside_model(opening + steps)
+}
+
+// After the opening, these have a pass fly with two segments, and miss one.
+const first_report: List<Step> = [
+  :schedule(2, 0, none),
+  :let_an_hour_pass,
+  :let_an_hour_pass,
+  :report(1, [false, true, true]),
+]
+
+test "it's still the model's as passes are reported" (steps: LaterSteps) {
+  set_time_limit(120s)
+  run_beside_model(opening + first_report + steps)
 }

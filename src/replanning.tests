@@ -4,7 +4,9 @@ import system
 import server/saved_state
 import server/scenarios { checkpoint, move_clock, set_disk_fault, wait }
 import ./main
-import ./scenes { add_pass, add_sized, found_mission, sign_up, summary, with_other_server }
+import ./scenes {
+  add_pass, add_sized, found_mission, send_report, set_clock, sign_up, summary, with_other_server,
+}
 import ./state { store_options }
 
 with scenarios
@@ -56,6 +58,58 @@ test "a change that's made while a plan is being computed isn't taken to be cove
     wait(1s)
     expect lead.delete("{mission}/passes/{pass}").status() == 204
     expect summary(lead, mission) == "left:b,a"
+  })
+}
+
+test "a plan that was computed before a report shows neither its time nor its misses" {
+  with_other_server(slow_server, () => {
+    lead = sign_up("ann")
+    mission = found_mission(lead)
+    pass = add_pass(lead, mission, hour: 10, bytes: 100)
+    _ = add_sized(lead, mission, "a", priority: 1, bytes: 60)
+    expect summary(lead, mission) == "[a] left:"
+
+    set_clock("11:00")
+    _ = add_sized(lead, mission, "b", priority: 1, bytes: 10)
+    (earlier, _) = tasks.all(
+      () => lead.get("{mission}/plan"),
+      () => {
+        wait(1s)
+        expect send_report(lead, mission, pass, []).status() == 204
+        expect summary(lead, mission) == "[] left:a,b"
+      },
+    )
+
+    expect earlier.json_at("downlinks.0.pass.reported_at") == "null"
+    expect earlier.text_at("downlinks.0.segments.0.name") == "a"
+  })
+}
+
+test "a plan that would change a pass isn't saved once that's reported, even with the clock set back" {
+  with_other_server(slow_server, () => {
+    lead = sign_up("ann")
+    mission = found_mission(lead)
+    a = add_sized(lead, mission, "a", priority: 1, bytes: 60).text_at("id")
+    expect summary(lead, mission) == "left:a"
+    wait(1s)
+
+    // The job is either giving the pass its first list, or putting b in place of a.
+    pass = add_pass(lead, mission, hour: 10, bytes: 100)
+    is_planned = each(true, false)
+    if is_planned {
+      expect summary(lead, mission) == "[a] left:"
+      _ = add_sized(lead, mission, "b", priority: 9, bytes: 70)
+    }
+
+    since = checkpoint()
+    wait(1s)
+    set_clock("11:00")
+    expect send_report(lead, mission, pass, [a]).status() == if is_planned { 204 } else { 400 }
+    if not is_planned { expect send_report(lead, mission, pass, []).status() == 204 }
+
+    set_clock("09:30")
+    expect summary(lead, mission) == if is_planned { "[a] left:b" } else { "[] left:a" }
+    expect since.was_logged("planning will be tried again")
   })
 }
 

@@ -1,5 +1,6 @@
 // The ticket's cases, and the edges of a report's refusals.
-import server/scenarios { Reply, TestClient, kill, move_clock, start }
+import tasks
+import server/scenarios { Reply, TestClient, kill, move_clock, start, wait }
 import ./scenes {
   add_sized, enter, found_mission, hire, moment_at, send_report, set_clock, short_pass, sign_up,
   summary, upload, with_server,
@@ -83,7 +84,7 @@ fn is_bad_received(reply: Reply) -> Bool {
 }
 
 // A scene's clock can only be set to the millisecond, and a request may take one more to arrive.
-// The last test here has the exact microsecond.
+// The test of `next_report` below has the exact microsecond.
 fn set_clock_to(moment: Moment) { move_clock(1ms * (moment.ms() - Clock.now().ms())) }
 
 fn is_end_of_a(time: Str) -> Bool {
@@ -259,6 +260,57 @@ test "a pass that isn't over is refused before its ids are looked at, even if it
     for names in ["a", "a a", "a b"] {
       expect is_conflict(story.report("A", names), "pass_not_over")
     }
+  })
+}
+
+test "of two reports that disagree and a cancellation, all at once, just one takes effect" {
+  with_server(() => {
+    var story = flown_story(sign_up("ann"))
+    story.enter("B", "12:00")
+    outcomes = simulate(only: [], () => tasks.map(["a", "b", "cancel"], act => {
+      reply = if act == "cancel" {
+        story.lead.delete(story.path("A"))
+      } else {
+        story.report("A", act)
+      }
+
+      (reply.status(), story.lists())
+    }))
+
+    (expected, lists) = match outcomes.find_where(((status, _)) => status == 204) {
+      some(0) => ([204, 409, 409], "[a] [b] left:")
+      some(1) => ([409, 204, 409], "[b] [a] left:")
+      else => ([404, 404, 204], "[a,b] left:")
+    }
+
+    for at, outcome in outcomes { expect outcome.0 == expected[at] and outcome.1 == lists }
+  })
+}
+
+// This runs with a crash, a power failure, a full disk or a failed sync at each write in turn.
+test "whatever fails, an acknowledged report is kept and planned, and can be sent again" {
+  with_server(() => {
+    var story = flown_story(sign_up("ann"))
+    story.enter("B", "12:00")
+    (first, second) = simulate(() => {
+      replies = (story.report("A", "a"), story.report("A", ""))
+      wait(1s)  // The plan is saved in this time.
+      replies
+    })
+
+    // Whichever reports were saved, the plan goes with the latest.
+    if story.lead.get("{story.path("A")}/report").status() == 404 {
+      expect first.end is not :status(204) and second.end is not :status(204)
+      expect story.lists() == "[a,b] [] left:" and story.receipts() == ""
+    } else if story.flown("A") == "a:true b:false" {
+      expect second.end is not :status(204)
+      expect story.lists() == "[a] [b] left:" and story.receipts() == "a:A"
+    } else {
+      expect story.lists() == "[] [a,b] left:" and story.receipts() == ""
+    }
+
+    expect story.report("A", "").status() == 204
+    expect story.lists() == "[] [a,b] left:" and story.flown("A") == "a:false b:false"
   })
 }
 

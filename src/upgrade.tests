@@ -1,9 +1,9 @@
 // Opens a data folder that the built server wrote before passes had a `final_at`. Its one mission
 // has two passes of 200 bytes: one that had begun, with 150 in its list, and one in 2999, with 100.
 import time
-import server/scenarios { as_user, kill, move_clock, start }
+import server/scenarios { TestClient, as_user, kill, move_clock, start }
 import ./main
-import ./scenes { add_segment, summary }
+import ./scenes { send_report, summary }
 
 with scenarios
 
@@ -13,13 +13,19 @@ const mission = "/missions/06647bb24ac318985aefd95f7b6a7f7d"
 // A scene can't check a real password's hash, so this is a session that's in that folder.
 const authorization = "Bearer [REDACTED]"
 
-test "older data opens with the same lists, and each pass's final_at is its start" {
+// The scene is given the mission's lead.
+fn with_old_data(scene: fn(TestClient)) {
   paths = old_files.map(((name, _)) => "data/{name}")
   files = List.filled_by(paths.size, i => (paths[i][..], old_files[i].1))
   scenarios.run(main.main, autostart: false, files: files, () => {
     move_clock((time.parse("2027-01-07T15:00:00Z") else panic("it's a time")) - Clock.now())
     start([])
-    lead = as_user("ann").with_header("authorization", authorization)
+    scene(as_user("ann").with_header("authorization", authorization))
+  })
+}
+
+test "older data opens with the same lists, and each pass's final_at is its start" {
+  with_old_data(lead => {
     expect summary(lead, mission) == "[a,b] [c] left:"
 
     (listed, plan) = (lead.get("{mission}/passes"), lead.get("{mission}/plan"))
@@ -37,5 +43,22 @@ test "older data opens with the same lists, and each pass's final_at is its star
     kill()
     start([])
     expect summary(lead, mission) == "[a,b] [d,c] left:"
+  })
+}
+
+test "older data has no reports, and its flown pass can be reported" {
+  with_old_data(lead => {
+    plan = lead.get("{mission}/plan")
+    pass = plan.text_at("downlinks.0.pass.id")
+    expect plan.json_at("downlinks.0.pass.reported_at") == "null"
+    expect plan.json_at("downlinks.0.segments.1.received_in") == "null"
+    expect lead.get("{mission}/passes/{pass}/report").status() == 404
+
+    b = plan.text_at("downlinks.0.segments.1.id")
+    expect send_report(lead, mission, pass, [b]).status() == 204
+    kill()
+    start([])
+    expect summary(lead, mission) == "[b] [a,c] left:"
+    expect lead.get("{mission}/plan").text_at("downlinks.0.segments.0.received_in") == pass
   })
 }
