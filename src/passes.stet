@@ -119,7 +119,7 @@ pub fn read_page(
   viewer = access.viewer_for(state, caller, mission)
   rows = state.passes.all().under(mission)
   Page.of(rows.page(query.from, query.limit, ((_, id), stored) => {
-    PassView(id, viewer.read(stored), state.report_of(viewer.reader, id)?.reported_at)
+    PassView(id, viewer.read(stored), state.report_of(viewer.reader, mission, id)?.reported_at)
   }))
 }
 

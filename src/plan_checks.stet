@@ -33,8 +33,10 @@ pub fn has_stored_passes(state: State, reader: Reader, plan: SavedPlan) -> Bool 
 // Whether each pass has its `reported_at`, and as many segments as it received. Counting is enough,
 // since `may_replace` lets none of those go. A plan that's already stale may lack a report.
 pub fn has_stored_reports(state: State, reader: Reader, plan: SavedPlan) -> Bool {
-  is_stale(state, reader.owner, plan) or plan.downlinks.all(downlink => {
-    report = state.report_of(reader, downlink.pass_id) else return downlink.reported_at is none
+  mission = reader.owner
+  is_stale(state, mission, plan) or plan.downlinks.all(downlink => {
+    report =
+      state.report_of(reader, mission, downlink.pass_id) else return downlink.reported_at is none
     downlink.reported_at == report.reported_at
       and downlink.segment_ids.size == report.received_ids.size
   })
@@ -72,7 +74,7 @@ fn keeps_reported_lists(
   mission = reader.owner
   (was, lists) = (reported_lists(state, mission, previous), reported_lists(state, mission, plan))
   state.reports.all().under(mission).keys().all(((_, id)) => {
-    report = state.report_of(reader, id) else panic("its key was just read")
+    report = state.report_of(reader, mission, id) else panic("its key was just read")
 
     // A pass may be reported before it's in any plan.
     only_loses_misses(was.get(id) else [], lists.get(id) else [], report.value)

@@ -104,7 +104,5 @@ fn view_segments(state: State, viewer: Viewer, mission: Str, ids: [Text]) -> Lis
 }
 
 spec fn shows_segments(shown: [SegmentView], state: State, mission: Str, ids: [Text]) -> Bool {
-  shown.size == ids.size and every at, id in ids {
-    state.segment(mission, id) is some(segment) and shown[at].shows(id, segment)
-  }
+  shown.size == ids.size and every at, id in ids { shown[at].shows(state, mission, id) }
 }

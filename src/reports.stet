@@ -36,12 +36,19 @@ fn put(
 }
 
 fn record(edit state: State, viewer: Viewer, mission: Str, id: Str, received: [Text], now: Moment) {
+  // What's stored as received is just what was sent.
+  claim if succeeds {
+    state.report(mission, id) is not none and every segment_id: Text {
+      state.has_received(mission, id, segment_id) == received.has(segment_id)
+    }
+  }
+
   pass = error.found(state.passes.get((mission, id)))
-  stored = state.report_of(viewer.reader, id)
+  stored = state.report_of(viewer.reader, mission, id)
   earlier = stored else Frozen.of(unreported(state, viewer, mission, id, now))
   misses = state.miss_count(mission)
   report = next_report(earlier.value, received, viewer.read(pass).ends_at, now, misses)
-  if stored is not none and report.miss_count() == earlier.miss_count() { return }
+  if stored is not none and report.received_ids == earlier.received_ids { return }
 
   state.reports.put((mission, id), Private(mission, Frozen.of(report)))
   state.mark_plan_stale(mission)
@@ -63,6 +70,12 @@ fn next_report(
   now: Moment,
   misses: Size,
 ) -> Report {
+  claim succeeds
+    == (ends_at <= now
+      and received.all_distinct(id => id)
+      and (every id in received { earlier.flown_ids.has(id) and earlier.received_ids.has(id) })
+      and misses + earlier.received_ids.size - received.size <= 1_000_000)
+
   if now < ends_at { fail error.conflict(code: "pass_not_over") }
 
   ids = Set.of(received)
@@ -98,7 +111,18 @@ pub fn read_report(state: State, caller: SignedIn<Text>, mission: Str, id: Str) 
 }
 
 fn view_report(state: State, viewer: Viewer, mission: Str, id: Str) -> ReportView {
-  report = error.found(state.report_of(viewer.reader, id))
+  // It has the whole list as it was flown, and says of each segment whether this pass received it.
+  claim succeeds == (state.report(mission, id) is not none)
+  claim if succeeds and state.report(mission, id) is some(stored) {
+    result.reported_at == stored.reported_at
+      and result.segments.size == stored.flown_ids.size
+      and every at, segment_id in stored.flown_ids {
+        result.segments[at].segment.value.shows(state, mission, segment_id)
+          and result.segments[at].received == state.has_received(mission, id, segment_id)
+      }
+  }
+
+  report = error.found(state.report_of(viewer.reader, mission, id))
   flown = report.flown_ids.map(segment_id => FlownSegmentView {
     segment: Flat(segments.view(state, viewer, mission, segment_id)),
     received: report.received_ids.has(segment_id),

@@ -46,17 +46,23 @@ pub fn SegmentView.new(id: Str, segment: Segment, take received_in: Text?) -> Se
 
 // For an id that's in a plan or a report.
 pub fn view(state: State, viewer: Viewer, mission: Str, id: Str) -> SegmentView {
+  claim result.shows(state, mission, id)
+
   stored = state.segments.get((mission, id)) else panic("a segment is never removed")
   SegmentView(id, viewer.read(stored), state.received_in(mission, id))
 }
 
-pub spec fn SegmentView.shows(self, id: Text, segment: Segment) -> Bool {
+pub spec fn SegmentView.shows(self, state: State, mission: Str, id: Str) -> Bool {
+  segment = state.segment(mission, id) else return false
   @id == id
     and @name == segment.name
     and @priority == segment.priority
     and @recorded_at == segment.recorded_at
     and @size_bytes == segment.file.blob.size
     and @sha256 == segment.file.sha256
+    and every pass_id: Text {
+      (@received_in == pass_id) == state.has_received(mission, pass_id, id)
+    }
 }
 
 // The request's body is the file, so the rest comes in its query.

@@ -84,9 +84,24 @@ pub data ReportIndexes { misses: store.Index<Text>, received: store.Index<(Text,
 
 pub ReportIndexes is store.Indexes<(Text, Text), StoredReport> {
   fn add_keys(edit self, key: (Text, Text), stored: StoredReport) {
+    spec ids = stored.read_for_index(old @received).received_ids
+    claim every wanted: (Text, Text) {
+      @received.has(wanted)
+        == ((old @received).has(wanted) or (wanted.0 == key.0 and ids.has(wanted.1)))
+    }
+
     (mission, _) = key
     @misses.add_amount(mission, stored.read_for_index(@misses).miss_count())
-    for id in stored.read_for_index(@received).received_ids { @received.add_unique((mission, id)) }
+
+    received_ids = stored.read_for_index(@received).received_ids.keys()
+    for at, id in received_ids {
+      invariant every wanted: (Text, Text) {
+        is_done = wanted.0 == mission and received_ids[..at].has(wanted.1)
+        @received.has(wanted) == ((old @received).has(wanted) or is_done)
+      }
+
+      @received.add_unique((mission, id))
+    }
   }
 }
 
@@ -166,8 +181,10 @@ pub fn State.plan_of(self, mission: Str) -> Private<SavedPlan> {
   @plans.get(mission) else panic("a mission has a plan from its founding")
 }
 
-pub fn State.report_of(self, reader: Reader, pass_id: Str) -> Frozen<Report>? {
-  stored = try @reports.get((reader.owner, pass_id))
+pub fn State.report_of(self, reader: Reader, mission: Str, pass_id: Str) -> Frozen<Report>? {
+  claim identical(result?.value, @report(mission, pass_id))
+
+  stored = try @reports.get((mission, pass_id))
   copy (stored.read(reader) else panic("a row belongs to the mission in its key"))
 }
 
@@ -175,6 +192,8 @@ pub fn State.miss_count(self, mission: Str) -> Size { @reports.sum_by(it => it.m
 
 // The id of the pass whose latest report has this segment as received.
 pub fn State.received_in(self, mission: Str, id: Str) -> Text? {
+  claim every pass_id: Text { (result == pass_id) == @has_received(mission, pass_id, id) }
+
   ((_, pass_id), _) = try @reports.find(it => it.received, (mission, id))
   pass_id
 }
@@ -333,8 +352,7 @@ pub State is saved_state.Stored {
       ((mission, _), _, _) => after.miss_count(mission) <= max_misses,
     )
 
-    kept_misses_fit = tx.keeps_rule("a mission's misses are within their quota", misses_fit)
-    proved require kept_misses_fit
+    tx.guard_rule("a mission's misses are within their quota", misses_fit)
 
     within_quotas = passes.all_changes(before.passes, ((mission, _), _, row) => {
       row is none or passes.count_under(mission) <= max_passes
@@ -454,6 +472,10 @@ pub spec fn State.pass(self, mission: Str, id: Str) -> Window? {
 pub spec fn State.report(self, mission: Str, pass_id: Str) -> Report? {
   stored = try @reports.row((mission, pass_id))
   stored.read(private_rows.read_as(stored.owner))?.value
+}
+
+pub spec fn State.has_received(self, mission: Str, pass_id: Str, id: Str) -> Bool {
+  @report(mission, pass_id) is some(report) and report.received_ids.has(id)
 }
 
 pub spec fn State.plan(self, mission: Str) -> SavedPlan? {

@@ -75,8 +75,7 @@ pub fn compute_plan(state: State, viewer: Viewer, mission: Str, now: Moment) -> 
             and downlink.window == was.window
             and (was.window.final_at <= now or state.report(mission, was.pass_id) is not none)
             and is_valid_list(state, mission, was) {
-          downlink.segment_ids
-            == was.segment_ids.filter(id => counts_as_sent(state, mission, was.pass_id, id))
+          downlink.segment_ids == less_misses(state, mission, was)
         }
       }
     }
@@ -127,9 +126,9 @@ pub fn compute_plan(state: State, viewer: Viewer, mission: Str, now: Moment) -> 
       if has_no_repeats(previous)
           and downlink.pass.id == was.pass_id
           and downlink.pass.window == was.window
-          and was.window.final_at <= now
+          and (was.window.final_at <= now or downlink.pass.reported_at is not none)
           and is_valid_list(state, mission, was) {
-        saved.downlinks[at].segment_ids == was.segment_ids
+        saved.downlinks[at].segment_ids == less_misses(state, mission, was)
       }
     }
   } by {
@@ -142,10 +141,10 @@ pub fn compute_plan(state: State, viewer: Viewer, mission: Str, now: Moment) -> 
 
 fn stored_segments(state: State, viewer: Viewer, mission: Str) -> List<planner.Segment> {
   claim are_stored_segments(result, state, mission)
-  claim state.plan(mission) is some(plan) and have_passes_from(result, plan)
+  claim state.plan(mission) is some(plan) and have_passes_from(result, state, mission, plan)
 
   previous = state.plan_of(mission)
-  planned = pass_of_each_segment(state, viewer, viewer.read(previous))
+  planned = pass_of_each_segment(state, viewer, mission, viewer.read(previous))
 
   // A proof knows that `to_list` gives each row once, but doesn't know that of a walk's own `map`.
   state.segments.all().under(mission).to_list().map((((_, id), stored)) => {
@@ -156,18 +155,28 @@ fn stored_segments(state: State, viewer: Viewer, mission: Str) -> List<planner.S
 }
 
 // A segment that its pass missed is left out, so it's planned as a leftover would be.
-fn pass_of_each_segment(state: State, viewer: Viewer, plan: SavedPlan) -> Map<Text, Text> {
+fn pass_of_each_segment(
+  state: State,
+  viewer: Viewer,
+  mission: Str,
+  plan: SavedPlan,
+) -> Map<Text, Text> {
   claim every id, pass_id in result {
-    plan.downlinks.any(downlink => downlink.pass_id == pass_id and downlink.segment_ids.has(id))
+    counts_as_sent(state, mission, pass_id, id)
+      and plan.downlinks.any(
+        downlink => downlink.pass_id == pass_id and downlink.segment_ids.has(id)
+      )
   }
 
   claim every downlink in plan.downlinks {
-    every id in downlink.segment_ids { result.has(id) }
+    every id in downlink.segment_ids {
+      if counts_as_sent(state, mission, downlink.pass_id, id) { result.has(id) }
+    }
   }
 
   var passes = Map<Text, Text>()
   for downlink in plan.downlinks {
-    report = state.report_of(viewer.reader, downlink.pass_id)
+    report = state.report_of(viewer.reader, mission, downlink.pass_id)
     for id in downlink.segment_ids {
       if report is some(latest) and not latest.received_ids.has(id) { continue }
       passes[id] = downlink.pass_id
@@ -183,12 +192,15 @@ fn stored_passes(state: State, viewer: Viewer, mission: Str) -> List<planner.Pas
     if state.pass(mission, id) is not none { result.any(pass => pass.id == id) }
   }
 
-  claim every pass in result { state.pass(mission, pass.id) == pass.window }
+  claim every pass in result {
+    state.pass(mission, pass.id) == pass.window
+      and state.report(mission, pass.id)?.reported_at == pass.reported_at
+  }
 
   state.passes.all().under(mission).to_list().map((((_, id), stored)) => planner.Pass {
     id,
     window: viewer.read(stored),
-    reported_at: state.report_of(viewer.reader, id)?.reported_at,
+    reported_at: state.report_of(viewer.reader, mission, id)?.reported_at,
   })
 }
 
@@ -237,21 +249,34 @@ spec fn are_stored_segments(segments: [planner.Segment], state: State, mission: 
     }
 }
 
-// Of a segment in this pass's list.
+// A segment in a pass's list counts as sent, unless the pass has a report that missed it.
 spec fn counts_as_sent(state: State, mission: Str, pass_id: Str, id: Text) -> Bool {
   report = state.report(mission, pass_id) else return true
   report.received_ids.has(id)
 }
 
-// Whether each segment names the pass that it has in `plan`, if any.
-spec fn have_passes_from(segments: [planner.Segment], plan: SavedPlan) -> Bool {
+spec fn less_misses(state: State, mission: Str, downlink: SavedDownlink) -> [Text] {
+  downlink.segment_ids.filter(id => counts_as_sent(state, mission, downlink.pass_id, id))
+}
+
+// Whether each segment names the pass that it has in `plan`, if any, unless that pass missed it.
+spec fn have_passes_from(
+  segments: [planner.Segment],
+  state: State,
+  mission: Str,
+  plan: SavedPlan,
+) -> Bool {
   every segment in segments {
     if segment.planned_pass_id is some(pass_id) {
-      plan.downlinks.any(
-        downlink => downlink.pass_id == pass_id and downlink.segment_ids.has(segment.id)
-      )
+      counts_as_sent(state, mission, pass_id, segment.id)
+        and plan.downlinks.any(
+          downlink => downlink.pass_id == pass_id and downlink.segment_ids.has(segment.id)
+        )
     } else {
-      every downlink in plan.downlinks { not downlink.segment_ids.has(segment.id) }
+      every downlink in plan.downlinks {
+        not (downlink.segment_ids.has(segment.id)
+          and counts_as_sent(state, mission, downlink.pass_id, segment.id))
+      }
     }
   }
 }

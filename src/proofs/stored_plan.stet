@@ -79,10 +79,11 @@ proof fn planned_ids_match(
   was: SavedDownlink,
   pass: planner.Pass,
 ) {
-  require are_stored_segments(segments, state, mission), have_passes_from(segments, previous)
+  require are_stored_segments(segments, state, mission),
+    have_passes_from(segments, state, mission, previous)
   require has_no_repeats(previous), previous.downlinks.has(was), was.pass_id == pass.id
   claim every segment in segments {
-    (segment.planned_pass_id == pass.id) == was.segment_ids.has(segment.id)
+    (segment.planned_pass_id == pass.id) == less_misses(state, mission, was).has(segment.id)
   }
 
   prove every segment in segments {
@@ -107,30 +108,31 @@ proof fn list_is_kept(
 ) {
   require are_stored_segments(segments, state, mission)
   require is_valid_list(state, mission, was), is_valid_list(state, mission, saved)
-  require was.window == downlink.pass.window, was.window.final_at <= now
+  require was.window == downlink.pass.window
+  require was.window.final_at <= now or downlink.pass.reported_at is not none
   require saved.segment_ids == downlink.segments.map(segment => segment.id)
   require every segment in segments {
-    (segment.planned_pass_id == downlink.pass.id) == was.segment_ids.has(segment.id)
+    (segment.planned_pass_id == downlink.pass.id)
+      == less_misses(state, mission, was).has(segment.id)
   }
 
   require if planner.is_final(downlink.pass, segments, now) {
     is_permutation(downlink.segments, planner.planned_for(downlink.pass, segments))
   }
 
-  claim saved.segment_ids == was.segment_ids
+  claim saved.segment_ids == less_misses(state, mission, was)
 
+  kept = less_misses(state, mission, was)
+  prove kept.strictly_sorted((a, b) => ranks_above(state, mission, a, b))
+  prove kept.sum(id => state.bits_of(mission, id)) <= was.window.capacity_bits()
   planned = planner.planned_for(downlink.pass, segments)
   ids = planned.map(segment => segment.id)
   prove planned.all_distinct(segment => segment.id)
-  same_members(ids, was.segment_ids)
+  same_members(ids, kept)
   bits_by_id(state, mission, planned)
   prove planner.is_final(downlink.pass, segments, now)
   permutation_map(downlink.segments, planned, segment => segment.id)
-  same_members_sorted(
-    saved.segment_ids,
-    was.segment_ids,
-    (a, b) => ranks_above(state, mission, a, b),
-  )
+  same_members_sorted(saved.segment_ids, kept, (a, b) => ranks_above(state, mission, a, b))
 }
 
 proof fn same_members(a: [Text], b: [Text]) {
