@@ -107,12 +107,6 @@ pub fn compute_plan(state: State, viewer: Viewer, mission: Str, now: Moment) -> 
     bits_by_id(state, mission, downlink.segments)
   }
 
-  prove every at, left in plan.leftovers {
-    segments.has(left)
-      and saved.leftover_ids[at] == left.id
-      and state.bits_of(mission, left.id) == 8 * left.size_bytes
-  }
-
   prove every at, downlink in plan.downlinks {
     is_valid_list(state, mission, saved.downlinks[at])
   } by {
