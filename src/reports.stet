@@ -80,12 +80,12 @@ fn next_report(
 
   ids = Set.of(received)
   if ids.size < received.size {
-    fail error.with_field(error.bad_request("received has an id twice"), "received")
+    fail error.with_field(error.bad_request("has an id twice"), "received")
   }
 
   if not Set.of(earlier.flown_ids).has_all(ids) {
     fail error.with_field(
-      error.bad_request("received has an id that was never in this pass's final list"),
+      error.bad_request("has an id that was never in this pass's final list"),
       "received",
     )
   }
