@@ -200,6 +200,12 @@ pub fn State.received_in(self, mission: Str, id: Str) -> Text? {
 
 // A pass that's in no plan yet has an empty list.
 pub fn SavedPlan.list_of(self, pass_id: Str) -> List<Text> {
+  claim if @downlinks.any(it => it.pass_id == pass_id) {
+    @downlinks.any(it => it.pass_id == pass_id and it.segment_ids == result)
+  } else {
+    result.is_empty()
+  }
+
   downlink = @downlinks.first_where(it => it.pass_id == pass_id) else return []
   downlink.segment_ids
 }
