@@ -3,11 +3,12 @@
 An HTTP service that stores a satellite's recorded telemetry segments, and plans which to downlink
 in each ground pass. It takes the highest priority first, and gives each segment the earliest pass
 that it can join and that has room for all of it. The rest are listed as leftovers. The plan is
-recomputed in the background after each upload, new pass or cancellation.
+recomputed in the background after each upload, new pass, cancellation or report.
 
 A pass's list is final from its `final_at` on, so it can be fetched then and sent up to the
-satellite. It stays the same until the pass is canceled. That goes by the server's clock, and
-setting the clock back to before a `final_at` reopens that list.
+satellite. Until the pass is canceled, it only changes by losing what the pass's reports missed.
+That goes by the server's clock, and setting the clock back to before a `final_at` reopens that
+list, unless the pass has been reported.
 
 ## Running it
 
@@ -16,7 +17,8 @@ setting the clock back to before a `final_at` reopens that list.
 
 It listens on `HOST` and `PORT` (127.0.0.1:8080), and keeps its data in the folder `DATA` (data).
 Sign-up is open to anyone who can reach it, so the server belongs on the team's own network. It
-opens data from before there was a `final_at`, but going back to such a build takes a backup.
+opens data from before there were reports or a `final_at`, but going back to such a build takes a
+backup.
 
 Then, in another shell:
 
@@ -36,6 +38,34 @@ Then, in another shell:
     call $mission/plan
     call $mission/segments/$segment/file | cmp - README.md
 
+## Reporting a pass
+
+Once a pass is over, report which of its segments arrived intact. The rest are *missed*, so they
+leave its list and are planned again. This flies a pass of a second, with the segment from above:
+
+    in_seconds() { date -u -d "+$1 seconds" +%FT%TZ; }
+    pass=$(call $mission/passes --json "{\"starts_at\": \"$(in_seconds 3)\",
+      \"ends_at\": \"$(in_seconds 4)\", \"setup_seconds\": 0,
+      \"bits_per_second\": 2000000}" | field id)
+    sleep 5
+
+    call -X PUT $mission/passes/$pass/report --json "{\"received\": [\"$segment\"]}"
+    call $mission/passes/$pass/report
+
+That shows the whole list as it was flown:
+
+    {"reported_at": "2027-01-07T16:00:05.012Z", "segments": [
+      {"id": "…", "name": "readme.tlm", "priority": 5, "recorded_at": "2027-01-01T08:00:00.000Z",
+       "size_bytes": 11000, "sha256": "…", "received_in": "…", "received": true}]}
+
+If a file turns out to be damaged, report the pass again with all that's still good. **A miss can't
+be taken back,** since the segment may already be in another final list, so an empty `received`
+misses the whole list for good. A reported pass can't be canceled.
+
+Wherever a pass is shown, `reported_at` is the time of its first report, or null. Wherever a segment
+is shown, `received_in` is the pass whose latest report has it as received, or null. A pass with no
+report still counts as having sent its list, but gives no segment a `received_in`.
+
 ## Routes
 
 `POST /join` and `POST /login` take a `name` and a `password`, and return a bearer token, which
@@ -52,7 +82,9 @@ Then, in another shell:
 | `GET /segments/ID/file` | any role | Downloads one |
 | `POST /passes` | planner | Enters a pass, as above. `final_at` is optional |
 | `GET /passes` | any role | Lists the passes |
-| `DELETE /passes/ID` | planner | Cancels one |
+| `DELETE /passes/ID` | planner | Cancels one that has no report |
+| `PUT /passes/ID/report` | planner | Reports the ids that were `received`, in any order |
+| `GET /passes/ID/report` | any role | Returns `reported_at` and the flown `segments`, or 404 |
 | `GET /plan` | any role | Returns `downlinks`, each a `pass` with its ordered `segments`, and `leftovers` |
 
 - `GET /plan` waits for a plan that covers every earlier change. If there's none after 20 s, it
@@ -64,7 +96,8 @@ Then, in another shell:
 
 ## What's proved, and what isn't
 
-Proved of the plan that's computed from a mission's stored segments and passes, whatever they are:
+Proved of the plan that's computed from a mission's stored segments, passes and reports, whatever
+they are. A reported pass's list counts as final here, whatever the clock says.
 - A pass's capacity is its length after set-up times its rate, rounded down to a whole bit, and
   working it out never overflows.
 - The plan has each stored pass once, each stored segment once and whole, in a pass or in the
@@ -76,23 +109,33 @@ Proved of the plan that's computed from a mission's stored segments and passes, 
 - Each list goes from the highest priority to the lowest, then by recording time, and then by id.
 - Unless it's in a final list, a segment gets the earliest pass that it can join and that those
   ahead of it have left room in.
-- A pass whose list is final keeps it, in the same order, given a previous plan that kept these
-  rules.
+- A pass whose list is final keeps it, in the same order, less just what its report missed, given a
+  previous plan that kept these rules.
+- A pass has a `reported_at` just when it has a report, and then lists only what that received.
 
 Proved of saving and showing it:
 - The planning job saves just the plan that it computed at the clock's time, and no route can save
   another.
-- Each upload, new pass and cancellation marks the plan to be recomputed. A change only counts as
-  planned once a plan computed after it is saved, and an older plan never replaces a newer one.
+- Each upload, new pass, cancellation and new or changed report marks the plan to be recomputed. A
+  change only counts as planned once a plan computed after it is saved, and an older plan never
+  replaces a newer one.
 - `GET /plan` shows a plan only after it has seen that every earlier change is planned. What it
   shows has the saved plan's passes and lists, in order, with each segment's stored details.
+- A report that's accepted is stored with just the ids that were sent. Reading it gives the list as
+  it was flown, and says of each segment whether that pass received it.
+- In a plan or a report, a segment's `received_in` names a pass just when that pass's report has it
+  as received.
 
 Proved of every route:
-- Only a lead changes the crew, only a planner or a lead the passes, and only an engineer or a lead
-  uploads. A new mission's founder is its lead.
+- Only a lead changes the crew, only a planner or a lead the passes and reports, and only an
+  engineer or a lead uploads. A new mission's founder is its lead.
 - A mission or a segment is never changed or removed, and a pass is never edited.
+- A pass is only reported once it's over, and is then never canceled.
+- A first report is of the pass's list in the saved plan. A later one can only miss more of it, and
+  keeps its `reported_at`.
 - A mission never has more than 100,000 segments or 10,000 passes.
-- A route can only look inside a mission's name, segments, passes and plan for one of its crew.
+- A route can only look inside a mission's name, segments, passes, reports and plan for one of its
+  crew. That leaves out the ids that rows are found by, including a segment's `received_in`.
 
 It's also proved that the reads behind today's GETs under `/missions/ID` give an outsider the same
 404, whatever is stored. A new GET has to be added to src/privacy.stet.
@@ -102,10 +145,13 @@ They stop short of reading a request and writing its JSON. They say what a call 
 and not that a request is accepted or that a job ever runs.
 
 Checked each time that something is saved:
-- A new plan doesn't change a final list, even one that became final while it was being computed.
+- A new plan doesn't change a final or reported list, other than by taking out its misses, even if
+  it became final or was reported while the plan was being computed.
 - A pass's `final_at` is no later than its start.
 - A plan that's marked as up to date has as many segments as are stored now, and just the stored
-  passes. This covers the time between reading the rows and saving the plan.
+  passes, and covers every report. This covers the time between reading the rows and saving the
+  plan.
+- No segment is received in two passes, and a mission has at most 1,000,000 misses.
 - A mission keeps a lead, and its crew is within the quota.
 
 Only tested:
@@ -113,9 +159,13 @@ Only tested:
   are those of a plain model of the service.
 - That acknowledged changes are kept and planned, under races, crashes, power failures and a failing
   disk, and after a planning job or the task that queues it is stopped.
-- That a list that's fetched at or after its `final_at` is the one in every later plan, through
-  races, crashes and a failing disk. The proofs above are about one plan and the one before it.
-- That a `final_at` that has passed is refused, and that older data opens with the same lists.
+- That a list that's fetched at or after its `final_at` is the one in every later plan, less its
+  misses, through races, crashes and a failing disk. The proofs above are about one plan and the one
+  before it.
+- That a `final_at` that has passed is refused, and that older data opens with the same lists and
+  can be reported.
+- Which refusal a report gets, and that the same report again changes nothing.
+- `reported_at` and `received_in` in the lists of passes and segments.
 - That a lead can add and dismiss a new account whatever its name, and that times come back in
   RFC 3339.
 - That ids sort in the order of upload or entry, which the rules for ties rely on.
@@ -130,3 +180,6 @@ slow/largest.py fills a mission with 100,000 segments and 10,000 passes, and sen
 four cores, recomputing and fetching that plan takes 2 to 3 s, or about twice that straight after a
 burst of uploads, and the server uses about 250 MB. It can take nearly 4 s if most of the lists are
 final and have room left.
+
+It also reports a list of 100,000 segments, until the mission has 1,000,000 misses. Such a report
+takes up to about 1 s, during which other writes wait, and the server uses up to about 350 MB.

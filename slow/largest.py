@@ -250,7 +250,8 @@ with tempfile.TemporaryDirectory() as folder:
         server = timed("restart", lambda: start_server(folder))
         assert report(path, flown[1:], status=409)["error"] == "too_many_misses"
         plan = timed("get the plan", lambda: call("GET", f"{mission}/plan"))
-        assert [ids_of(downlink["segments"]) for downlink in plan["downlinks"]] == [[]] * 10 + [flown]
+        lists = [ids_of(downlink["segments"]) for downlink in plan["downlinks"]]
+        assert lists == [[]] * 10 + [flown]
     finally:
         server.kill()
         server.wait()
