@@ -1,9 +1,9 @@
 # Notes
 
 ## Open questions
-- Should a mission that's at a quota have a way out? A reported pass can't be canceled, so it counts
-  toward the 10,000 passes for good. And at 1,000,000 misses, a file that turns out to be damaged
-  can't be reported, so it keeps its `received_in`. For now the only remedy is a new mission.
+- Should a change of priority be refused if the segment is in a final list? The ticket has it work
+  for any segment and move that segment, but rule 8 keeps a final list in its order. For now it gets
+  204 and the new priority is shown, but the segment stays where it is, which the reply can't say.
 
 ## Rules that must always hold
 1. A pass's capacity is its length after set-up times its link rate, in bits, however long or fast
@@ -13,8 +13,8 @@
 4. No segment is left over that would fit in the unused capacity of a pass it could have joined,
    which is one that isn't canceled or reported, whose list isn't final, and that starts no earlier
    than the segment was recorded.
-5. The plan that I'm shown covers every upload, new pass, cancellation and report that was
-   acknowledged before I asked, even after a crash.
+5. The plan that I'm shown covers every upload, change of priority, new pass, cancellation and
+   report that was acknowledged before I asked, even after a crash.
 6. The file that I download is exactly the one that was uploaded.
 7. Only a mission's crew can see its data, and each can change only what their role allows.
 8. If I ask for the plan at or after a pass's `final_at`, by the server's clock, the list that I get
@@ -25,16 +25,26 @@
     another. One that a report missed never counts as sent in that pass again.
 11. Nothing ever joins a reported pass, even if the server's clock is set back.
 12. In any one plan, a pass with a `reported_at` lists no segment that its first report missed.
+13. Only a segment's priority can ever change, and only an engineer or a lead of its mission can
+    change it. Its id, name, recording time and file stay exactly as they were uploaded.
 
 ## Other rules
 - A priority is any 64-bit integer, and the higher one is more urgent. Of two segments with the same
-  one, the older recording goes first, and then the earlier upload.
+  one, the older recording goes first, and then the earlier upload. A change of priority doesn't
+  count as a new upload, and the old priority isn't kept.
+- A change of priority moves nothing in or out of a list that's final or reported, and doesn't
+  reorder it, so such a list needn't be in order of the priorities that it shows. A segment in one
+  is planned by its new priority if it's missed, or its pass is canceled.
+- Sending the priority that a segment already has doesn't recompute the plan. A malformed priority
+  gets its 400 before 404 and 403.
+- A plan that's fetched while a priority is being changed may not cover that change. It may then
+  show the new priority, with the segment still in its old place.
 - Passes may overlap, as over two ground stations, and each gets its full capacity. If the satellite
   has one transmitter, planners have to keep them apart.
 - Of two passes that start together, the one that was entered first is listed and filled first.
 - A segment's size in bits is eight times its file's size, with nothing added for framing.
 - An empty file is refused. A recording time may be in the future, and names needn't be unique.
-- A segment can't be corrected or deleted, so a mission's quotas are for its whole life.
+- A segment can't be deleted, or corrected other than in its priority.
 - A name is 1 to 200 bytes, isn't blank, and has no control characters.
 - A new pass has to start in the future, end after it starts, and have a rate of at least 1 bit per
   second.
@@ -82,3 +92,6 @@
 - A segment may have 4 GiB. A mission may have 100,000 segments, 4 TiB of files, 10,000 passes,
   1,000,000 misses and a crew of 1,000, and an account may found 1,000 missions. A segment counts as
   one miss for each pass that missed it.
+- A mission's quotas are for its whole life, and there's no way out of one but a new mission. A
+  reported pass counts toward the 10,000 for good. At 1,000,000 misses, a file that turns out to be
+  damaged can't be reported, so it keeps its `received_in`.
