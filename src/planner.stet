@@ -3,6 +3,7 @@
 //
 // A pass whose list is final can be joined only by the segments that it had and didn't miss. They
 // fitted before, and such passes are tried first, whenever they start, so they all go back into it.
+// They're then put in the order that they had, since their priorities may have changed.
 must only panic explicitly
 
 part proofs/planner
@@ -15,8 +16,11 @@ pub data Segment {
   size_bytes: Size,
   priority: Int,
   recorded_at: Moment,
-  planned_pass_id: Text? = none,  // its pass in the previous plan, unless that missed it
+  planned: Place? = none,  // where it is in the previous plan, unless that pass missed it
 }
+
+// A pass, and a position in its list.
+pub data Place { pass_id: Text, position: Size }
 
 pub data Pass { id: Text, window: Window, reported_at: Moment? = none }
 
@@ -67,12 +71,20 @@ pub fn make_plan(segments: [Segment], passes: [Pass], now: Moment) -> Plan {
     }
   }
 
-  // Each pass sends its highest priorities first, in case the link drops early.
-  claim every downlink in result.downlinks { is_by_priority(downlink.segments) }
+  // Until its list is final, each pass sends its highest priorities first, in case the link drops
+  // early. Ties are settled as `ranks_with_or_above` says, there and in the leftovers.
+  claim every downlink in result.downlinks {
+    if is_open(downlink.pass, now) {
+      is_by_priority(downlink.segments) and is_by_rank(downlink.segments)
+    }
+  }
 
-  // Ties are settled as `ranks_with_or_above` says, in each pass and in the leftovers.
-  claim every downlink in result.downlinks { is_by_rank(downlink.segments) }
   claim is_by_rank(result.leftovers)
+
+  // A final list is in the order that it had, whatever its priorities are now.
+  claim every downlink in result.downlinks {
+    if not is_open(downlink.pass, now) { is_by_position(downlink.segments) }
+  }
 
   claim is_by_start(result.downlinks.map(downlink => downlink.pass))
 
@@ -80,8 +92,7 @@ pub fn make_plan(segments: [Segment], passes: [Pass], now: Moment) -> Plan {
   // was filled by those that rank above it.
   claim result.skips_only_full_passes(now)
 
-  // A pass whose list is final gets back all of the segments that it had, and no others. They're in
-  // order of rank, as they were before.
+  // A pass whose list is final gets back all of the segments that it had, and no others.
   claim if passes.all_distinct(pass => pass.id) {
     every downlink in result.downlinks {
       if is_final(downlink.pass, segments, now) {
@@ -125,8 +136,12 @@ pub fn make_plan(segments: [Segment], passes: [Pass], now: Moment) -> Plan {
     }
   }
 
-  spec as_tried = plan
   proof first_fit_skips_only_full_passes(plan, now)
+  for edit downlink in plan.downlinks {
+    if downlink.pass.is_list_final(now) { downlink.restore_order() }
+  }
+
+  spec as_tried = plan
   plan.downlinks.sort_by(downlink => (downlink.pass.window.starts_at, downlink.pass.id[..]))
   proof reordering_keeps_plan(as_tried, plan, now)
   plan
@@ -160,7 +175,7 @@ fn Downlink.empty(take pass: Pass) -> Downlink {
 fn Downlink.accepts(self, segment: Segment, now: Moment) -> Bool {
   segment.bits() <= @unused_bits
     and segment.recorded_at <= @pass.window.starts_at
-    and (not @pass.is_list_final(now) or segment.planned_pass_id == @pass.id)
+    and (not @pass.is_list_final(now) or segment.planned?.pass_id == @pass.id)
 }
 
 fn Downlink.add(edit self, take segment: Segment) {
@@ -168,6 +183,10 @@ fn Downlink.add(edit self, take segment: Segment) {
 
   @unused_bits -= segment.bits()
   @segments.push(segment)
+}
+
+fn Downlink.restore_order(edit self) {
+  @segments.sort_by(segment => segment.planned?.position else panic("nothing joins a final list"))
 }
 
 fn Segment.bits(self) -> Int { @size_bytes * 8 }
@@ -184,7 +203,7 @@ spec fn is_open(pass: Pass, now: Moment) -> Bool {
 
 spec fn could_join(segment: Segment, pass: Pass, now: Moment) -> Bool {
   segment.recorded_at <= pass.window.starts_at
-    and (is_open(pass, now) or segment.planned_pass_id == pass.id)
+    and (is_open(pass, now) or segment.planned?.pass_id == pass.id)
 }
 
 // How many times the plan lists this segment, in its passes and its leftovers together.
@@ -214,6 +233,16 @@ spec fn ranks_with_or_above(a: Segment, b: Segment) -> Bool {
 pub spec fn is_by_rank(segments: [Segment]) -> Bool {
   every j in 0..segments.size {
     every i in 0..j { ranks_with_or_above(segments[i], segments[j]) }
+  }
+}
+
+pub spec fn is_by_position(segments: [Segment]) -> Bool {
+  every j in 0..segments.size {
+    every i in 0..j {
+      segments[i].planned is some(earlier)
+        and segments[j].planned is some(later)
+        and earlier.position <= later.position
+    }
   }
 }
 
@@ -256,7 +285,7 @@ spec fn Plan.skips_only_full_passes(self, now: Moment) -> Bool {
 
 // The segments that the previous plan had in this pass, and that it didn't miss.
 pub spec fn planned_for(pass: Pass, segments: [Segment]) -> [Segment] {
-  segments.filter(segment => segment.planned_pass_id == pass.id)
+  segments.filter(segment => segment.planned?.pass_id == pass.id)
 }
 
 // Whether the pass's list is final, and was a valid one.

@@ -21,6 +21,11 @@ fn segment_of(id: Str, size_bytes: Size, priority: Int = 0, hour: Int = 0) -> Se
   Segment { id, size_bytes, priority, recorded_at: at_hour(hour) }
 }
 
+// As if the previous plan had it in this pass.
+fn Segment.at(self, pass_id: Str, position: Size) -> Segment {
+  Segment { ..self, planned: Place { pass_id, position } }
+}
+
 fn ids(segments: [Segment]) -> Text { segments.map(segment => segment.id).join(",") }
 
 // Such as "p:a,b q: left:c".
@@ -118,7 +123,7 @@ test "a pass takes no new segment from the moment that its list is final" {
 }
 
 test "a segment stays in its final list though an earlier pass has room, until that's canceled" {
-  segments = [Segment { ..segment_of("a", 1), planned_pass_id: "q" }]
+  segments = [segment_of("a", 1).at("q", 0)]
   (p, q) = (pass_of("p", 2, 80), pass_of("q", 3, 80, final_hours_early: 2))
   expect make_plan(segments, [p, q], at_hour(1) - 1us).summary() == "p:a q: left:"
   expect make_plan(segments, [p, q], at_hour(1)).summary() == "p: q:a left:"
@@ -126,23 +131,37 @@ test "a segment stays in its final list though an earlier pass has room, until t
 }
 
 test "a reported pass keeps what it has and takes nothing more, even with the clock set back" {
-  segments = [Segment { ..segment_of("a", 1), planned_pass_id: "q" }, segment_of("missed", 1)]
+  segments = [segment_of("a", 1).at("q", 0), segment_of("missed", 1)]
   q = Pass { ..pass_of("q", 3, 80), reported_at: at_hour(4) }
   expect plan_ahead(segments, [q]).summary() == "q:a left:missed"
   expect plan_ahead(segments, [pass_of("p", 2, 80), q]).summary() == "p:missed q:a left:"
 }
 
+test "a list keeps its order once it's final or reported, whatever its priorities are now" {
+  segments = [
+    segment_of("a", 1, priority: 9).at("p", 3),
+    segment_of("b", 1, priority: 5).at("p", 0),
+    segment_of("c", 1, priority: 1).at("p", 2),
+  ]
+  p = pass_of("p", 3, 80)
+  expect make_plan(segments, [p], at_hour(3) - 1us).summary() == "p:a,b,c left:"
+  expect make_plan(segments, [p], at_hour(3)).summary() == "p:b,c,a left:"
+  expect plan_ahead(segments, [Pass { ..p, reported_at: at_hour(4) }]).summary() == "p:b,c,a left:"
+}
+
 type PassFate = kept | canceled | entered_late
 
-test "a final list is kept, whatever is uploaded, entered or canceled" (
-  drawn: [(Small, Small, Bool)],
+test "a final list is kept, whatever is uploaded, entered, canceled or given a new priority" (
+  drawn: [(Small, Small, Bool, Small?)],
   windows: [(Small, FewBits, Small, PassFate)],
   hour_now: Small,
 ) {
   var segments = List<Segment>(), late_segments = List<Segment>()
-  for i, (size, priority, is_late) in drawn {
+  var new_priorities = Map<Text, Int>()
+  for i, (size, priority, is_late, new_priority) in drawn {
     edit group = if is_late { late_segments } else { segments }
     group.push(segment_of("s{i}", size + 1, priority))
+    new_priorities["s{i}"] = new_priority else priority
   }
 
   var passes = List<Pass>(), later_passes = List<Pass>()
@@ -154,7 +173,13 @@ test "a final list is kept, whatever is uploaded, entered or canceled" (
 
   first = plan_ahead(segments, passes)
   for edit segment in segments {
-    segment.planned_pass_id = first.downlinks.first_where(it => it.segments.has(segment))?.pass.id
+    for downlink in first.downlinks {
+      if downlink.segments.find(segment) is some(position) {
+        segment = segment.at(downlink.pass.id, position)
+      }
+    }
+
+    segment.priority = new_priorities.get(segment.id) else panic("it was drawn")
   }
 
   second = make_plan(segments + late_segments, later_passes, at_hour(hour_now))

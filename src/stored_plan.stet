@@ -3,7 +3,7 @@
 part proofs/stored_plan
 
 import ./access { Viewer }
-import ./planner
+import ./planner { Place }
 import ./state { SavedDownlink, SavedPlan, Segment, State }
 
 pub fn compute_plan(state: State, viewer: Viewer, mission: Str, now: Moment) -> SavedPlan {
@@ -56,8 +56,13 @@ pub fn compute_plan(state: State, viewer: Viewer, mission: Str, now: Moment) -> 
     }
   }
 
-  // Each pass's list is in order, and was recorded in time.
+  // Each pass's list was recorded in time, and unless it's final, goes by the stored priorities.
   claim every downlink in result.downlinks { is_valid_list(state, mission, downlink) }
+  claim every downlink in result.downlinks {
+    if now < downlink.window.final_at and downlink.reported_at is none {
+      is_by_rank(state, mission, downlink.segment_ids)
+    }
+  }
 
   // A reported pass lists only what it received, whatever the clock and the previous plan say.
   claim every downlink in result.downlinks {
@@ -66,8 +71,8 @@ pub fn compute_plan(state: State, viewer: Viewer, mission: Str, now: Moment) -> 
     }
   }
 
-  // A list that's final or reported loses its misses and is otherwise kept, if the previous plan
-  // kept the rules above.
+  // A list that's final or reported loses its misses and is otherwise kept, whatever its
+  // priorities are now, if the previous plan had no repeats and the list was valid.
   claim if state.plan(mission) is some(previous) and has_no_repeats(previous) {
     every was in previous.downlinks {
       every downlink in result.downlinks {
@@ -135,31 +140,28 @@ pub fn compute_plan(state: State, viewer: Viewer, mission: Str, now: Moment) -> 
 
 fn stored_segments(state: State, viewer: Viewer, mission: Str) -> List<planner.Segment> {
   claim are_stored_segments(result, state, mission)
-  claim state.plan(mission) is some(plan) and have_passes_from(result, state, mission, plan)
+  claim state.plan(mission) is some(plan) and have_places_from(result, state, mission, plan)
 
   previous = state.plan_of(mission)
-  planned = pass_of_each_segment(state, viewer, mission, viewer.read(previous))
+  places = place_of_each_segment(state, viewer, mission, viewer.read(previous))
 
   // A proof knows that `to_list` gives each row once, but doesn't know that of a walk's own `map`.
   state.segments.all().under(mission).to_list().map((((_, id), stored)) => {
     Segment { priority, recorded_at, file, .. } = viewer.read(stored)
-    planned_pass_id = planned.get(id)
-    planner.Segment { id, size_bytes: file.blob.size, priority, recorded_at, planned_pass_id }
+    planned = places.get(id)
+    planner.Segment { id, size_bytes: file.blob.size, priority, recorded_at, planned }
   })
 }
 
 // A segment that its pass missed is left out, so it's planned as a leftover would be.
-fn pass_of_each_segment(
+fn place_of_each_segment(
   state: State,
   viewer: Viewer,
   mission: Str,
   plan: SavedPlan,
-) -> Map<Text, Text> {
-  claim every id, pass_id in result {
-    counts_as_sent(state, mission, pass_id, id)
-      and plan.downlinks.any(
-        downlink => downlink.pass_id == pass_id and downlink.segment_ids.has(id)
-      )
+) -> Map<Text, Place> {
+  claim every id, place in result {
+    counts_as_sent(state, mission, place.pass_id, id) and is_listed_at(plan, place, id)
   }
 
   claim every downlink in plan.downlinks {
@@ -168,16 +170,16 @@ fn pass_of_each_segment(
     }
   }
 
-  var passes = Map<Text, Text>()
+  var places = Map<Text, Place>()
   for downlink in plan.downlinks {
     report = state.report_of(viewer.reader, mission, downlink.pass_id)
-    for id in downlink.segment_ids {
+    for position, id in downlink.segment_ids {
       if report is some(latest) and not latest.received_ids.has(id) { continue }
-      passes[id] = downlink.pass_id
+      places[id] = Place { pass_id: downlink.pass_id, position }
     }
   }
 
-  passes
+  places
 }
 
 fn stored_passes(state: State, viewer: Viewer, mission: Str) -> List<planner.Pass> {
@@ -253,19 +255,23 @@ spec fn less_misses(state: State, mission: Str, downlink: SavedDownlink) -> [Tex
   downlink.segment_ids.filter(id => counts_as_sent(state, mission, downlink.pass_id, id))
 }
 
-// Whether each segment names the pass that it has in `plan`, if any, unless that pass missed it.
-spec fn have_passes_from(
+spec fn is_listed_at(plan: SavedPlan, place: Place, id: Text) -> Bool {
+  plan.downlinks.any(
+    downlink => downlink.pass_id == place.pass_id and downlink.segment_ids.get(place.position) == id
+  )
+}
+
+// Whether each segment names the place that it has in `plan`, if any, unless its pass missed it.
+spec fn have_places_from(
   segments: [planner.Segment],
   state: State,
   mission: Str,
   plan: SavedPlan,
 ) -> Bool {
   every segment in segments {
-    if segment.planned_pass_id is some(pass_id) {
-      counts_as_sent(state, mission, pass_id, segment.id)
-        and plan.downlinks.any(
-          downlink => downlink.pass_id == pass_id and downlink.segment_ids.has(segment.id)
-        )
+    if segment.planned is some(place) {
+      counts_as_sent(state, mission, place.pass_id, segment.id)
+        and is_listed_at(plan, place, segment.id)
     } else {
       every downlink in plan.downlinks {
         not (downlink.segment_ids.has(segment.id)
@@ -284,11 +290,15 @@ spec fn ranks_above(state: State, mission: Str, a_id: Text, b_id: Text) -> Bool 
   a_id < b_id
 }
 
-// Whether a pass's segments are stored, were recorded by its start, fit in it and are in order.
+spec fn is_by_rank(state: State, mission: Str, ids: [Text]) -> Bool {
+  ids.strictly_sorted((a, b) => ranks_above(state, mission, a, b))
+}
+
+// Whether a pass's segments are stored, were recorded by its start, fit in it and are listed once.
 spec fn is_valid_list(state: State, mission: Str, downlink: SavedDownlink) -> Bool {
   ids = downlink.segment_ids
   ids.sum(id => state.bits_of(mission, id)) <= downlink.window.capacity_bits()
-    and ids.strictly_sorted((a, b) => ranks_above(state, mission, a, b))
+    and ids.all_distinct(id => id)
     and every id in ids {
       state.segment(mission, id) is some(sent) and sent.recorded_at <= downlink.window.starts_at
     }

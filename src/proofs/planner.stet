@@ -88,7 +88,7 @@ proof fn placing_keeps_final_lists(
     downlink = was.downlinks[k]
 
     // The lists that are tried earlier are final too, so none of them takes this one's segment.
-    prove if segment.planned_pass_id == downlink.pass.id {
+    prove if segment.planned?.pass_id == downlink.pass.id {
       every i in 0..k { not was.downlinks[i].has_place_for(segment, now) }
     }
   }

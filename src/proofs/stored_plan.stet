@@ -80,10 +80,10 @@ proof fn planned_ids_match(
   pass: planner.Pass,
 ) {
   require are_stored_segments(segments, state, mission),
-    have_passes_from(segments, state, mission, previous)
+    have_places_from(segments, state, mission, previous)
   require has_no_repeats(previous), previous.downlinks.has(was), was.pass_id == pass.id
   claim every segment in segments {
-    (segment.planned_pass_id == pass.id) == less_misses(state, mission, was).has(segment.id)
+    (segment.planned?.pass_id == pass.id) == less_misses(state, mission, was).has(segment.id)
   }
 
   prove every segment in segments {
@@ -112,7 +112,7 @@ proof fn list_is_kept(
   require was.window.final_at <= now or downlink.pass.reported_at is not none
   require saved.segment_ids == downlink.segments.map(segment => segment.id)
   require every segment in segments {
-    (segment.planned_pass_id == downlink.pass.id)
+    (segment.planned?.pass_id == downlink.pass.id)
       == less_misses(state, mission, was).has(segment.id)
   }
 
