@@ -10,11 +10,12 @@
 //   waits for a plan that covers it.
 // - A stale plan is shown as current. `State.rules` ties the count of planned changes to the plan.
 // - A mission waits without end for its plan. Stale missions take turns, in replanning.stet.
-// - A pass's list changes from its `final_at` on, other than by losing its misses. The claims in
-//   planner.stet, and `State.rules` if that time comes while a plan is being computed.
+// - A pass's list changes from its `final_at` on, other than by losing its misses, even if its
+//   priorities change. The claims in planner.stet, and `State.rules` if that time comes while a
+//   plan is being computed.
 // - A received segment leaves its pass, or a missed one counts as sent there again. The claims in
 //   stored_plan.stet, and `State.rules` on reports, cancellations and each plan that's saved.
-// - A stored segment is changed or lost. `State.rules`, whichever route tries.
+// - A segment is lost, or changes other than in its priority. `State.rules`, whichever route tries.
 // - Someone outside a mission's crew reads its rows. The claim below, and those in access.stet
 //   and privacy.stet.
 // - Someone makes a change that their role doesn't allow. `State.rules`, whichever route tries.

@@ -107,7 +107,7 @@ fn upload(
 }
 
 fn permit_upload(state: State, tx: Tx, mission: Str) {
-  access.permit(state, tx, mission, :upload_segments)
+  access.permit(state, tx, mission, :manage_segments)
   if state.segments.count_under(mission) >= max_segments {
     fail error.conflict(code: "too_many_segments")
   }

@@ -43,11 +43,11 @@ pub MissionIndexes is store.Indexes<Text, Private<Mission>> {
 pub type Role = lead | engineer | planner | operator
 pub Role is Json
 
-pub type Action = manage_crew | upload_segments | schedule_passes
+pub type Action = manage_crew | manage_segments | schedule_passes
 
 table may(role: Role, action: Action) -> Bool {
   :lead     | _                => true
-  :engineer | :upload_segments => true
+  :engineer | :manage_segments => true
   :planner  | :schedule_passes => true
   _         | _                => false
 }
@@ -166,7 +166,7 @@ pub fn State.allows(self, mission: Str, user_id: Str, action: Action) -> Bool {
   claim result
     == (@crew.row((mission, user_id)) is some(role) and match action {
       :manage_crew => role is :lead
-      :upload_segments => role is :lead | :engineer
+      :manage_segments => role is :lead | :engineer
       :schedule_passes => role is :lead | :planner
     })
 
@@ -295,15 +295,22 @@ pub State is saved_state.Stored {
     proved require kept_passes_stay
 
     by_engineer = segments.all_changes(before.segments, ((mission, _), _, row) => {
-      before.allows(mission, tx.user_id, :upload_segments) and is_owned_by(row, mission)
+      before.allows(mission, tx.user_id, :manage_segments) and is_owned_by(row, mission)
     })
 
     kept_by_engineer =
-      tx.keeps_rule("only an engineer or a lead uploads a mission's segments", by_engineer)
+      tx.keeps_rule("only an engineer or a lead changes a mission's segments", by_engineer)
     proved require kept_by_engineer
 
-    segments_stay = segments.all_old_rows(before.segments, _ => false)
-    kept_segments_stay = tx.keeps_rule("a segment is never changed or removed", segments_stay)
+    segments_stay = segments.all_changes(before.segments, ((mission, _), was, row) => {
+      reader = private_rows.read_as(mission)
+      earlier = was?.read(reader) else return was is none
+      later = row?.read(reader) else return false
+      later == Segment { ..earlier, priority: later.priority }
+    })
+
+    kept_segments_stay =
+      tx.keeps_rule("a segment is never removed, and only its priority changes", segments_stay)
     proved require kept_segments_stay
 
     reported_by_planner = reports.all_changes(before.reports, ((mission, _), _, row) => {

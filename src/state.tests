@@ -129,7 +129,38 @@ test "only an engineer or a lead uploads a mission's segments" {
   }
 }
 
-test "a segment is never changed or removed" {
+// Gives the segment "first" a new priority, along with whatever `make_edit` does to it.
+fn change_segment(edit state: State, make_edit: fn(edit Segment)) {
+  stored = state.segments.get(("aurora", "first")) else panic("it was added")
+  var segment = copy (stored.read(private_rows.read_as("aurora")) else panic("it's the mission's"))
+  segment.priority += 1
+  make_edit(edit segment)
+  state.segments.put(("aurora", "first"), Private("aurora", segment))
+  state.mark_plan_stale("aurora")
+}
+
+test "only an engineer or a lead of its own mission changes a segment's priority" {
+  var before = one_mission()
+  add_mission(edit before, "borealis", "bo")
+  user_id = each("lead", "engineer", "planner", "operator", "bo", "")
+  broken = broken_rule(before, user_id, state => change_segment(edit state, _ => {}))
+  if user_id is "lead" | "engineer" {
+    expect broken is none
+  } else {
+    expect broken == "only an engineer or a lead changes a mission's segments"
+  }
+}
+
+test "a segment is never removed, and only its priority changes" {
+  broken = broken_rule(one_mission(), "lead", state => {
+    change_segment(edit state, segment => match each(0, 1, 2) {
+      0 => segment.name = "b.tlm"
+      1 => segment.recorded_at += 1us
+      else => segment.file = attachments.fake_file("atad")
+    })
+  })
+
+  expect broken == "a segment is never removed, and only its priority changes"
   expect not is_allowed("lead", state => add_segment(edit state, "first", "other data"))
   expect not is_allowed("lead", state => {
     state.segments.remove(("aurora", "first"))
@@ -155,15 +186,16 @@ test "a mission has at most 100,000 segments" {
   expect broken_rule(before, "lead", state => add_segment(edit state, "last", "x")) is none
   add_segment(edit before, "last", "x")
   expect broken_rule(before, "lead", state => add_segment(edit state, "extra", "x")) == over_quota
+  expect broken_rule(before, "lead", state => change_segment(edit state, _ => {})) is none
 }
 
 test "a change to segments or passes makes the plan stale" {
   expect not is_allowed("lead", state => {
     revisions = state.revisions_of("aurora")
-    if each(true, false) {
-      add_pass(edit state, "aurora")
-    } else {
-      add_segment(edit state, "new", "data")
+    match each(0, 1, 2) {
+      0 => add_pass(edit state, "aurora")
+      1 => add_segment(edit state, "new", "data")
+      else => change_segment(edit state, _ => {})
     }
 
     state.revisions.put("aurora", revisions)
