@@ -3,51 +3,11 @@ import tasks
 import server/scenarios { Reply, TestClient, kill, move_clock, start, wait }
 import ./scenes {
   add_sized, enter, found_mission, hire, moment_at, send_report, set_clock, short_pass, sign_up,
-  summary, upload, with_server,
+  with_server,
 }
+import ./story { Story }
 
 with scenarios
-
-// A mission whose passes and segments go by their names.
-data Story { lead: TestClient, mission: Text, ids: Map<Text, Text> = Map() }
-
-fn Story.new(lead: TestClient) -> Story { Story { lead, mission: found_mission(lead) } }
-
-fn Story.id(self, name: Str) -> Text { @ids.get(name) else panic("it was entered or uploaded") }
-fn Story.path(self, pass: Str) -> Text { "{@mission}/passes/{@id(pass)}" }
-fn Story.lists(self) -> Text { summary(@lead, @mission) }
-fn Story.plan(self) -> Reply { @lead.get("{@mission}/plan") }
-
-// The pass carries three segments.
-fn Story.enter(edit self, name: Str, starts: Str, final: Str? = none) {
-  pass = short_pass(starts, final, bits_per_second: 240)
-  @ids[name] = enter(@lead, @mission, pass).text_at("id")
-  _ = @lists()
-}
-
-// The last of them gets `lowest` as its priority, and each one before it gets one more.
-fn Story.upload(edit self, names: Str, lowest: Int = 1) {
-  words = names.words().list()
-  for at, name in words {
-    _ = upload(@lead, @mission, name, priority: lowest + words.size - 1 - at)
-    listed = @lead.get("{@mission}/segments")
-    @ids[name] = listed.text_at("items.{listed.int_at("items.size") - 1}.id")
-  }
-}
-
-fn Story.report(self, pass: Str, names: Str) -> Reply {
-  send_report(@lead, @mission, @id(pass), names.words().map(name => @id(name)))
-}
-
-// Such as "a:true b:false".
-fn Story.flown(self, pass: Str) -> Text {
-  report = @lead.get("{@path(pass)}/report")
-  List
-    .filled_by(Size(report.int_at("segments.size")), i => {
-      "{report.text_at("segments.{i}.name")}:{report.json_at("segments.{i}.received")}"
-    })
-    .join(" ")
-}
 
 // The received segments, such as "a:A c:A". The plan has to say the same.
 fn Story.receipts(self) -> Text {
