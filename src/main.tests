@@ -5,8 +5,8 @@ import server/request_search
 import server/scenarios { TestClient, anonymous, wait }
 import server/two_worlds
 import ./scenes {
-  add_pass, add_segment, enter, found_mission, hire, pass_json, send_report, sign_up, summary,
-  with_server,
+  add_pass, add_segment, enter, found_mission, hire, pass_json, send_priority, send_report, sign_up,
+  summary, with_server,
 }
 
 with scenarios
@@ -41,7 +41,7 @@ fn set_up_customer(name: Str) -> Customer {
   Customer {
     people: [lead, engineer, planner, operator],
     refused: [
-      (engineer, "POST PUT DELETE /missions/:mission/* except /missions/:mission/segments"),
+      (engineer, "POST PUT DELETE /missions/:mission/* except /missions/:mission/segments/*"),
       (planner, "POST PUT DELETE /missions/:mission/* except /missions/:mission/passes/*"),
       (operator, "POST PUT DELETE /missions/:mission/*"),
     ],
@@ -67,7 +67,7 @@ test "nobody outside a mission can tell what's been uploaded to it" {
     (ann, bo) = (sign_up("ann"), sign_up("bo"))
     mission = found_mission(ann)
     pass = add_pass(ann, mission, hour: 23, bytes: 100)
-    _ = worlds.secretly(
+    uploaded = worlds.secretly(
       owner: ann,
       outsiders: [bo, anonymous()],
       () => add_segment(ann, mission, "a.tlm", priority: 1, "telemetry"),
@@ -76,6 +76,7 @@ test "nobody outside a mission can tell what's been uploaded to it" {
     expect bo.post("{mission}/passes", pass_json(hour: 23, bytes: 100)).status() == 404
     expect bo.delete("{mission}/crew/ann").status() == 404
     expect send_report(bo, mission, pass, []).status() == 404
+    expect send_priority(bo, mission, uploaded.text_at("id"), 2).status() == 404
   })
 }
 

@@ -131,3 +131,8 @@ pub fn upload(
 pub fn send_report(planner: TestClient, mission: Str, pass_id: Str, received: List<Text>) -> Reply {
   planner.put("{mission}/passes/{pass_id}/report", json.object().put("received", received).finish())
 }
+
+pub fn send_priority(engineer: TestClient, mission: Str, segment_id: Str, priority: Int) -> Reply {
+  body = json.object().put("priority", priority).finish()
+  engineer.put("{mission}/segments/{segment_id}/priority", body)
+}

@@ -2,7 +2,7 @@
 import error
 import json { Json }
 import server/attachments
-import server/http { Created, Reply, Request, SignedIn }
+import server/http { Created, Reply, Request, Response, SignedIn }
 import server/private_rows { Private }
 import server/rules
 import server/saved_state { Tx }
@@ -18,6 +18,7 @@ pub fn add_routes(edit router: http.Router<Text>) {
 
   router.read("GET /missions/:mission/segments", list)
   router.stream("GET /missions/:mission/segments/:id/file", download)
+  router.write("PUT /missions/:mission/segments/:id/priority", put_priority)
 }
 
 pub data SegmentView {
@@ -111,6 +112,36 @@ fn permit_upload(state: State, tx: Tx, mission: Str) {
   if state.segments.count_under(mission) >= max_segments {
     fail error.conflict(code: "too_many_segments")
   }
+}
+
+data NewPriority is Json { priority: Int }
+
+fn put_priority(
+  caller: SignedIn<Text>,
+  request: Request,
+  mission: Str,
+  id: Str,
+  new: NewPriority,
+) -> Response {
+  database.write(request, caller, (state, tx) => {
+    access.permit(state, tx, mission, :manage_segments)
+    set_priority(edit state, access.viewer_for(state, caller, mission), mission, id, new.priority)
+    http.empty(204)
+  })
+}
+
+fn set_priority(edit state: State, viewer: Viewer, mission: Str, id: Str, priority: Int) {
+  // Any stored segment can be given any priority, and its own one changes nothing.
+  claim succeeds == ((old state).segment(mission, id) is not none)
+  claim if succeeds { state.segment(mission, id)?.priority == priority }
+  claim if (old state).segment(mission, id)?.priority == priority { identical(state, old state) }
+
+  stored = error.found(state.segments.get((mission, id)))
+  segment = viewer.read(stored)
+  if segment.priority == priority { return }
+
+  state.segments.put((mission, id), Private(mission, Segment { ..segment, priority }))
+  state.mark_plan_stale(mission)
 }
 
 fn list(

@@ -3,10 +3,12 @@ import json
 import sha256
 import tasks
 import server/saved_state
-import server/scenarios { power_loss, start }
+import server/scenarios { power_loss, start, wait }
 import ./main as real
 import ./replanning
-import ./scenes { add_segment, add_sized, found_mission, hire, sign_up, summary, with_server }
+import ./scenes {
+  add_segment, add_sized, found_mission, hire, send_priority, sign_up, summary, with_server,
+}
 import ./state { store_options }
 
 with scenarios
@@ -101,6 +103,24 @@ test "a mission's crew share one quota of bytes, which lasts through a restart" 
     expect summary(lead, mission) == "left:a,c"
 
     expect add_sized(lead, other_mission, "e", priority: 1, bytes: 100).status() == 201
+  })
+}
+
+test "a change of priority neither uses nor frees any of the quota of bytes" {
+  scenarios.run(main, () => {
+    lead = sign_up("ann")
+    mission = found_mission(lead)
+    a = add_sized(lead, mission, "a", priority: 1, bytes: 60).text_at("id")
+    expect send_priority(lead, mission, a, 2).status() == 204
+    expect add_sized(lead, mission, "b", priority: 1, bytes: 41).status() == 403
+    expect add_sized(lead, mission, "c", priority: 1, bytes: 40).status() == 201
+    expect send_priority(lead, mission, a, 0).status() == 204
+
+    wait(1h)  // so that the file would be gone, if replacing its row had freed it
+    power_loss()
+    start([])
+    expect summary(lead, mission) == "left:c,a"
+    expect lead.get("{mission}/segments/{a}/file").body == "a".repeat(60)
   })
 }
 

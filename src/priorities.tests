@@ -1,0 +1,173 @@
+// Changing a segment's priority.
+import server/scenarios { Reply, TestClient, kill, start }
+import ./scenes { hire, send_priority, set_clock, sign_up, with_server }
+import ./story { Story }
+
+with scenarios
+
+fn Story.send(self, name: Str, priority: Int) -> Reply {
+  send_priority(@lead, @mission, @id(name), priority)
+}
+
+// Returns the plan that follows.
+fn Story.set(self, name: Str, priority: Int) -> Text {
+  expect @send(name, priority).status() == 204
+  @lists()
+}
+
+fn Story.upload_recorded(edit self, name: Str, priority: Int, recorded_at: Str) {
+  query = "name={name}&priority={priority}&recorded_at={recorded_at}"
+  reply = @lead.call_with_bytes("POST", "{@mission}/segments?{query}", name.repeat(100))
+  @ids[name] = reply.text_at("id")
+}
+
+// The list of segments, such as "a:2 b:1". The plan has to say the same.
+fn Story.priorities(self) -> Text {
+  (listed, plan) = (@lead.get("{@mission}/segments"), @plan())
+  List
+    .filled_by(Size(listed.int_at("items.size")), i => {
+      expect plan.body.contains(listed.json_at("items.{i}"))
+      "{listed.text_at("items.{i}.name")}:{listed.int_at("items.{i}.priority")}"
+    })
+    .join(" ")
+}
+
+// Its passes are A and B, and `names` get priorities down to 1.
+fn two_passes(lead: TestClient, names: Str) -> Story {
+  var story = Story(lead)
+  story.enter("A", "10:00")
+  story.enter("B", "11:00")
+  story.upload(names)
+  story
+}
+
+fn case_1(story: Story) {
+  expect story.lists() == "[a,b,c] [d,e,f] left:g"
+  g = story.plan().json_at("leftovers.0")
+  expect story.send("g", 9).status() == 204
+  for is_restarted in [false, true] {
+    if is_restarted {
+      kill()
+      start([])
+    }
+
+    expect story.lists() == "[g,a,b] [c,d,e] left:f"
+    expect story.plan().json_at("downlinks.0.segments.0")
+      == g.replace(`"priority":1,`, `"priority":9,`)
+    expect story.priorities() == "a:7 b:6 c:5 d:4 e:3 f:2 g:9"
+    expect story.lead.get("{story.mission}/segments/{story.id("g")}/file").body == "g".repeat(100)
+  }
+}
+
+fn case_2(story: Story) {
+  expect story.set("a", -1) == "[g,b,c] [d,e,f] left:a"
+
+  // Even `computed_at` stays the same.
+  before = story.plan().body
+  set_clock("09:01")
+  expect story.send("a", -1).status() == 204
+  expect story.plan().body == before
+}
+
+fn case_3(edit story: Story) {
+  expect story.set("a", 5) == "[g,b,a] [c,d,e] left:f"
+  expect story.set("g", 5) == "[b,a,c] [g,d,e] left:f"
+  story.upload_recorded("h", priority: 0, "2027-02-27T12:00:00Z")
+  expect story.lists() == "[b,a,c] [g,d,e] left:f,h"
+  expect story.set("h", 5) == "[b,h,a] [c,g,d] left:e,f"
+}
+
+test "a segment moves to where its new priority puts it, and ties are settled as at upload" {
+  with_server(() => {
+    var story = two_passes(sign_up("ann"), "a b c d e f g")
+    case_1(story)
+    case_2(story)
+    case_3(edit story)
+  })
+}
+
+test "a priority is any 64-bit integer, and none puts a segment in a pass before it's recorded" {
+  with_server(() => {
+    var story = two_passes(sign_up("ann"), "x y")
+    story.upload_recorded("z", priority: 0, "2027-03-01T10:30:00Z")
+    expect story.lists() == "[x,y] [z] left:"
+    expect story.set("z", Int.max_value()) == "[x,y] [z] left:"
+    expect story.set("x", Int.min_value()) == "[y,x] [z] left:"
+
+    path = "{story.mission}/segments/{story.id("y")}/priority"
+    for bad in ["9223372036854775808", "-9223372036854775809", "1.5", `"high"`, `"2"`, "null"] {
+      expect story.lead.put(path, "\{\"priority\":{bad}}").status() == 400
+    }
+
+    for body in ["", `{}`, `{"priority":2,"name":"w"}`] {
+      expect story.lead.put(path, body).status() == 400
+    }
+
+    expect story.priorities() == "x:-9223372036854775808 y:1 z:9223372036854775807"
+  })
+}
+
+test "only an engineer or a lead changes a priority, and only of their own mission's segments" {
+  with_server(() => {
+    lead = sign_up("ann")
+    (story, other) = (two_passes(lead, "a"), two_passes(lead, "b"))
+    crew = ["engineer", "planner", "operator"].map(role => hire(lead, story.mission, role, role))
+    expect Story { ..story, lead: crew[0] }.send("a", 2).status() == 204
+
+    // The refusal is the same if the segment already has that priority.
+    for priority in [2, 3] {
+      for member in crew[1..] {
+        expect Story { ..story, lead: member }.send("a", priority).status() == 403
+      }
+
+      expect Story { ..other, lead: crew[0] }.send("b", priority - 1).status() == 404
+    }
+
+    expect Story { ..story, lead: sign_up("bo") }.send("a", 3).status() == 404
+    for id in ["unknown", other.id("b"), story.id("A")] {
+      expect send_priority(lead, story.mission, id, 3).status() == 404
+    }
+
+    expect story.priorities() == "a:2" and other.priorities() == "b:1"
+  })
+}
+
+test "a final list shows new priorities, but they only count once its pass is canceled" {
+  with_server(() => {
+    var story = Story(sign_up("ann"))
+    story.enter("A", "10:00", final: "09:30")
+    story.enter("B", "11:00")
+    story.upload("a b c d e f g")
+    set_clock("09:30")
+    expect story.set("c", 8) == "[a,b,c] [d,e,f] left:g"
+    expect story.set("a", -1) == "[a,b,c] [d,e,f] left:g"
+    expect story.set("g", 9) == "[a,b,c] [g,d,e] left:f"
+    expect story.priorities() == "a:-1 b:6 c:8 d:4 e:3 f:2 g:9"
+
+    // An earlier pass with room doesn't take c either.
+    story.enter("C", "09:45")
+    expect story.set("c", 10) == "[g,d,e] [a,b,c] [f] left:"
+    expect story.lead.delete(story.path("A")).status() == 204
+    expect story.lists() == "[c,g,b] [d,e,f] left:a"
+  })
+}
+
+test "a flown list keeps its order, and a miss is planned by its new priority" {
+  with_server(() => {
+    story = two_passes(sign_up("ann"), "a b c d e f")
+    set_clock("10:30")
+    expect story.set("c", 9) == "[a,b,c] [d,e,f] left:"
+    expect story.set("b", 0) == "[a,b,c] [d,e,f] left:"
+    expect story.report("A", "a c").status() == 204
+    expect story.lists() == "[a,c] [d,e,f] left:b"
+
+    // A reported list stays final even with the clock set back.
+    set_clock(each("10:30", "09:30"))
+    expect story.set("a", -1) == "[a,c] [d,e,f] left:b"
+    expect story.set("b", 8) == "[a,c] [b,d,e] left:f"
+    expect story.flown("A") == "a:true b:false c:true"
+    report = story.lead.get("{story.path("A")}/report")
+    expect List.filled_by(3, i => report.int_at("segments.{i}.priority")) == [-1, 8, 9]
+    expect report.text_at("segments.0.received_in") == story.id("A")
+  })
+}
