@@ -1,14 +1,18 @@
 // Runs the whole server beside a plain model of one mission, written from SPEC.md and NOTES.md.
 import json
 import server/scenarios { TestClient, kill, move_clock, start }
-import ./scenes { add_pass, add_segment, found_mission, send_report, sign_up, summary, with_server }
+import ./scenes {
+  add_pass, add_segment, found_mission, send_priority, send_report, sign_up, summary, with_server,
+}
 
 with scenarios
 
 type Small = Int where 0 <= it <= 2
+type Pick = Int where 0 <= it <= 5
 
 type Step =
   | upload(size: Small, priority: Small, hours_ahead: Small)
+  | set_priority(segment: Pick, priority: Small)  // by its place among the uploads, going round
   | schedule(size: Small, hours_ahead: Small, final_hours_ahead: Small?)
   | cancel(Small)
   | report(pass: Small, received: [Bool; 3])  // by each segment's place in the list, modulo 3
@@ -127,6 +131,11 @@ fn run_beside_model(steps: [Step]) {
       match step {
         :upload(size, priority, hours_ahead) =>
           model.upload(lead, mission, Size(10 + 10 * size), priority, model.hour + hours_ahead)
+        :set_priority(pick, priority) => {
+          edit segment = model.segments[pick % model.segments.size]
+          expect send_priority(lead, mission, segment.id, priority).status() == 204
+          segment.priority = priority
+        }
         :schedule(size, hours_ahead, final_hours_ahead) => {
           (bytes, hour) = (Size(10 + 15 * size), model.hour + 1 + hours_ahead)
           final_hour = final_hours_ahead.map(ahead => min(model.hour + 1 + ahead, hour))
@@ -187,4 +196,12 @@ const first_report: List<Step> = [
 test "it's still the model's as passes are reported" (steps: LaterSteps) {
   set_time_limit(120s)
   run_beside_model(opening + first_report + steps)
+}
+
+// After the opening, these make a list of two final, and then put its last segment above its first.
+const out_of_order: List<Step> = [:schedule(2, 0, none), :let_an_hour_pass, :set_priority(2, 2)]
+
+test "it's still the model's once a final list is out of order of priority" (steps: LaterSteps) {
+  set_time_limit(120s)
+  run_beside_model(opening + out_of_order + steps)
 }

@@ -1,5 +1,6 @@
 // Changing a segment's priority.
-import server/scenarios { Reply, TestClient, kill, start }
+import tasks
+import server/scenarios { Reply, TestClient, kill, power_loss, set_disk_fault, start, wait }
 import ./scenes { hire, send_priority, set_clock, sign_up, with_server }
 import ./story { Story }
 
@@ -169,5 +170,73 @@ test "a flown list keeps its order, and a miss is planned by its new priority" {
     report = story.lead.get("{story.path("A")}/report")
     expect List.filled_by(3, i => report.int_at("segments.{i}.priority")) == [-1, 8, 9]
     expect report.text_at("segments.0.received_in") == story.id("A")
+  })
+}
+
+test "changes at the same time all reach the next plan that their sender sees" {
+  with_server(() => {
+    story = two_passes(sign_up("ann"), "a b c d e f g")
+    _ = simulate(only: [], () => tasks.each_index(4, i => match i {
+      0 => expect story.set("g", 9).starts_with("[g,")
+      1 => expect story.set("a", -1).ends_with("left:a")
+      else => expect story.send("d", 6 * i - 10).status() == 204  // to 2, or to 8
+    }))
+
+    expect (story.priorities(), story.lists()) is (
+      "a:-1 b:6 c:5 d:2 e:3 f:2 g:9",
+      "[g,b,c] [e,d,f] left:a",
+    ) | ("a:-1 b:6 c:5 d:8 e:3 f:2 g:9", "[g,d,b] [c,e,f] left:a")
+  })
+}
+
+// The second finds nothing to change, while the first is still on its way to disk.
+test "the same priority again isn't acknowledged until it's safe from a power failure" {
+  with_server(() => {
+    story = two_passes(sign_up("ann"), "a b")
+    set_disk_fault(:slow(5s))
+    _ = tasks.all(
+      () => story.send("b", 9),
+      () => {
+        wait(1s)
+        expect story.send("b", 9).status() == 204
+        power_loss()
+      },
+    )
+
+    set_disk_fault(:ok)
+    start([])
+    expect story.lists() == "[b,a] [] left:"
+  })
+}
+
+// This runs with a crash, a power failure, a full disk or a failed sync at each write in turn.
+test "whatever fails, an acknowledged priority is kept and planned, and so is the file" {
+  with_server(() => {
+    story = two_passes(sign_up("ann"), "a b")
+    reply = simulate(() => {
+      sent = story.send("b", 9)
+      wait(1s)  // The plan is saved in this time.
+      sent
+    })
+
+    if story.priorities() == "a:2 b:1" {
+      expect reply.end is not :status(204) and story.lists() == "[a,b] [] left:"
+    } else {
+      expect story.priorities() == "a:2 b:9" and story.lists() == "[b,a] [] left:"
+    }
+
+    expect story.set("b", 9) == "[b,a] [] left:"
+    expect story.lead.get("{story.mission}/segments/{story.id("b")}/file").body == "b".repeat(100)
+  })
+}
+
+test "a late retry doesn't undo a later change" {
+  with_server(() => {
+    story = two_passes(sign_up("ann"), "a b")
+    keyed = Story { ..story, lead: story.lead.with_header("idempotency-key", "key-1") }
+    expect keyed.send("b", 9).status() == 204
+    expect story.set("b", 0) == "[a,b] [] left:"
+    expect keyed.send("b", 9).status() == 204
+    expect story.priorities() == "a:2 b:0"
   })
 }

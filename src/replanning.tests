@@ -5,7 +5,8 @@ import server/saved_state
 import server/scenarios { checkpoint, move_clock, set_disk_fault, wait }
 import ./main
 import ./scenes {
-  add_pass, add_sized, found_mission, send_report, set_clock, sign_up, summary, with_other_server,
+  add_pass, add_sized, found_mission, send_priority, send_report, set_clock, sign_up, summary,
+  with_other_server,
 }
 import ./state { store_options }
 
@@ -58,6 +59,24 @@ test "a change that's made while a plan is being computed isn't taken to be cove
     wait(1s)
     expect lead.delete("{mission}/passes/{pass}").status() == 204
     expect summary(lead, mission) == "left:b,a"
+  })
+}
+
+test "a priority that's changed while a plan is being computed is in the next, unless it's too late" {
+  with_other_server(slow_server, () => {
+    lead = sign_up("ann")
+    mission = found_mission(lead)
+    _ = add_pass(lead, mission, hour: 10, bytes: 100)
+    ids = ["a", "b", "c"].map(name => add_sized(lead, mission, name, 1, bytes: 10).text_at("id"))
+    expect summary(lead, mission) == "[a,b,c] left:"
+
+    // The job is putting b first.
+    expect send_priority(lead, mission, ids[1], 2).status() == 204
+    wait(1s)
+    expect send_priority(lead, mission, ids[2], 3).status() == 204
+    is_final = each(true, false)
+    if is_final { set_clock("10:00") }
+    expect summary(lead, mission) == if is_final { "[a,b,c] left:" } else { "[c,b,a] left:" }
   })
 }
 
