@@ -1,0 +1,1 @@
+ß/÷tÑMdRàWFLËí*FjÞ*.ðv*‰€)áFaðŸ
