@@ -1,9 +1,10 @@
 #!/usr/bin/env python3
 """Fills one mission to its quotas on the built server, checks its plan, and sends the largest file.
-Then it reports the longest list, over and over, up to the quota on misses.
+Then it changes every priority in the longest list, and reports that list, over and over, up to the
+quota on misses.
 
-Run it with the server's path in PROGRAM. If OLD_PROGRAM names a build from before there were
-reports, that one writes the longest list. It takes about six minutes and 6 GB of temporary disk.
+Run it with the server's path in PROGRAM. If OLD_PROGRAM names an earlier build, that one writes the
+longest list. It takes about six minutes and 6 GB of temporary disk.
 """
 import hashlib
 import http.client
@@ -123,6 +124,20 @@ def fill_mission(mission):
     return pass_ids, segment_ids
 
 
+def set_priority(mission, segment_id, priority):
+    call("PUT", f"{mission}/segments/{segment_id}/priority", {"priority": priority}, 204)
+
+
+def raise_leftover(mission, plan):
+    """Makes the last leftover that fits in a pass the most urgent, and returns the new plan."""
+    last = [segment for segment in plan["leftovers"] if segment["size_bytes"] <= 100][-1]
+    set_priority(mission, last["id"], 2**63 - 1)
+    plan = call("GET", f"{mission}/plan")
+    first_open = next(it for it in plan["downlinks"] if not is_final(it, plan["computed_at"]))
+    assert first_open["segments"][0] == last | {"priority": 2**63 - 1}
+    return plan
+
+
 def send_largest_file(mission):
     block = random.randbytes(1 << 20)
     blocks = (block for _ in range(MAX_SEGMENT_BYTES // len(block)))
@@ -165,6 +180,16 @@ def fly_pass(mission):
     assert len(flown) == MAX_SEGMENTS
     time.sleep(max((ends_at - datetime.now(timezone.utc)).total_seconds(), 0) + 0.01)
     return f"{mission}/passes/{pass_id}", flown
+
+
+def reverse_priorities(mission, flown):
+    """Gives a final list rising priorities, which mustn't move any of it."""
+    with ThreadPoolExecutor(32) as pool:
+        list(pool.map(lambda at: set_priority(mission, flown[at], 100 + at), range(len(flown))))
+    reconnect()
+    (downlink,) = timed("get the plan", lambda: call("GET", f"{mission}/plan"))["downlinks"]
+    shown = [(segment["id"], segment["priority"]) for segment in downlink["segments"]]
+    assert shown == [(segment_id, 100 + at) for at, segment_id in enumerate(flown)]
 
 
 def report(path, received, status=204):
@@ -223,6 +248,9 @@ with tempfile.TemporaryDirectory() as folder:
         plan = timed("plan again", lambda: call("GET", f"{mission}/plan"))
         check_plan(plan, segment_ids, MAX_PASSES - 1)
         assert final_lists(plan) == fetched
+        plan = timed("change a priority, and plan again", lambda: raise_leftover(mission, plan))
+        check_plan(plan, segment_ids, MAX_PASSES - 1)
+        assert final_lists(plan) == fetched
         timed("send and fetch the largest file", lambda: send_largest_file(found_mission()))
     finally:
         server.kill()
@@ -242,6 +270,7 @@ with tempfile.TemporaryDirectory() as folder:
         server.kill()
         server.wait()
         server = start_server(folder)
+        timed("change every priority", lambda: reverse_priorities(mission, flown))
         report_longest_list(mission, path, flown)
         path, flown = use_up_misses(mission)
 
