@@ -137,9 +137,9 @@ pub fn make_plan(segments: [Segment], passes: [Pass], now: Moment) -> Plan {
   }
 
   proof first_fit_skips_only_full_passes(plan, now)
-  for edit downlink in plan.downlinks {
-    if downlink.pass.is_list_final(now) { downlink.restore_order() }
-  }
+  spec as_filled = plan
+  plan.restore_final_orders(now)
+  proof restoring_keeps_plan(as_filled, plan, now)
 
   spec as_tried = plan
   plan.downlinks.sort_by(downlink => (downlink.pass.window.starts_at, downlink.pass.id[..]))
@@ -168,6 +168,14 @@ fn Plan.place(edit self, take segment: Segment, now: Moment) {
   }
 }
 
+fn Plan.restore_final_orders(edit self, now: Moment) {
+  claim @only_reorders_final_lists(old self, now)
+
+  for edit downlink in @downlinks {
+    if downlink.pass.is_list_final(now) { downlink.restore_order() }
+  }
+}
+
 fn Downlink.empty(take pass: Pass) -> Downlink {
   Downlink { unused_bits: pass.window.capacity_bits(), pass }
 }
@@ -186,6 +194,9 @@ fn Downlink.add(edit self, take segment: Segment) {
 }
 
 fn Downlink.restore_order(edit self) {
+  claim @pass == old @pass and is_permutation(@segments, old @segments)
+  claim if (old @segments).all(segment => segment.planned is not none) { is_by_position(@segments) }
+
   @segments.sort_by(segment => segment.planned?.position else panic("nothing joins a final list"))
 }
 

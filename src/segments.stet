@@ -136,6 +136,13 @@ fn set_priority(edit state: State, viewer: Viewer, mission: Str, id: Str, priori
   claim if succeeds { state.segment(mission, id)?.priority == priority }
   claim if (old state).segment(mission, id)?.priority == priority { identical(state, old state) }
 
+  // No other segment changes, in any mission.
+  claim every key: (Text, Text) {
+    if key.0 != mission or key.1 != id {
+      identical(state.segments.row(key), (old state).segments.row(key))
+    }
+  }
+
   stored = error.found(state.segments.get((mission, id)))
   segment = viewer.read(stored)
   if segment.priority == priority { return }

@@ -370,8 +370,8 @@ pub State is saved_state.Stored {
     within_quotas = passes.all_changes(before.passes, ((mission, _), _, row) => {
       row is none or passes.count_under(mission) <= max_passes
     })
-      and segments.all_changes(before.segments, ((mission, _), _, _) => {
-        segments.count_under(mission) <= max_segments
+      and segments.all_changes(before.segments, ((mission, _), was, _) => {
+        was is not none or segments.count_under(mission) <= max_segments
       })
 
     kept_within_quotas =

@@ -119,6 +119,14 @@ pub fn compute_plan(state: State, viewer: Viewer, mission: Str, now: Moment) -> 
     list_is_valid(state, mission, downlink.segments, saved.downlinks[at])
   }
 
+  prove every at, downlink in plan.downlinks {
+    if planner.is_by_rank(downlink.segments) {
+      is_by_rank(state, mission, saved.downlinks[at].segment_ids)
+    }
+  } by {
+    ranks_by_id(state, mission, downlink.segments, saved.downlinks[at].segment_ids)
+  }
+
   spec previous = state.plan(mission) else saved
   prove every was in previous.downlinks {
     every at, downlink in plan.downlinks {

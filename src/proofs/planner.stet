@@ -59,6 +59,21 @@ spec fn Plan.adds_to_first_with_room(self, was: Plan, segment: Segment, now: Mom
   }
 }
 
+spec fn Downlink.is_restored_from(self, was: Downlink, now: Moment) -> Bool {
+  @pass == was.pass
+    and is_permutation(@segments, was.segments)
+    and (if is_open(@pass, now) { @segments == was.segments })
+    and if not is_open(@pass, now) and was.segments.all(segment => segment.planned is not none) {
+      is_by_position(@segments)
+    }
+}
+
+spec fn Plan.only_reorders_final_lists(self, was: Plan, now: Moment) -> Bool {
+  @leftovers == was.leftovers
+    and @downlinks.size == was.downlinks.size
+    and every at, downlink in @downlinks { downlink.is_restored_from(was.downlinks[at], now) }
+}
+
 proof fn reordering_keeps_lists(pass: Pass, a: [Segment], b: [Segment], now: Moment) {
   require is_permutation(a, b)
   claim is_permutation(planned_for(pass, a), planned_for(pass, b))
@@ -97,6 +112,61 @@ proof fn placing_keeps_final_lists(
 proof fn first_fit_skips_only_full_passes(plan: Plan, now: Moment) {
   require plan.is_first_fit(now), is_in_turn(plan.downlinks.map(downlink => downlink.pass), now)
   claim plan.skips_only_full_passes(now)
+}
+
+proof fn order_changes_no_room(was: Downlink, downlink: Downlink, segment: Segment, now: Moment) {
+  require downlink.pass == was.pass, is_permutation(downlink.segments, was.segments)
+  claim downlink.had_no_place_for(segment, now) == was.had_no_place_for(segment, now)
+  claim downlink.is_too_full_for(segment) == was.is_too_full_for(segment)
+}
+
+proof fn restoring_keeps_counts(was: Plan, plan: Plan, segment: Segment, now: Moment) {
+  require plan.only_reorders_final_lists(was, now)
+  claim plan.count(segment) == was.count(segment)
+
+  prove every at, downlink in plan.downlinks {
+    downlink.segments.count(listed => listed == segment)
+      == was.downlinks[at].segments.count(listed => listed == segment)
+  } by {
+    prove is_permutation(downlink.segments, was.downlinks[at].segments)
+    permutation_count_of(downlink.segments, was.downlinks[at].segments, segment)
+  }
+
+  prove plan.downlinks.map(downlink => downlink.segments.count(listed => listed == segment))
+    == was.downlinks.map(downlink => downlink.segments.count(listed => listed == segment))
+}
+
+proof fn restoring_keeps_plan(was: Plan, plan: Plan, now: Moment) {
+  require plan.only_reorders_final_lists(was, now)
+  require was.is_sound(now), was.skips_only_full_passes(now)
+  claim plan.skips_only_full_passes(now)
+  claim every segment: Segment { plan.count(segment) == was.count(segment) }
+  claim plan.downlinks.map(downlink => downlink.pass)
+    == was.downlinks.map(downlink => downlink.pass)
+  claim every downlink in plan.downlinks {
+    (if is_open(downlink.pass, now) {
+      is_by_rank(downlink.segments)
+    } else {
+      is_by_position(downlink.segments)
+    })
+      and (every segment in downlink.segments { could_join(segment, downlink.pass, now) })
+      and every left in plan.leftovers {
+        if could_join(left, downlink.pass, now) { downlink.is_too_full_for(left) }
+      }
+  }
+
+  prove every segment: Segment { plan.count(segment) == was.count(segment) } by {
+    restoring_keeps_counts(was, plan, segment, now)
+  }
+
+  prove every at, downlink in plan.downlinks {
+    every segment: Segment {
+      downlink.had_no_place_for(segment, now) == was.downlinks[at].had_no_place_for(segment, now)
+        and downlink.is_too_full_for(segment) == was.downlinks[at].is_too_full_for(segment)
+    }
+  } by {
+    order_changes_no_room(was.downlinks[at], downlink, segment, now)
+  }
 }
 
 proof fn reordering_keeps_plan(was: Plan, plan: Plan, now: Moment) {

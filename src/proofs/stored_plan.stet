@@ -63,13 +63,30 @@ proof fn list_has_no_repeats(plan: SavedPlan, at: Int) {
 proof fn list_is_valid(state: State, mission: Str, list: [planner.Segment], saved: SavedDownlink) {
   require saved.segment_ids == list.map(segment => segment.id),
     saved.segment_ids.all_distinct(id => id)
-  require planner.is_by_rank(list), planner.total_bits(list) <= saved.window.capacity_bits()
+  require planner.total_bits(list) <= saved.window.capacity_bits()
   require every segment in list {
     is_stored(segment, state, mission) and segment.recorded_at <= saved.window.starts_at
   }
 
   claim is_valid_list(state, mission, saved)
 }
+
+proof fn ranks_by_id(state: State, mission: Str, list: [planner.Segment], ids: [Text]) {
+  require ids == list.map(segment => segment.id), ids.all_distinct(id => id)
+  require every segment in list { is_stored(segment, state, mission) }
+  claim if planner.is_by_rank(list) { is_by_rank(state, mission, ids) }
+}
+
+// Whether each segment that's planned for this pass has the position that it had in its list.
+spec fn have_positions_in(segments: [planner.Segment], was: SavedDownlink) -> Bool {
+  every segment in segments {
+    if segment.planned is some(place) and place.pass_id == was.pass_id {
+      was.segment_ids.get(place.position) == segment.id
+    }
+  }
+}
+
+spec fn position_in(ids: [Text], id: Text) -> Int { ids.find(id) else ids.size }
 
 proof fn planned_ids_match(
   state: State,
@@ -82,6 +99,7 @@ proof fn planned_ids_match(
   require are_stored_segments(segments, state, mission),
     have_places_from(segments, state, mission, previous)
   require has_no_repeats(previous), previous.downlinks.has(was), was.pass_id == pass.id
+  claim have_positions_in(segments, was)
   claim every segment in segments {
     (segment.planned?.pass_id == pass.id) == less_misses(state, mission, was).has(segment.id)
   }
@@ -108,7 +126,8 @@ proof fn list_is_kept(
 ) {
   require are_stored_segments(segments, state, mission)
   require is_valid_list(state, mission, was), is_valid_list(state, mission, saved)
-  require was.window == downlink.pass.window
+  require was.pass_id == downlink.pass.id, was.window == downlink.pass.window
+  require have_positions_in(segments, was), planner.is_by_position(downlink.segments)
   require was.window.final_at <= now or downlink.pass.reported_at is not none
   require saved.segment_ids == downlink.segments.map(segment => segment.id)
   require every segment in segments {
@@ -123,7 +142,9 @@ proof fn list_is_kept(
   claim saved.segment_ids == less_misses(state, mission, was)
 
   kept = less_misses(state, mission, was)
-  prove kept.strictly_sorted((a, b) => ranks_above(state, mission, a, b))
+  listed = was.segment_ids
+  prove listed.strictly_sorted((a, b) => position_in(listed, a) < position_in(listed, b))
+  prove kept.strictly_sorted((a, b) => position_in(listed, a) < position_in(listed, b))
   prove kept.sum(id => state.bits_of(mission, id)) <= was.window.capacity_bits()
   planned = planner.planned_for(downlink.pass, segments)
   ids = planned.map(segment => segment.id)
@@ -132,7 +153,15 @@ proof fn list_is_kept(
   bits_by_id(state, mission, planned)
   prove planner.is_final(downlink.pass, segments, now)
   permutation_map(downlink.segments, planned, segment => segment.id)
-  same_members_sorted(saved.segment_ids, kept, (a, b) => ranks_above(state, mission, a, b))
+  prove every segment in downlink.segments {
+    segment.planned is some(place) and position_in(listed, segment.id) == place.position
+  }
+
+  same_members_sorted(
+    saved.segment_ids,
+    kept,
+    (a, b) => position_in(listed, a) < position_in(listed, b),
+  )
 }
 
 proof fn same_members(a: [Text], b: [Text]) {
