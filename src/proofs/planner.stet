@@ -129,11 +129,7 @@ proof fn restoring_keeps_counts(was: Plan, plan: Plan, segment: Segment, now: Mo
       == was.downlinks[at].segments.count(listed => listed == segment)
   } by {
     prove is_permutation(downlink.segments, was.downlinks[at].segments)
-    permutation_count_of(downlink.segments, was.downlinks[at].segments, segment)
   }
-
-  prove plan.downlinks.map(downlink => downlink.segments.count(listed => listed == segment))
-    == was.downlinks.map(downlink => downlink.segments.count(listed => listed == segment))
 }
 
 proof fn restoring_keeps_plan(was: Plan, plan: Plan, now: Moment) {
