@@ -3,7 +3,7 @@
 ## Open questions
 - Should a change of priority be refused if the segment is in a final list? The ticket has it work
   for any segment and move that segment, but rule 8 keeps a final list in its order. For now it gets
-  204 and the new priority is shown, but the segment stays where it is, which the reply can't say.
+  204 and the new priority is shown, but the segment stays where it is, with no warning.
 
 ## Rules that must always hold
 1. A pass's capacity is its length after set-up times its link rate, in bits, however long or fast
@@ -36,7 +36,7 @@
   reorder it, so such a list needn't be in order of the priorities that it shows. A segment in one
   is planned by its new priority if it's missed, or its pass is canceled.
 - Sending the priority that a segment already has doesn't recompute the plan. A malformed priority
-  gets its 400 before 404 and 403.
+  gets its 400 before 404 and 403, and that includes one in quotes or with an exponent.
 - A plan that's fetched while a priority is being changed may not cover that change. It may then
   show the new priority, with the segment still in its old place.
 - Passes may overlap, as over two ground stations, and each gets its full capacity. If the satellite
@@ -92,6 +92,6 @@
 - A segment may have 4 GiB. A mission may have 100,000 segments, 4 TiB of files, 10,000 passes,
   1,000,000 misses and a crew of 1,000, and an account may found 1,000 missions. A segment counts as
   one miss for each pass that missed it.
-- A mission's quotas are for its whole life, and there's no way out of one but a new mission. A
-  reported pass counts toward the 10,000 for good. At 1,000,000 misses, a file that turns out to be
-  damaged can't be reported, so it keeps its `received_in`.
+- The quotas on segments, files, passes and misses have no way out but a new mission. A reported
+  pass counts toward the 10,000 for good. At 1,000,000 misses, a file that turns out to be damaged
+  can't be reported, so it keeps its `received_in`.

@@ -3,7 +3,8 @@
 An HTTP service that stores a satellite's recorded telemetry segments, and plans which to downlink
 in each ground pass. It takes the highest priority first, and gives each segment the earliest pass
 that it can join and that has room for all of it. The rest are listed as leftovers. The plan is
-recomputed in the background after each upload, new pass, cancellation or report.
+recomputed in the background after each upload, change of priority, new pass, cancellation or
+report.
 
 A pass's list is final from its `final_at` on, so it can be fetched then and sent up to the
 satellite. Until the pass is canceled, it only changes by losing what the pass's reports missed.
@@ -18,7 +19,8 @@ list, unless the pass has been reported.
 It listens on `HOST` and `PORT` (127.0.0.1:8080), and keeps its data in the folder `DATA` (data).
 Sign-up is open to anyone who can reach it, so the server belongs on the team's own network. It
 opens data from before there were reports or a `final_at`, but going back to such a build takes a
-backup.
+backup. So does going back to one whose priorities were fixed, which can't plan a mission that has
+a final list out of order of priority.
 
 Then, in another shell:
 
@@ -38,6 +40,20 @@ Then, in another shell:
     call $mission/plan
     call $mission/segments/$segment/file | cmp - README.md
 
+## Changing a priority
+
+An engineer or a lead can give any segment a new priority, as often as needed:
+
+    call -X PUT $mission/segments/$segment/priority --json '{"priority": 9}'
+    call $mission/plan
+
+That gets 204, and the segment moves to where the new priority puts it. Ties still go to the older
+recording, and then to the earlier upload.
+
+**A final list doesn't change.** A segment that's in one shows its new priority, but keeps its pass
+and its place there, and no other can push it out. It's only planned by the new priority if it's
+missed, or its pass is canceled.
+
 ## Reporting a pass
 
 Once a pass is over, report which of its segments arrived intact. The rest are *missed*, so they
@@ -55,7 +71,7 @@ leave its list and are planned again. This flies a pass of a second, with the se
 That shows the whole list as it was flown:
 
     {"reported_at": "2027-01-07T16:00:05.012Z", "segments": [
-      {"id": "…", "name": "readme.tlm", "priority": 5, "recorded_at": "2027-01-01T08:00:00.000Z",
+      {"id": "…", "name": "readme.tlm", "priority": 9, "recorded_at": "2027-01-01T08:00:00.000Z",
        "size_bytes": 11000, "sha256": "…", "received_in": "…", "received": true}]}
 
 If a file turns out to be damaged, report the pass again with all that's still good. **A miss can't
@@ -80,6 +96,7 @@ report still counts as having sent its list, but gives no segment a `received_in
 | `POST /segments?name=&priority=&recorded_at=` | engineer | Stores the request's body as a segment |
 | `GET /segments` | any role | Lists the segments, each with its size and SHA-256 |
 | `GET /segments/ID/file` | any role | Downloads one |
+| `PUT /segments/ID/priority` | engineer | Gives one a new `priority`, which is any 64-bit integer |
 | `POST /passes` | planner | Enters a pass, as above. `final_at` is optional |
 | `GET /passes` | any role | Lists the passes |
 | `DELETE /passes/ID` | planner | Cancels one that has no report |
@@ -93,6 +110,8 @@ report still counts as having sent its list, but gives no segment a `received_in
 - Missions, segments and passes come in pages of `items`. Pass a page's `next` as `?from=`, and up
   to 1,000 as `?limit=`.
 - To retry a write safely, send an `Idempotency-Key` header.
+- A mission may have 100,000 segments, 4 TiB of files, 10,000 passes and 1,000,000 misses. A
+  reported pass counts for good, and there's no way out of those quotas but a new mission.
 
 ## What's proved, and what isn't
 
@@ -106,21 +125,24 @@ they are. A reported pass's list counts as final here, whatever the clock says.
 - No segment is put in a pass that starts before it was recorded, or added to a list that's final.
 - No leftover would fit in a pass whose list isn't final and that starts once it's been recorded,
   even if every segment of a lower priority were taken out of that pass.
-- Each list goes from the highest priority to the lowest, then by recording time, and then by id.
+- The leftovers, and each list that isn't final, go from the highest priority to the lowest, then by
+  recording time, and then by id.
 - Unless it's in a final list, a segment gets the earliest pass that it can join and that those
   ahead of it have left room in.
 - A pass whose list is final keeps it, in the same order, less just what its report missed, given a
-  previous plan that kept these rules.
+  previous plan that kept these rules. That's so whatever priorities have changed since.
 - A pass has a `reported_at` just when it has a report, and then lists only what that received.
 
 Proved of saving and showing it:
 - The planning job saves just the plan that it computed at the clock's time, and no route can save
   another.
-- Each upload, new pass, cancellation and new or changed report marks the plan to be recomputed. A
-  change only counts as planned once a plan computed after it is saved, and an older plan never
-  replaces a newer one.
+- Each upload, change of priority, new pass, cancellation and new or changed report marks the plan
+  to be recomputed. A change only counts as planned once a plan computed after it is saved, and an
+  older plan never replaces a newer one.
 - `GET /plan` shows a plan only after it has seen that every earlier change is planned. What it
   shows has the saved plan's passes and lists, in order, with each segment's stored details.
+- Setting a priority stores it for that segment, and changes no other. Setting the one that it
+  already has changes none of the mission's data.
 - A report that's accepted is stored with just the ids that were sent. Reading it gives the list as
   it was flown, and says of each segment whether that pass received it.
 - In a plan or a report, a segment's `received_in` names a pass just when that pass's report has it
@@ -128,8 +150,9 @@ Proved of saving and showing it:
 
 Proved of every route:
 - Only a lead changes the crew, only a planner or a lead the passes and reports, and only an
-  engineer or a lead uploads. A new mission's founder is its lead.
-- A mission or a segment is never changed or removed, and a pass is never edited.
+  engineer or a lead uploads or changes a priority. A new mission's founder is its lead.
+- A mission is never changed or removed, and a pass is never edited.
+- A segment is never removed, and nothing of it changes but its priority.
 - A pass is only reported once it's over, and is then never canceled.
 - A first report is of the pass's list in the saved plan. A later one can only miss more of it, and
   keeps its `reported_at`.
@@ -162,10 +185,11 @@ Only tested:
 - That a list that's fetched at or after its `final_at` is the one in every later plan, less its
   misses, through races, crashes and a failing disk. The proofs above are about one plan and the one
   before it.
-- That a `final_at` that has passed is refused, and that older data opens with the same lists and
-  can be reported.
-- Which refusal a report gets, and that the same report again changes nothing.
-- `reported_at` and `received_in` in the lists of passes and segments.
+- That a `final_at` that has passed is refused, and that older data opens with the same lists, and
+  can be reported and have its priorities changed.
+- Which refusal a report or a change of priority gets, and that the same report again changes
+  nothing.
+- `reported_at`, `received_in` and a changed priority in the lists of passes and segments.
 - That a lead can add and dismiss a new account whatever its name, and that times come back in
   RFC 3339.
 - That ids sort in the order of upload or entry, which the rules for ties rely on.
@@ -179,7 +203,8 @@ Only tested:
 slow/largest.py fills a mission with 100,000 segments and 10,000 passes, and sends a 4 GiB file. On
 four cores, recomputing and fetching that plan takes 2 to 3 s, or about twice that straight after a
 burst of uploads, and the server uses about 250 MB. It can take nearly 4 s if most of the lists are
-final and have room left.
+final and have room left. A change of priority there costs one such recomputation.
 
-It also reports a list of 100,000 segments, until the mission has 1,000,000 misses. Such a report
-takes up to about 1 s, during which other writes wait, and the server uses up to about 350 MB.
+It also changes every priority in a final list of 100,000 segments, and reports that list, until the
+mission has 1,000,000 misses. Such a report takes up to about 1 s, during which other writes wait,
+and the server uses up to about 350 MB.
