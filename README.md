@@ -115,8 +115,8 @@ report still counts as having sent its list, but gives no segment a `received_in
 
 ## What's proved, and what isn't
 
-Proved of the plan that's computed from a mission's stored segments, passes and reports, whatever
-they are. A reported pass's list counts as final here, whatever the clock says.
+Proved of each plan as it's computed, whatever segments, passes and reports are stored. A list
+counts as final here if its `final_at` has come by then, or its pass has a report.
 - A pass's capacity is its length after set-up times its rate, rounded down to a whole bit, and
   working it out never overflows.
 - The plan has each stored pass once, each stored segment once and whole, in a pass or in the
@@ -129,8 +129,8 @@ they are. A reported pass's list counts as final here, whatever the clock says.
   recording time, and then by id.
 - Unless it's in a final list, a segment gets the earliest pass that it can join and that those
   ahead of it have left room in.
-- A pass whose list is final keeps it, in the same order, less just what its report missed, given a
-  previous plan that kept these rules. That's so whatever priorities have changed since.
+- A final list is the one in the previous plan, in the same order, less just what its report missed,
+  whatever priorities have changed. This assumes that the previous plan kept these rules.
 - A pass has a `reported_at` just when it has a report, and then lists only what that received.
 
 Proved of saving and showing it:
@@ -143,10 +143,15 @@ Proved of saving and showing it:
   shows has the saved plan's passes and lists, in order, with each segment's stored details.
 - Setting a priority stores it for that segment, and changes no other. Setting the one that it
   already has changes none of the mission's data.
-- A report that's accepted is stored with just the ids that were sent. Reading it gives the list as
-  it was flown, and says of each segment whether that pass received it.
+- An accepted report is stored with just the ids that it names. Reading it gives the list as it was
+  flown, and says of each segment whether that pass received it.
 - In a plan or a report, a segment's `received_in` names a pass just when that pass's report has it
   as received.
+
+**A change can be planned too late for a list.** If a list becomes final between a change and its
+plan, the list stays as it was, with no warning. That usually takes a change just before `final_at`,
+but an earlier one can miss it too, as when the server goes down before planning it. To be sure of a
+change, fetch the plan before `final_at`.
 
 Proved of every route:
 - Only a lead changes the crew, only a planner or a lead the passes and reports, and only an
@@ -156,16 +161,18 @@ Proved of every route:
 - A pass is only reported once it's over, and is then never canceled.
 - A first report is of the pass's list in the saved plan. A later one can only miss more of it, and
   keeps its `reported_at`.
-- A mission never has more than 100,000 segments or 10,000 passes.
-- A route can only look inside a mission's name, segments, passes, reports and plan for one of its
-  crew. That leaves out the ids that rows are found by, including a segment's `received_in`.
+- A mission never goes over its quotas on segments and passes. That those are 100,000 and 10,000 is
+  only tested.
+- Only a mission's crew can read its name, segments, passes, reports and plan. This proof doesn't
+  cover their ids, or which pass received a segment.
 
-It's also proved that the reads behind today's GETs under `/missions/ID` give an outsider the same
-404, whatever is stored. A new GET has to be added to src/privacy.stet.
+It's also proved that what today's GETs under `/missions/ID` look up gives an outsider the same 404,
+whatever is stored. A new GET is only covered once it's added to src/privacy.stet.
 
-The proofs take the store's word for what its tables do, and trust sign-in to name the right user.
-They stop short of reading a request and writing its JSON. They say what a call does if it returns,
-and not that a request is accepted or that a job ever runs.
+The proofs trust the store to keep what it's given, and sign-in to name the right user. They don't
+cover reading a request, handing its values to the proved code, or writing the reply. So it's only
+tested that the priority, report, pass or upload that's stored is the one that you sent. Nor do they
+say that a request is accepted, or that planning ever runs or finishes.
 
 Checked each time that something is saved:
 - A new plan doesn't change a final or reported list, other than by taking out its misses, even if
@@ -178,8 +185,8 @@ Checked each time that something is saved:
 - A mission keeps a lead, and its crew is within the quota.
 
 Only tested:
-- That valid requests are accepted and stored as they were sent, and that the plans that come back
-  are those of a plain model of the service.
+- That valid requests are accepted, and that the plans that come back are those of a plain model of
+  the service.
 - That acknowledged changes are kept and planned, under races, crashes, power failures and a failing
   disk, and after a planning job or the task that queues it is stopped.
 - That a list that's fetched at or after its `final_at` is the one in every later plan, less its
@@ -196,8 +203,8 @@ Only tested:
 - That a download's bytes are those that were uploaded.
 - That an outsider learns nothing from a write or from the list of missions, and that one mission's
   replies don't depend on another's data. Timing isn't covered.
-- That each mission's jobs have a tenant of their own, and that busy or failing missions don't keep
-  the others from getting plans, however many there are.
+- That missions take turns to be planned, so that busy or failing ones don't keep the others from
+  getting plans, however many there are.
 - The quota on missions, and the one on bytes, which is tried at 100 bytes in place of 4 TiB.
 
 slow/largest.py fills a mission with 100,000 segments and 10,000 passes, and sends a 4 GiB file. On
