@@ -41,3 +41,54 @@ NOTES.md names each of these, so I don't count them as bugs, but they could hurt
 4. **Any account can spoil another's retry.** A stranger added Ann to a crew, which she couldn't
    leave, and dismissed her. Her retry of an upload to her own mission then got 409 `already_done`
    in place of the segment's id. Nothing was lost or stored twice.
+
+## 2027-01-07, at 5d5a0a3
+**No bug found.** This one looked where the review above didn't.
+
+### What I tried
+I read the program, and ran these on the built server:
+- slow/largest.py, which has the 4 GiB file and the quota on misses.
+- A mission at the end of its life, with 99,990 segments and 9,990 reported passes. Its plan was
+  right and took 2.5 s. After compactions and a restart, every file still downloaded.
+- 64 callers fetching two full missions' plans without a pause. A small mission still got its plans,
+  in 3.3 s at worst, and reports of a list of 100,000 took up to 3.2 s.
+- Paging while passes are canceled, and with another mission's or account's `next`. Nothing leaked
+  or was skipped. A `from` that's garbled gets the first page, with no error.
+- Resumed downloads, a 20 MB file that's damaged in the middle, and two stored files swapped. None
+  gave wrong bytes.
+- Chunked, multipart and gzipped uploads, bodies that look like a query or a request, eight uploads
+  at once under one key, and a stranger's 300 stalled uploads of 4 GiB.
+- The capacities of 1,500 passes with fractional set-up times, against exact arithmetic.
+- The data folder behind a link, replaced while in use, opened by a second server, and with its
+  state files missing or older than its uploads.
+- Data that the builds at fc69407 and 9088fad wrote just before a kill, which I then planned,
+  reported and gave new priorities.
+- Filling the server's memory, under a `STET_MEMORY` of 96 to 200 MB.
+
+I set the clock back and filled the disk only in scenario tests, which I haven't committed.
+
+### For the owner to decide
+NOTES.md names the clock and a full server as gaps, so I don't count these as bugs. But each goes
+further than it says.
+
+1. **A fast clock that's put right leaves a segment out of an empty pass.** A pass was at 10:00. With
+   the clock wrongly at 11:00, I uploaded a segment, which was left over. I put the clock back to
+   09:01, which reopens the list. The plan still had the pass empty and the segment left over, also
+   after a restart, and the list became final like that at 10:00. Only another change would have
+   planned it again, and nothing says that one is needed. Should rule 4 hold here too?
+2. **After the clock is set back, a pass's true report can be refused.** A pass at 10:00 flew a, b
+   and c. At 10:01 I set the clock to 09:58, and raised the leftover d. The list became d, a, b. At
+   10:05, reporting a, b and c got 400, since c "was never in this pass's final list". So c's arrival
+   can't be recorded, and d counts as sent until a report misses it.
+3. **A full disk or full memory can keep a crew from its final lists.** NOTES.md says only that
+   uploads get 507, and any account can cause either.
+   - The disk filled just after a change of priority got 204. `GET /plan` then answered 202 until
+     there was room, two minutes later, though one list was already final. No other route shows
+     that list before its pass is reported. A mission whose plan was up to date still got it.
+   - With another account's 170,000 segments stored, I restarted under a limit of 170 MB, of which
+     the data took 133. An up-to-date plan of 5,000 segments then got 503 each time. When uploads
+     filled a limit of 96 MB, logging in got 503 too. No route removes a segment to make room.
+4. **A step back of under a minute may not reopen a list,** though README.md and NOTES.md say that
+   it does. I uploaded a segment a second after a `final_at`, set the clock back by 50 s, and
+   uploaded another. The list stayed final, which is the safer result, but `GET /plan` answered 202
+   until the clock had caught up.
