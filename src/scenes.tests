@@ -80,15 +80,22 @@ fn names_at(plan: Reply, list: Str) -> List<Text> {
   List.filled_by(Size(plan.int_at("{list}.size")), i => plan.text_at("{list}.{i}.name"))
 }
 
+fn lists_at(plan: Reply, downlinks: Str) -> List<Text> {
+  List.filled_by(Size(plan.int_at("{downlinks}.size")), i => {
+    "[{names_at(plan, "{downlinks}.{i}.segments").join(",")}]"
+  })
+}
+
 // Each pass's segments by name, and then the leftovers, as in "[a,b] [] left:c".
 pub fn summary(client: TestClient, mission: Str) -> Text {
   plan = client.get("{mission}/plan")
-  var text = ""
-  for i in 0..plan.int_at("downlinks.size") {
-    text.add("[{names_at(plan, "downlinks.{i}.segments").join(",")}] ")
-  }
+  (lists_at(plan, "downlinks") + ["left:{names_at(plan, "leftovers").join(",")}"]).join(" ")
+}
 
-  "{text}left:{names_at(plan, "leftovers").join(",")}"
+// The final lists in the reply that says a plan isn't ready, as in "[a,b] []".
+pub fn final_summary(waiting: Reply) -> Text {
+  expect waiting.status() == 202 and waiting.text_at("status") == "planning"
+  lists_at(waiting, "final_downlinks").join(" ")
 }
 
 // Uploads a file that's its own name, over and over.

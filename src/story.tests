@@ -11,9 +11,9 @@ pub fn Story.path(self, pass: Str) -> Text { "{@mission}/passes/{@id(pass)}" }
 pub fn Story.lists(self) -> Text { summary(@lead, @mission) }
 pub fn Story.plan(self) -> Reply { @lead.get("{@mission}/plan") }
 
-// The pass carries three segments.
-pub fn Story.enter(edit self, name: Str, starts: Str, final: Str? = none) {
-  pass = short_pass(starts, final, bits_per_second: 240)
+// `room` is how many segments the pass carries.
+pub fn Story.enter(edit self, name: Str, starts: Str, final: Str? = none, room: Int = 3) {
+  pass = short_pass(starts, final, bits_per_second: 80 * room)
   @ids[name] = enter(@lead, @mission, pass).text_at("id")
   _ = @lists()
 }
