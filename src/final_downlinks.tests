@@ -1,6 +1,7 @@
 // The final lists that come with a 202, while the plan isn't ready. A mission isn't planned again
 // for a moment after each plan, so a change that follows one at once is still waiting for its own.
-import server/scenarios { set_disk_fault }
+import tasks
+import server/scenarios { kill, move_clock, power_loss, set_disk_fault, start, wait }
 import ./scenes {
   enter, final_summary, hire, send_priority, set_clock, short_pass, sign_up, upload, with_server,
 }
@@ -75,5 +76,104 @@ test "a pass that's in no plan by its final_at has an empty final list" {
     set_disk_fault(:ok)
     expect story.lists() == "[] left:a"
     expect story.plan().json_at("downlinks") == waiting.json_at("final_downlinks")
+  })
+}
+
+// A's list is final, and B's and C's will be at 11:00. It returns just before then, with a plan
+// about to be saved that swaps B's two segments.
+fn nearly_final(time_left: Duration) -> Story {
+  var story = Story(sign_up("ann"))
+  story.enter("A", "12:00", final: "10:00", room: 2)
+  story.enter("B", "13:00", final: "11:00", room: 2)
+  story.enter("C", "14:00", final: "11:00", room: 2)
+  story.upload("a b c d", lowest: 3)
+  set_clock("11:00")
+  move_clock(-time_left)
+  story.upload("e")
+  expect story.lists() == "[a,b] [c,d] [e] left:"
+  expect send_priority(story.lead, story.mission, story.id("d"), 9).status() == 204
+  story
+}
+
+fn final_lists_on_a_full_disk(edit story: Story) -> Text {
+  story.upload("f")
+  expect send_priority(story.lead, story.mission, story.id("f"), 2).status() == 204
+  set_disk_fault(:full)
+  final_summary(story.plan())
+}
+
+test "a final list is left out just while a plan that changes it is on its way to disk" {
+  with_server(() => {
+    var story = nearly_final(time_left: 5s)
+    set_disk_fault(:slow(50s))
+    expect final_summary(story.plan()) == "[a,b] [e]"
+    set_disk_fault(:ok)
+    wait(30s)
+    expect story.lists() == "[a,b] [d,c] [e] left:"
+    expect final_lists_on_a_full_disk(edit story) == "[a,b] [d,c] [e]"
+  })
+}
+
+test "a plan that the disk refused keeps no list back" {
+  with_server(() => {
+    story = nearly_final(time_left: each(1s, 19.5s))
+    set_disk_fault(:full)
+    expect final_summary(story.plan()) == "[a,b] [c,d] [e]"
+    set_disk_fault(:ok)
+    expect story.lists() == "[a,b] [c,d] [e] left:"
+  })
+}
+
+test "a plan whose sync failed keeps its list back, since a restart may find it on the disk" {
+  with_server(() => {
+    var story = nearly_final(time_left: 5s)
+    set_disk_fault(:error)
+    expect final_summary(story.plan()) == "[a,b] [e]"
+
+    set_disk_fault(:ok)
+    expect story.lists() == "[a,b] [c,d] [e] left:"
+    expect final_lists_on_a_full_disk(edit story) == "[a,b] [c,d] [e]"
+  })
+}
+
+type Fault = full | failing | slow
+type Ending = recovery | crash | power_failure
+type HalfSeconds = Int where 1 <= it <= 60
+
+test "whatever the disk does around final_at, each list in a 202 is the one in every later plan" (
+  fault: Fault,
+  time_left: HalfSeconds,
+  ending: Ending,
+) {
+  set_time_limit(120s)
+  with_server(() => {
+    story = nearly_final(500ms * time_left)
+    set_disk_fault(match fault {
+      :full => :full
+      :failing => :error
+      :slow => :slow(50s)
+    })
+
+    given = tasks.map_index(3, i => {
+      wait(7s * i)
+      story.plan()
+    })
+
+    match ending {
+      :recovery => {}
+      :crash => kill()
+      :power_failure => power_loss()
+    }
+
+    set_disk_fault(:ok)
+    if ending is :recovery { wait(30s) } else { start([]) }
+    _ = upload(story.lead, story.mission, "f", priority: 99)
+    later = story.plan()
+    for waiting in given {
+      expect final_summary(waiting).starts_with("[a,b]")
+      for i in 0..waiting.int_at("final_downlinks.size") {
+        expect later.body.contains(waiting.json_at("final_downlinks.{i}"))
+      }
+    }
   })
 }

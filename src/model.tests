@@ -1,8 +1,9 @@
 // Runs the whole server beside a plain model of one mission, written from SPEC.md and NOTES.md.
 import json
-import server/scenarios { TestClient, kill, move_clock, start }
+import server/scenarios { TestClient, kill, move_clock, set_disk_fault, start }
 import ./scenes {
-  add_pass, add_segment, found_mission, send_priority, send_report, sign_up, summary, with_server,
+  add_pass, add_segment, final_summary, found_mission, send_priority, send_report, sign_up, summary,
+  with_server,
 }
 
 with scenarios
@@ -67,6 +68,15 @@ fn Model.replan(edit self) -> Text {
   "{text}left:{waiting.map(segment => segment.name).join(",")}"
 }
 
+// The lists that are final, of the passes that aren't reported, as `final_summary` writes them.
+fn Model.final_lists(self) -> Text {
+  @passes
+    .sorted_by(pass => pass.hour)
+    .filter(pass => pass.final_hour <= @hour and pass.flown is none)
+    .map(pass => "[{pass.names.join(",")}]")
+    .join(" ")
+}
+
 // Each run begins with these, so that even a short one has a full pass, a leftover, and a list
 // that's final two hours before its pass.
 const opening: List<Step> = [
@@ -122,59 +132,65 @@ fn Model.expect_reports(self, lead: TestClient, mission: Str) {
   }
 }
 
+fn Model.take_step(edit self, lead: TestClient, mission: Str, step: Step) {
+  match step {
+    :upload(size, priority, hours_ahead) =>
+      @upload(lead, mission, Size(10 + 10 * size), priority, @hour + hours_ahead)
+    :set_priority(pick, priority) => {
+      edit segment = @segments[pick % @segments.size]
+      expect send_priority(lead, mission, segment.id, priority).status() == 204
+      segment.priority = priority
+    }
+    :schedule(size, hours_ahead, final_hours_ahead) => {
+      (bytes, hour) = (Size(10 + 15 * size), @hour + 1 + hours_ahead)
+      final_hour = final_hours_ahead.map(ahead => min(@hour + 1 + ahead, hour))
+      id = add_pass(lead, mission, hour, bytes, final_hour)
+      @passes.push(ModelPass { id, bytes, hour, final_hour: final_hour else hour })
+    }
+    :cancel(at) => {
+      if at >= @passes.size { return }
+      reply = lead.delete("{mission}/passes/{@passes[at].id}")
+      if @passes[at].flown is none {
+        expect reply.status() == 204
+        _ = @passes.remove(at)
+      } else {
+        expect reply.text_at("error") == "pass_reported"
+      }
+    }
+    :report(at, received) => {
+      if at >= @passes.size { return }
+      @report(lead, mission, at, received)
+    }
+    :let_an_hour_pass => {
+      move_clock(1h)
+      @hour += 1
+    }
+    // It takes a change to plan the lists that this reopens.
+    :set_the_clock_back_and_upload => {
+      move_clock(1h * (9 - @hour))
+      @hour = 9
+      @upload(lead, mission, bytes: 10, priority: 2, hour: 9)
+    }
+    :crash => {
+      kill()
+      start([])
+    }
+  }
+}
+
+fn Model.follow(edit self, lead: TestClient, mission: Str, steps: [Step]) {
+  for step in steps {
+    @take_step(lead, mission, step)
+    expect summary(lead, mission) == @replan()
+    @expect_reports(lead, mission)
+  }
+}
+
 fn run_beside_model(steps: [Step]) {
   with_server(() => {
     lead = sign_up("ann")
-    mission = found_mission(lead)
     var model = Model {}
-    for step in steps {
-      match step {
-        :upload(size, priority, hours_ahead) =>
-          model.upload(lead, mission, Size(10 + 10 * size), priority, model.hour + hours_ahead)
-        :set_priority(pick, priority) => {
-          edit segment = model.segments[pick % model.segments.size]
-          expect send_priority(lead, mission, segment.id, priority).status() == 204
-          segment.priority = priority
-        }
-        :schedule(size, hours_ahead, final_hours_ahead) => {
-          (bytes, hour) = (Size(10 + 15 * size), model.hour + 1 + hours_ahead)
-          final_hour = final_hours_ahead.map(ahead => min(model.hour + 1 + ahead, hour))
-          id = add_pass(lead, mission, hour, bytes, final_hour)
-          model.passes.push(ModelPass { id, bytes, hour, final_hour: final_hour else hour })
-        }
-        :cancel(at) => {
-          if at >= model.passes.size { continue }
-          reply = lead.delete("{mission}/passes/{model.passes[at].id}")
-          if model.passes[at].flown is none {
-            expect reply.status() == 204
-            _ = model.passes.remove(at)
-          } else {
-            expect reply.text_at("error") == "pass_reported"
-          }
-        }
-        :report(at, received) => {
-          if at >= model.passes.size { continue }
-          model.report(lead, mission, at, received)
-        }
-        :let_an_hour_pass => {
-          move_clock(1h)
-          model.hour += 1
-        }
-        // It takes a change to plan the lists that this reopens.
-        :set_the_clock_back_and_upload => {
-          move_clock(1h * (9 - model.hour))
-          model.hour = 9
-          model.upload(lead, mission, bytes: 10, priority: 2, hour: 9)
-        }
-        :crash => {
-          kill()
-          start([])
-        }
-      }
-
-      expect summary(lead, mission) == model.replan()
-      model.expect_reports(lead, mission)
-    }
+    model.follow(lead, found_mission(lead), steps)
   })
 }
 
@@ -204,4 +220,33 @@ const out_of_order: List<Step> = [:schedule(2, 0, none), :let_an_hour_pass, :set
 test "it's still the model's once a final list is out of order of priority" (steps: LaterSteps) {
   set_time_limit(120s)
   run_beside_model(opening + out_of_order + steps)
+}
+
+type FewSteps = List<Step> where it.size <= 5
+
+test "whatever changes are waiting to be planned, a 202 has the model's final lists" (
+  planned: FewSteps,
+  waiting: FewSteps,
+) {
+  set_time_limit(120s)
+  with_server(() => {
+    lead = sign_up("ann")
+    mission = found_mission(lead)
+    var model = Model {}
+    model.follow(lead, mission, opening + out_of_order + planned + [:upload(0, 0, 0)])
+
+    // These all come in the pause after that upload's plan. A restart would end the pause.
+    for step in waiting + [:upload(0, 2, 0)] {
+      if step is not :crash { model.take_step(lead, mission, step) }
+    }
+
+    set_disk_fault(:full)
+    for _ in 0..3 {
+      expect final_summary(lead.get("{mission}/plan")) == model.final_lists()
+      model.take_step(lead, mission, :let_an_hour_pass)
+    }
+
+    set_disk_fault(:ok)
+    expect summary(lead, mission) == model.replan()
+  })
 }

@@ -5,8 +5,8 @@ import server/saved_state
 import server/scenarios { checkpoint, move_clock, set_disk_fault, wait }
 import ./main
 import ./scenes {
-  add_pass, add_sized, found_mission, send_priority, send_report, set_clock, sign_up, summary,
-  with_other_server,
+  add_pass, add_sized, enter, final_summary, found_mission, moment_at, short_pass, send_priority,
+  send_report, set_clock, sign_up, summary, with_other_server,
 }
 import ./state { store_options }
 
@@ -43,6 +43,26 @@ test "a list that becomes final while a plan is being computed is kept" {
 
     expect summary(lead, mission) == if is_final { "[a] [b] left:" } else { "[b] [a] left:" }
     expect since.was_logged("planning will be tried again") == is_final
+  })
+}
+
+test "the final lists are given while more keep becoming final and holding up the plan" {
+  with_other_server(slow_server, () => {
+    lead = sign_up("ann")
+    mission = found_mission(lead)
+    _ = add_pass(lead, mission, hour: 10, bytes: 10)
+    _ = add_sized(lead, mission, "a", priority: 1, bytes: 10)
+    for i in 0..20 {
+      final_at = moment_at("10:00") + 1s + 3s * i
+      _ = enter(lead, mission, short_pass("12:00").replace("}", ",\"final_at\":\"{final_at}\"}"))
+    }
+
+    expect summary(lead, mission).starts_with("[a] [] ")
+    set_clock("10:00")
+
+    // Each job puts this in the next list that's open, which is final before the job ends.
+    _ = add_sized(lead, mission, "b", priority: 1, bytes: 10)
+    expect final_summary(lead.get("{mission}/plan")) == "[a]" + " []".repeat(7)
   })
 }
 
