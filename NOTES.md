@@ -27,6 +27,9 @@
 12. In any one plan, a pass with a `reported_at` lists no segment that its first report missed.
 13. Only a segment's priority can ever change, and only an engineer or a lead of its mission can
     change it. Its id, name, recording time and file stay exactly as they were uploaded.
+14. A list that I'm given in `final_downlinks` is the one that every later plan has, in the same
+    order, less its misses, until its pass is canceled or the clock is set back. A crash doesn't
+    change that, and only the mission's crew can see it.
 
 ## Other rules
 - A priority is any 64-bit integer, and the higher one is more urgent. Of two segments with the same
@@ -59,6 +62,8 @@
 - A change that's acknowledged just before a `final_at` may be planned too late for that list.
 - A plan is computed again 2 s later if a list that it would change becomes final meanwhile. So in a
   mission at its quotas, lists that become final every few seconds can hold up its plan.
+- A plan whose sync fails counts as on its way to disk until a later one is saved, or the server
+  restarts. So a list that it would change stays out of `final_downlinks` until then.
 - Setting the server's clock back to before a `final_at` reopens that list, unless its pass has a
   report, and the next change plans it afresh. A segment that never came down can then count as
   sent, unless its pass is canceled or reported.

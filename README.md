@@ -40,6 +40,18 @@ Then, in another shell:
     call $mission/plan
     call $mission/segments/$segment/file | cmp - README.md
 
+## While the plan isn't ready
+
+`GET /plan` waits for a plan that covers every earlier change. If there's none after 20 s, as on a
+full disk, it answers 202, and you should ask again. That reply still has the lists that are final:
+
+    {"status": "planning", "final_downlinks": [{"pass": {…}, "unused_bits": "0", "segments": […]}]}
+
+It has each pass whose list is final by then, and that's neither canceled nor reported, in the form
+and order of the plan's `downlinks`. Every later plan has the same lists, so they can be sent up. A
+pass is only left out while a plan that would change its list, and that was on its way to disk
+before its `final_at`, hasn't yet been saved or refused.
+
 ## Changing a priority
 
 An engineer or a lead can give any segment a new priority, as often as needed:
@@ -104,8 +116,6 @@ report still counts as having sent its list, but gives no segment a `received_in
 | `GET /passes/ID/report` | any role | Returns `reported_at` and the flown `segments`, or 404 |
 | `GET /plan` | any role | Returns `downlinks`, each a `pass` with its ordered `segments`, and `leftovers` |
 
-- `GET /plan` waits for a plan that covers every earlier change. If there's none after 20 s, it
-  answers 202 with `{"status": "planning"}`, and you should ask again.
 - Times are RFC 3339. `capacity_bits` and `unused_bits` are in quotes, since they can pass 64 bits.
 - Missions, segments and passes come in pages of `items`. Pass a page's `next` as `?from=`, and up
   to 1,000 as `?limit=`.
@@ -141,6 +151,9 @@ Proved of saving and showing it:
   older plan never replaces a newer one.
 - `GET /plan` shows a plan only after it has seen that every earlier change is planned. What it
   shows has the saved plan's passes and lists, in order, with each segment's stored details.
+- `final_downlinks` has each stored pass that's final and unreported once, unless it's marked as
+  having a change on its way to disk, and no others. Each has the saved plan's list, or an empty one
+  if it isn't in that plan.
 - Setting a priority stores it for that segment, and changes no other. Setting the one that it
   already has changes none of the mission's data.
 - An accepted report is stored with just the ids that it names. Reading it gives the list as it was
@@ -192,6 +205,8 @@ Only tested:
 - That a list that's fetched at or after its `final_at` is the one in every later plan, less its
   misses, through races, crashes and a failing disk. The proofs above are about one plan and the one
   before it.
+- The same of a list in `final_downlinks`, which takes marking the right passes for as long as a
+  plan is on its way to disk. Also the order of those passes.
 - That a `final_at` that has passed is refused, and that older data opens with the same lists, and
   can be reported and have its priorities changed.
 - Which refusal a report or a change of priority gets, and that the same report again changes

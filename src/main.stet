@@ -13,6 +13,10 @@
 // - A pass's list changes from its `final_at` on, other than by losing its misses, even if its
 //   priorities change. The claims in planner.stet, and `State.rules` if that time comes while a
 //   plan is being computed.
+// - A crew can't get a final list because planning is held up. A 202 has those lists, by the claims
+//   in final_downlinks.stet.
+// - A list in a 202 is then changed by a plan that was on its way to disk. unsettled.stet keeps
+//   such a list back.
 // - A received segment leaves its pass, or a missed one counts as sent there again. The claims in
 //   stored_plan.stet, and `State.rules` on reports, cancellations and each plan that's saved.
 // - A segment is lost, or changes other than in its priority. `State.rules`, whichever route tries.

@@ -4,9 +4,11 @@ import tasks
 import server/http { Request, Response, SignedIn }
 import server/verbs { Verbs }
 import ./access { Viewer }
+import ./final_downlinks
 import ./passes { PassView }
 import ./segments { SegmentView }
-import ./state { database, State }
+import ./state { database, SavedDownlink, State }
+import ./unsettled { Pending, Unsettled }
 
 const max_wait = 20s
 
@@ -25,6 +27,8 @@ data PlanView is Json {
   leftovers: List<SegmentView>,
 }
 
+data WaitingView is Json { status: Text = "planning", final_downlinks: List<DownlinkView> }
+
 // A stale plan may miss a segment or use a canceled pass, so this waits for one that covers every
 // change made before the request.
 fn show(caller: SignedIn<Text>, request: Request, mission: Str) -> Response {
@@ -37,7 +41,11 @@ fn show(caller: SignedIn<Text>, request: Request, mission: Str) -> Response {
   wanted = database.read(request, state => latest_revision(state, caller, mission))
 
   if not tasks.limit_waits(max_wait, () => wait_for_plan(mission, wanted)) {
-    return http.json(202, `{"status":"planning"}`).header("retry-after", "1")
+    // The order matters. A plan that's accepted before `now` is either still pending, or has been
+    // saved by the time that the State is read.
+    now = Clock.now()
+    pending = Unsettled.of(mission)
+    return database.read(request, state => read_final_lists(state, caller, mission, now, pending))
   }
 
   database.read(request, state => read_plan(state, caller, mission))
@@ -45,6 +53,19 @@ fn show(caller: SignedIn<Text>, request: Request, mission: Str) -> Response {
 
 pub fn read_plan(state: State, caller: SignedIn<Text>, mission: Str) -> Response {
   http.json_of(200, view_plan(state, access.viewer_for(state, caller, mission), mission))
+}
+
+pub fn read_final_lists(
+  state: State,
+  caller: SignedIn<Text>,
+  mission: Str,
+  now: Moment,
+  pending: Pending,
+) -> Response {
+  viewer = access.viewer_for(state, caller, mission)
+  final = final_downlinks.find(state, viewer, mission, now, pending)
+  view = WaitingView { final_downlinks: view_downlinks(state, viewer, mission, final) }
+  http.json_of(202, view).header("retry-after", "1")
 }
 
 pub fn latest_revision(state: State, caller: SignedIn<Text>, mission: Str) -> Int {
@@ -77,30 +98,47 @@ fn view_plan(state: State, viewer: Viewer, mission: Str) -> PlanView {
   // It has the saved plan's passes and lists, in their order, with nothing added or left out.
   claim state.plan(mission) is some(saved)
     and shows_segments(result.leftovers, state, mission, saved.leftover_ids)
-    and result.downlinks.size == saved.downlinks.size
-    and every at, downlink in saved.downlinks {
-      shown = result.downlinks[at]
-      shown.pass.shows(downlink.pass_id, downlink.window, downlink.reported_at)
-        and shown.unused_bits == downlink.unused_bits
-        and shows_segments(shown.segments, state, mission, downlink.segment_ids)
-    }
+    and shows_downlinks(result.downlinks, state, mission, saved.downlinks)
 
   stored = state.plan_of(mission)
   plan = viewer.read(stored)
-  downlinks = plan.downlinks.map(downlink => DownlinkView {
+  downlinks = view_downlinks(state, viewer, mission, plan.downlinks)
+  leftovers = view_segments(state, viewer, mission, plan.leftover_ids)
+  PlanView { computed_at: plan.computed_at, downlinks, leftovers }
+}
+
+fn view_downlinks(
+  state: State,
+  viewer: Viewer,
+  mission: Str,
+  downlinks: [SavedDownlink],
+) -> List<DownlinkView> {
+  claim shows_downlinks(result, state, mission, downlinks)
+
+  downlinks.map(downlink => DownlinkView {
     pass: PassView(downlink.pass_id, downlink.window, downlink.reported_at),
     unused_bits: downlink.unused_bits,
     segments: view_segments(state, viewer, mission, downlink.segment_ids),
   })
-
-  leftovers = view_segments(state, viewer, mission, plan.leftover_ids)
-  PlanView { computed_at: plan.computed_at, downlinks, leftovers }
 }
 
 fn view_segments(state: State, viewer: Viewer, mission: Str, ids: [Text]) -> List<SegmentView> {
   claim shows_segments(result, state, mission, ids)
 
   ids.map(id => segments.view(state, viewer, mission, id))
+}
+
+spec fn shows_downlinks(
+  shown: [DownlinkView],
+  state: State,
+  mission: Str,
+  downlinks: [SavedDownlink],
+) -> Bool {
+  shown.size == downlinks.size and every at, downlink in downlinks {
+    shown[at].pass.shows(downlink.pass_id, downlink.window, downlink.reported_at)
+      and shown[at].unused_bits == downlink.unused_bits
+      and shows_segments(shown[at].segments, state, mission, downlink.segment_ids)
+  }
 }
 
 spec fn shows_segments(shown: [SegmentView], state: State, mission: Str, ids: [Text]) -> Bool {

@@ -9,6 +9,7 @@ import ./plans
 import ./reports
 import ./segments
 import ./state { State }
+import ./unsettled { Pending }
 
 // Each read of the store that a GET under /missions/ID makes. Add a case for each new one.
 pub type Read =
@@ -19,6 +20,7 @@ pub type Read =
   | segment_file(id: Text)
   | plan_revision
   | plan
+  | final_lists(now: Moment, pending: Pending)
 
 // Whatever is stored, the read fails, and with the 404 that an unknown mission gets.
 pub fn outsider_gets_only_not_found(
@@ -46,5 +48,6 @@ fn make_read(state: State, caller: SignedIn<Text>, mission: Str, asked: Read) {
     :segment_file(id) => _ = segments.read_one(state, caller, mission, id)
     :plan_revision => _ = plans.latest_revision(state, caller, mission)
     :plan => _ = plans.read_plan(state, caller, mission)
+    :final_lists(now, pending) => _ = plans.read_final_lists(state, caller, mission, now, pending)
   }
 }

@@ -13,6 +13,7 @@ import ./access
 import ./plan_checks
 import ./state { database, SavedPlan, State }
 import ./stored_plan
+import ./unsettled { Unsettled }
 
 const worker_count = 4
 pub const max_missions_in_line = 1_000
@@ -128,6 +129,13 @@ pub fn replan(operator: Operator, mission: Str) {
       }
   }
 
+  // The lists that it changes are first marked as unsettled.
+  claim before State.save_plan(_, _, plan) {
+    any unsettled.changed_lists(_, compared) returned changed {
+      identical(compared, plan) and Unsettled.add(mission, plan.revision, changed) called
+    }
+  }
+
   save(operator, mission, compute(operator, mission))
 }
 
@@ -142,12 +150,23 @@ fn compute(operator: Operator, mission: Str) -> SavedPlan {
 // If a list that would change has become final meanwhile, this fails, and the job is tried again.
 fn save(operator: Operator, mission: Str, plan: SavedPlan) {
   viewer = access.viewer_for_planning(operator, mission)
+  saved = database.state().plan_of(mission)
+  changed = unsettled.changed_lists(viewer.read(saved), plan)
+  earlier = Unsettled.of(mission)
+  began_at = Unsettled.add(mission, plan.revision, changed)
   database.change(rules.no_caller(), (state, tx) => {
     previous = state.plan_of(mission)
-    if not plan_checks.may_replace(state, viewer.reader, viewer.read(previous), plan, tx.now) {
+    now = max(tx.now, began_at)
+    if not plan_checks.may_replace(state, viewer.reader, viewer.read(previous), plan, now) {
       fail error.conflict("a list became final while it was being planned")
     }
 
     state.save_plan(mission, plan)
-  })
+  }) catch e {
+    // Otherwise, as after a failed sync, a restart may yet find this plan on the disk.
+    if e.had_no_effect() { Unsettled.restore(mission, earlier) }
+    fail e
+  }
+
+  Unsettled.clear(mission)
 }

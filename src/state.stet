@@ -210,6 +210,16 @@ pub fn SavedPlan.list_of(self, pass_id: Str) -> List<Text> {
   downlink.segment_ids
 }
 
+pub fn SavedPlan.by_pass(self) -> Map<Text, SavedDownlink> {
+  claim every pass_id, downlink in result {
+    downlink.pass_id == pass_id and @downlinks.has(downlink)
+  }
+
+  claim every downlink in @downlinks { result.has(downlink.pass_id) }
+
+  Map.of(@downlinks, downlink => (downlink.pass_id, downlink))
+}
+
 // A new mission has nothing to plan, so its empty plan is up to date.
 pub fn State.start_planning(edit self, mission: Str, now: Moment) {
   @plans.insert(mission, Private(mission, SavedPlan { computed_at: now }))

@@ -190,7 +190,7 @@ fn place_of_each_segment(
   places
 }
 
-fn stored_passes(state: State, viewer: Viewer, mission: Str) -> List<planner.Pass> {
+pub fn stored_passes(state: State, viewer: Viewer, mission: Str) -> List<planner.Pass> {
   claim result.all_distinct(pass => pass.id)
   claim every id: Text {
     if state.pass(mission, id) is not none { result.any(pass => pass.id == id) }
