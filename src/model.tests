@@ -18,6 +18,7 @@ type Step =
   | cancel(Small)
   | report(pass: Small, received: [Bool; 3])  // by each segment's place in the list, modulo 3
   | let_an_hour_pass
+  | set_the_clock_back(hours: Small, is_stopped: Bool)  // by one more than that, but not before 9
   | set_the_clock_back_and_upload
   | crash
 
@@ -165,7 +166,13 @@ fn Model.take_step(edit self, lead: TestClient, mission: Str, step: Step) {
       move_clock(1h)
       @hour += 1
     }
-    // It takes a change to plan the lists that this reopens.
+    :set_the_clock_back(hours, is_stopped) => {
+      hour = max(@hour - 1 - hours, 9)
+      if is_stopped { kill() }
+      move_clock(1h * (hour - @hour))
+      @hour = hour
+      if is_stopped { start([]) }
+    }
     :set_the_clock_back_and_upload => {
       move_clock(1h * (9 - @hour))
       @hour = 9
@@ -222,7 +229,25 @@ test "it's still the model's once a final list is out of order of priority" (ste
   run_beside_model(opening + out_of_order + steps)
 }
 
+// After the opening, these leave two segments over that a final list has room for.
+const fast_clock: List<Step> = [
+  :schedule(2, 2, 0),
+  :let_an_hour_pass,
+  :upload(0, 2, 0),
+  :upload(0, 1, 0),
+]
+
 type FewSteps = List<Step> where it.size <= 5
+
+test "it's still the model's once the clock is set back" (
+  before: FewSteps,
+  hours: Small,
+  is_stopped: Bool,
+  after: FewSteps,
+) {
+  set_time_limit(120s)
+  run_beside_model(opening + fast_clock + before + [:set_the_clock_back(hours, is_stopped)] + after)
+}
 
 test "whatever changes are waiting to be planned, a 202 has the model's final lists" (
   planned: FewSteps,
@@ -237,7 +262,9 @@ test "whatever changes are waiting to be planned, a 202 has the model's final li
 
     // These all come in the pause after that upload's plan. A restart would end the pause.
     for step in waiting + [:upload(0, 2, 0)] {
-      if step is not :crash { model.take_step(lead, mission, step) }
+      if step is not (:crash | :set_the_clock_back(_, true)) {
+        model.take_step(lead, mission, step)
+      }
     }
 
     set_disk_fault(:full)

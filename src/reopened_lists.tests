@@ -1,6 +1,7 @@
 // Setting the clock back to before a list's `final_at` reopens it.
-import server/scenarios { kill, start, wait }
-import ./scenes { set_clock, sign_up, with_server }
+import tasks
+import server/scenarios { kill, move_clock, set_disk_fault, start, wait }
+import ./scenes { final_summary, moment_at, set_clock, sign_up, with_server }
 import ./story { Story }
 
 with scenarios
@@ -50,5 +51,72 @@ test "a reported list stays as it is while another is planned afresh" {
 
     set_clock("09:30")
     expect story.lists() == "[a] [b] left:"
+  })
+}
+
+test "a plan whose list has reopened isn't shown while the disk is too full to plan it" {
+  with_server(() => {
+    story = planned_by_a_fast_clock()
+    set_disk_fault(:full)
+    set_clock("09:01")
+    expect final_summary(story.plan()) == ""
+
+    set_disk_fault(:ok)
+    expect story.lists() == "[a] left:"
+  })
+}
+
+test "those who ask at once around final_at get the same list, though its plan is slow to save" {
+  with_server(() => {
+    story = planned_by_a_fast_clock()
+    wait(1s)
+    set_clock("10:00")
+    move_clock(-8s)
+    set_disk_fault(:slow(6s))
+    lists = tasks.map_index(4, i => {
+      wait(3s * i)
+      story.lists()
+    })
+
+    expect lists.all(list => list == "[a] left:")
+  })
+}
+
+type Seconds = Int where 1 <= it <= 130
+
+test "however far the clock is set back, no plan leaves over a segment that could still join" (
+  fast_by: Seconds,
+  time_left: Seconds,
+  is_stopped: Bool,
+  is_asked: Bool,
+) {
+  set_time_limit(120s)
+  with_server(() => {
+    var story = Story(sign_up("ann"))
+    story.enter("A", "10:00")
+    set_clock("10:00")
+    move_clock(1s * (fast_by - 1))
+    story.upload("a")
+
+    if is_stopped { kill() }
+    set_clock("10:00")
+    move_clock(-1s * time_left)
+    if is_stopped { start([]) }
+
+    if is_asked {
+      var plan = story.plan()
+      for _ in 0..3 {
+        if plan.status() == 202 { plan = story.plan() }
+      }
+
+      expect plan.int_at("leftovers.size") == 0 or Clock.now() >= moment_at("10:00")
+    } else {
+      wait(1s * min(time_left, 60))
+    }
+
+    // Only a list that was at most a minute from its final_at may have stayed final.
+    if Clock.now() < moment_at("10:00") { set_clock("10:00") }
+    lists = story.lists()
+    expect lists == "[a] left:" or (time_left <= 60 and lists == "[] left:a")
   })
 }

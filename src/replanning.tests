@@ -66,6 +66,27 @@ test "the final lists are given while more keep becoming final and holding up th
   })
 }
 
+test "a plan isn't shown if the clock was set back while it was being computed" {
+  with_other_server(slow_server, () => {
+    lead = sign_up("ann")
+    mission = found_mission(lead)
+    _ = add_pass(lead, mission, hour: 10, bytes: 100)
+    expect summary(lead, mission) == "[] left:"
+
+    set_clock("11:00")
+    _ = add_sized(lead, mission, "a", priority: 1, bytes: 60)
+    (lists, _) = tasks.all(
+      () => summary(lead, mission),
+      () => {
+        wait(1s)
+        set_clock("09:01")
+      },
+    )
+
+    expect lists == "[a] left:"
+  })
+}
+
 test "a change that's made while a plan is being computed isn't taken to be covered by it" {
   with_other_server(slow_server, () => {
     lead = sign_up("ann")
