@@ -12,7 +12,8 @@
 3. Every stored segment is in exactly one pass or in the leftover list.
 4. No segment is left over that would fit in the unused capacity of a pass it could have joined,
    which is one that isn't canceled or reported, whose list isn't final, and that starts no earlier
-   than the segment was recorded.
+   than the segment was recorded. That holds when I ask for the plan, even if the clock has been set
+   back.
 5. The plan that I'm shown covers every upload, change of priority, new pass, cancellation and
    report that was acknowledged before I asked, even after a crash.
 6. The file that I download is exactly the one that was uploaded.
@@ -65,8 +66,10 @@
 - A plan whose sync fails counts as on its way to disk until a later one is saved, or the server
   restarts. So a list that it would change stays out of `final_downlinks` until then.
 - Setting the server's clock back to before a `final_at` reopens that list, unless its pass has a
-  report, and the next change plans it afresh. A segment that never came down can then count as
-  sent, unless its pass is canceled or reported.
+  report. It's planned afresh before any plan is shown, and within a minute if nobody asks. A
+  segment that never came down can then count as sent, unless its pass is canceled or reported.
+- A list whose `final_at` is then at most a minute away may stay final instead, and hold up the plan
+  until that time. It isn't in `final_downlinks` meanwhile, since a restart could still reopen it.
 - Once a pass begins, its segments count as sent, until a report misses them.
 - A report is refused with the first of these, after 404 and 403: 409 `pass_not_over` before the
   pass's `ends_at`; 400 if `received` has an id twice, or one that was never in the final list; 409

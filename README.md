@@ -8,8 +8,11 @@ report.
 
 A pass's list is final from its `final_at` on, so it can be fetched then and sent up to the
 satellite. Until the pass is canceled, it only changes by losing what the pass's reports missed.
-That goes by the server's clock, and setting the clock back to before a `final_at` reopens that
-list, unless the pass has been reported.
+
+That goes by the server's clock. Setting the clock back to before a `final_at`, even while the
+server is stopped, reopens that list unless the pass has been reported. It's then planned afresh
+before any plan is shown, and within a minute if nobody asks for one. But a list whose `final_at` is
+at most a minute away may stay final instead, and hold up the plan until that time.
 
 ## Running it
 
@@ -151,6 +154,8 @@ Proved of saving and showing it:
   older plan never replaces a newer one.
 - `GET /plan` shows a plan only after it has seen that every earlier change is planned. What it
   shows has the saved plan's passes and lists, in order, with each segment's stored details.
+- It also shows one only if each list that's open by the clock was open when that plan was computed,
+  so no leftover fits in a pass that the clock has reopened.
 - `final_downlinks` has each stored pass that's final and unreported once, unless it's marked as
   having a change on its way to disk, and no others. Each has the saved plan's list, or an empty one
   if it isn't in that plan.
@@ -207,6 +212,7 @@ Only tested:
   before it.
 - The same of a list in `final_downlinks`, which takes marking the right passes for as long as a
   plan is on its way to disk. Also the order of those passes.
+- That a reopened list is planned afresh, whether or not anyone asks.
 - That a `final_at` that has passed is refused, and that older data opens with the same lists, and
   can be reported and have its priorities changed.
 - Which refusal a report or a change of priority gets, and that the same report again changes

@@ -9,6 +9,8 @@
 // - A plan misses a change. `State.rules` makes each one mark the plan as stale, and plans.stet
 //   waits for a plan that covers it.
 // - A stale plan is shown as current. `State.rules` ties the count of planned changes to the plan.
+// - A plan is shown that leaves over a segment because of a list that the clock has since reopened.
+//   The claims in plans.stet. replanning.stet marks such a plan as stale.
 // - A mission waits without end for its plan. Stale missions take turns, in replanning.stet.
 // - A pass's list changes from its `final_at` on, other than by losing its misses, even if its
 //   priorities change. The claims in planner.stet, and `State.rules` if that time comes while a

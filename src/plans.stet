@@ -2,10 +2,12 @@
 import json { Json }
 import tasks
 import server/http { Request, Response, SignedIn }
+import server/saved_state
 import server/verbs { Verbs }
 import ./access { Viewer }
 import ./final_downlinks
 import ./passes { PassView }
+import ./replanning
 import ./segments { SegmentView }
 import ./state { database, SavedDownlink, State }
 import ./unsettled { Pending, Unsettled }
@@ -29,26 +31,50 @@ data PlanView is Json {
 
 data WaitingView is Json { status: Text = "planning", final_downlinks: List<DownlinkView> }
 
-// A stale plan may miss a segment or use a canceled pass, so this waits for one that covers every
-// change made before the request.
 fn show(caller: SignedIn<Text>, request: Request, mission: Str) -> Response {
+  // The plan covers every change that was made before the request.
   claim before view_plan(_, _, shown) {
     shown == mission and any latest_revision(_, _, asked) returned revision {
       asked == mission and wait_for_plan(mission, revision) returned true
     }
   }
 
-  wanted = database.read(request, state => latest_revision(state, caller, mission))
-
-  if not tasks.limit_waits(max_wait, () => wait_for_plan(mission, wanted)) {
-    // The order matters. A plan that's accepted before `now` is either still pending, or has been
-    // saved by the time that the State is read.
-    now = Clock.now()
-    pending = Unsettled.of(mission)
-    return database.read(request, state => read_final_lists(state, caller, mission, now, pending))
+  // Each of its lists that's open by the clock was planned as an open one.
+  claim before view_plan(state, _, _) {
+    any Clock.now() returned now { plans_open_lists(state, mission, now) }
   }
 
-  database.read(request, state => read_plan(state, caller, mission))
+  if tasks.limit_waits(max_wait, () => state_once_planned(caller, mission)) is some(planned) {
+    return saved_state.read(request, planned, state => read_plan(state, caller, mission))
+  }
+
+  // The order matters. A plan that's accepted before `now` is either still pending, or has been
+  // saved by the time that the State is read.
+  now = Clock.now()
+  pending = Unsettled.of(mission)
+  database.read(request, state => read_final_lists(state, caller, mission, now, pending))
+}
+
+// A stale plan may miss a segment or use a canceled pass, and one whose list has reopened may leave
+// over a segment that fits, so this waits for one that's neither. Returns none if that's cut short.
+fn state_once_planned(caller: SignedIn<Text>, mission: Str) -> Frozen<State>? {
+  loop {
+    wanted = latest_revision(database.state(), caller, mission)
+    if not wait_for_plan(mission, wanted) { return none }
+    state = database.state()
+    if not has_reopened_list(state, caller, mission, Clock.now()) { return state }
+
+    // The plan is about to be marked as stale.
+    if tasks.sleep(replanning.clock_check_interval) is not :woke { return none }
+  }
+}
+
+pub fn has_reopened_list(state: State, caller: SignedIn<Text>, mission: Str, now: Moment) -> Bool {
+  claim if succeeds { result == not plans_open_lists(state, mission, now) }
+
+  viewer = access.viewer_for(state, caller, mission)
+  stored = state.plan_of(mission)
+  viewer.read(stored).last_final_at() is some(at) and now < at
 }
 
 pub fn read_plan(state: State, caller: SignedIn<Text>, mission: Str) -> Response {
@@ -126,6 +152,16 @@ fn view_segments(state: State, viewer: Viewer, mission: Str, ids: [Text]) -> Lis
   claim shows_segments(result, state, mission, ids)
 
   ids.map(id => segments.view(state, viewer, mission, id))
+}
+
+// Whether each list that's open at `now` was also open when the plan was computed.
+spec fn plans_open_lists(state: State, mission: Str, now: Moment) -> Bool {
+  plan = state.plan(mission) else return false
+  every downlink in plan.downlinks {
+    if downlink.reported_at is none and now < downlink.window.final_at {
+      plan.computed_at < downlink.window.final_at
+    }
+  }
 }
 
 spec fn shows_downlinks(

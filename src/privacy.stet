@@ -19,6 +19,7 @@ pub type Read =
   | segment_page(PageQuery)
   | segment_file(id: Text)
   | plan_revision
+  | plan_reopened(now: Moment)
   | plan
   | final_lists(now: Moment, pending: Pending)
 
@@ -47,6 +48,7 @@ fn make_read(state: State, caller: SignedIn<Text>, mission: Str, asked: Read) {
     :segment_page(query) => _ = segments.read_page(state, caller, mission, query)
     :segment_file(id) => _ = segments.read_one(state, caller, mission, id)
     :plan_revision => _ = plans.latest_revision(state, caller, mission)
+    :plan_reopened(now) => _ = plans.has_reopened_list(state, caller, mission, now)
     :plan => _ = plans.read_plan(state, caller, mission)
     :final_lists(now, pending) => _ = plans.read_final_lists(state, caller, mission, now, pending)
   }

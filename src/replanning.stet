@@ -22,6 +22,9 @@ pub const max_missions_in_line = 1_000
 const pause_after_success = 100ms
 const pause_after_failure = 2s
 
+// Nothing says when the clock is set back, so it's read this often.
+pub const clock_check_interval = 250ms
+
 // A job is a mission's id.
 shared port PlanJobs = work_queue.Queue<Text, ()>
 
@@ -62,6 +65,7 @@ pub fn start(
 ) {
   from job
 
+  router.background(watch_clock)
   database.background(edit router, operator => {
     with PlanJobs = work_queue.new(line_size, reserve: 0),
         Turns = Rota { on_release: tasks.Notify.new() } {
@@ -73,6 +77,27 @@ pub fn start(
       )
     }
   })
+}
+
+// Marks a plan as stale once the clock has reopened one of its lists. This goes by the saved plans,
+// so it also finds those of a clock that was set back while the server was stopped.
+fn watch_clock() {
+  while tasks.sleep(clock_check_interval) is :woke {
+    missions = reopened_missions(database.state(), Clock.now()).first_items(max_missions_in_line)
+    if missions.is_empty() { continue }
+    database.change(rules.no_caller(), (state, _) => {
+      for mission in missions { state.mark_plan_stale(mission) }
+    }) catch e {
+      if tasks.is_canceled() { return }
+      logging.warn("reopened lists will be looked for again", [("reason", "{e}")])
+      _ = tasks.sleep(pause_after_failure)
+    }
+  }
+}
+
+fn reopened_missions(state: State, now: Moment) -> List<Text> {
+  reopened = state.plans.all_by(it => it.last_final_at).after(now).keys()
+  reopened.filter(mission => not state.revisions_of(mission).is_stale())
 }
 
 // Each round is of the missions that are stale, and not in hand, as it starts.

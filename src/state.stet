@@ -122,8 +122,27 @@ pub data SavedPlan {
   leftover_ids: List<Text> = [],
 }
 
-// `latest` counts the changes to a mission's segments, passes and reports, and `planned` is how
-// many of them its saved plan covers.
+// The last `final_at` that had come when the plan was computed, of the passes with no report. If
+// the clock is set back to before it, the plan takes a list to be final that's open again.
+pub fn SavedPlan.last_final_at(self) -> Moment? {
+  final_times = @downlinks.filter_map(downlink => {
+    was_final = downlink.reported_at is none and downlink.window.is_list_final(@computed_at)
+    if was_final { downlink.window.final_at } else { none }
+  })
+
+  final_times.max()
+}
+
+pub data PlanIndexes { last_final_at: store.Index<Moment> }
+
+pub PlanIndexes is store.Indexes<Text, Private<SavedPlan>> {
+  fn add_keys(edit self, _mission: Text, stored: Private<SavedPlan>) {
+    if stored.read_for_index(@last_final_at).last_final_at() is some(at) { @last_final_at.add(at) }
+  }
+}
+
+// `latest` counts the changes to a mission's segments, passes and reports, and the times that the
+// clock has reopened a list. `planned` is how many of them its saved plan covers.
 pub data Revisions { latest: Int = 0, planned: Int = 0 }
 
 pub fn Revisions.is_stale(self) -> Bool { @planned < @latest }
@@ -145,7 +164,8 @@ pub type State {
   pub segments: store.Table<(Text, Text), Private<Segment>> = store.Table(),
   pub reports: store.Table<(Text, Text), StoredReport, store.InMemory, ReportIndexes> =
     store.Table(),
-  pub readonly plans: store.Table<Text, Private<SavedPlan>> = store.Table(),
+  pub readonly plans: store.Table<Text, Private<SavedPlan>, store.InMemory, PlanIndexes> =
+    store.Table(),
   pub readonly revisions: store.Table<Text, Revisions, store.InMemory, RevisionIndexes> =
     store.Table(),
 }

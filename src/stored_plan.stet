@@ -7,7 +7,7 @@ import ./planner { Place }
 import ./state { SavedDownlink, SavedPlan, Segment, State }
 
 pub fn compute_plan(state: State, viewer: Viewer, mission: Str, now: Moment) -> SavedPlan {
-  claim result.revision == state.revisions_of(mission).latest
+  claim result.revision == state.revisions_of(mission).latest and result.computed_at == now
 
   // It's the planner's plan for the stored rows, so all of the planner's claims are true of it.
   claim is_same_plan(
@@ -209,7 +209,7 @@ pub fn stored_passes(state: State, viewer: Viewer, mission: Str) -> List<planner
 }
 
 fn by_id(plan: planner.Plan, now: Moment, revision: Int) -> SavedPlan {
-  claim result.revision == revision
+  claim result.revision == revision and result.computed_at == now
   claim is_same_plan(result, plan)
 
   downlinks = plan.downlinks.map(downlink => SavedDownlink {
