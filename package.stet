@@ -8,3 +8,6 @@ limits src/main.stet
   may edit ($DATA or data) including $MORE_DATA
   // A change that called this would be left out of the proofs of `State.rules`.
   nobody may use saved_state.Tx.skip_proof
+  // These act on a user's retries in every mission, so a change in one could spoil them in another,
+  // or have them done twice.
+  nobody may use saved_state.Tx.withhold_stored_responses, saved_state.Tx.remove_idempotency_keys
