@@ -31,6 +31,8 @@
 14. A list that I'm given in `final_downlinks` is the one that every later plan has, in the same
     order, less its misses, until its pass is canceled or the clock is set back. A crash doesn't
     change that, and only the mission's crew can see it.
+15. Nobody outside my mission can change the answer to my retry there by changing a crew, and no
+    retry is done twice.
 
 ## Other rules
 - A priority is any 64-bit integer, and the higher one is more urgent. Of two segments with the same
@@ -89,8 +91,10 @@
 - Anyone who can reach the server may sign up and found missions. The quotas are for each mission,
   so one account can fill the server's memory or disk, and everyone's uploads then get 507.
 - A lead can add any account to the crew, without its consent. Only a lead can take it off again,
-  and a mission's last lead can't leave. Being dismissed from any mission turns the retry of one's
-  earlier writes, in every mission, into 409 `already_done`.
+  and a mission's last lead can't leave.
+- A retry to a mission that has since dismissed or demoted me gets its first reply, which shows only
+  my own write, as it was then.
+- An `Idempotency-Key` is remembered for a day. After that, the same request counts as a new one.
 - Each member of a crew has one role, and a mission always has a lead. Accounts and missions can't
   be deleted.
 - A download that has started runs to its end, even if its member is dismissed meanwhile.

@@ -221,6 +221,7 @@ Only tested:
 - That a lead can add and dismiss a new account whatever its name, and that times come back in
   RFC 3339.
 - That ids sort in the order of upload or entry, which the rules for ties rely on.
+- That a retry gets its first reply and isn't done again, whatever happens in another crew.
 - That a download's bytes are those that were uploaded.
 - That an outsider learns nothing from a write or from the list of missions, and that one mission's
   replies don't depend on another's data. Timing isn't covered.

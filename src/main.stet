@@ -25,6 +25,8 @@
 // - Someone outside a mission's crew reads its rows. The claim below, and those in access.stet
 //   and privacy.stet.
 // - Someone makes a change that their role doesn't allow. `State.rules`, whichever route tries.
+// - A change to one crew spoils a retry in another mission, or has it done twice. The limits in
+//   package.stet.
 
 import cores
 import error

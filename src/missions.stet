@@ -82,12 +82,13 @@ fn set_role(
   })
 }
 
+// The member's retries still get their first replies, so a write's reply mustn't show more than
+// that write.
 fn dismiss(caller: SignedIn<Text>, request: Request, mission: Str, name: Str) -> Response {
   database.write(request, caller, (state, tx) => {
     access.permit(state, tx, mission, :manage_crew)
     account = error.found(crew_member(state, tx, mission, name))
     state.crew.remove((mission, account.id))
-    tx.withhold_stored_responses(account.id)
     http.empty(204)
   })
 }
