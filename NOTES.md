@@ -1,10 +1,5 @@
 # Notes
 
-## Open questions
-- Should a change of priority be refused if the segment is in a final list? The ticket has it work
-  for any segment and move that segment, but rule 8 keeps a final list in its order. For now it gets
-  204 and the new priority is shown, but the segment stays where it is, with no warning.
-
 ## Rules that must always hold
 1. A pass's capacity is its length after set-up times its link rate, in bits, however long or fast
    the pass is.
@@ -62,7 +57,6 @@
 - A list is final from the instant of its pass's `final_at`. Nothing joins it, and only a miss
   leaves it, even if an earlier pass has room. Lists needn't become final in the order that their
   passes start.
-- A change that's acknowledged just before a `final_at` may be planned too late for that list.
 - A plan is computed again 2 s later if a list that it would change becomes final meanwhile. So in a
   mission at its quotas, lists that become final every few seconds can hold up its plan.
 - A plan whose sync fails counts as on its way to disk until a later one is saved, or the server

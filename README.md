@@ -123,8 +123,18 @@ report still counts as having sent its list, but gives no segment a `received_in
 - Missions, segments and passes come in pages of `items`. Pass a page's `next` as `?from=`, and up
   to 1,000 as `?limit=`.
 - To retry a write safely, send an `Idempotency-Key` header.
+
+## Limits
+
 - A mission may have 100,000 segments, 4 TiB of files, 10,000 passes and 1,000,000 misses. A
   reported pass counts for good, and there's no way out of those quotas but a new mission.
+- A change of priority in a final list gets 204 and moves nothing.
+- **A change that isn't planned by `final_at` misses that list,** with no warning, however early it
+  was acknowledged. During an outage, the crew may have sent up the last list that it saw. To be
+  sure of a change, fetch the plan before `final_at`.
+- A flown pass that's reopened can be rewritten, with no other change, and its true report is then
+  refused. So **report flown passes before setting the clock back.**
+- Any account can fill the server's memory, and then even plans and logging in can get 503.
 
 ## What's proved, and what isn't
 
@@ -165,11 +175,6 @@ Proved of saving and showing it:
   flown, and says of each segment whether that pass received it.
 - In a plan or a report, a segment's `received_in` names a pass just when that pass's report has it
   as received.
-
-**A change can be planned too late for a list.** If a list becomes final between a change and its
-plan, the list stays as it was, with no warning. That usually takes a change just before `final_at`,
-but an earlier one can miss it too, as when the server goes down before planning it. To be sure of a
-change, fetch the plan before `final_at`.
 
 Proved of every route:
 - Only a lead changes the crew, only a planner or a lead the passes and reports, and only an
