@@ -1,7 +1,7 @@
 #!/usr/bin/env python3
-"""Fills one mission to its quotas on the built server, checks its plan, and sends the largest file.
-Then it changes every priority in the longest list, and reports that list, over and over, up to the
-quota on misses.
+"""Fills one mission to its quotas on the built server, checks its plan and the final lists of a 202,
+and sends the largest file. Then it changes every priority in the longest list, and reports that
+list, over and over, up to the quota on misses.
 
 Run it with the server's path in PROGRAM. If OLD_PROGRAM names an earlier build, that one writes the
 longest list. It takes about six minutes and 6 GB of temporary disk.
@@ -66,12 +66,13 @@ def start_server(folder, program=os.environ["PROGRAM"]):
     return server
 
 
-def add_pass(mission, number, status=201):
+def add_pass(mission, number, status=201, final_at=None):
+    final_at = FINAL_AT if number % 2 else final_at
     starts_at = datetime.now(timezone.utc) + timedelta(days=1, hours=number)
     window = {
         "starts_at": starts_at.isoformat(),
         "ends_at": (starts_at + timedelta(seconds=11)).isoformat(),
-        "final_at": FINAL_AT.isoformat() if number % 2 else None,
+        "final_at": final_at and final_at.isoformat(),
         "setup_seconds": 10,
         "bits_per_second": 800,
     }
@@ -136,6 +137,27 @@ def raise_leftover(mission, plan):
     first_open = next(it for it in plan["downlinks"] if not is_final(it, plan["computed_at"]))
     assert first_open["segments"][0] == last | {"priority": 2**63 - 1}
     return plan
+
+
+def hold_up_plan(mission, plan):
+    """Swaps some open passes for ones whose lists become final faster than they can be planned."""
+    fetched = final_lists(plan)
+    for downlink in [it for it in plan["downlinks"] if not is_final(it, plan["computed_at"])][:120]:
+        call("DELETE", f"{mission}/passes/{downlink['pass']['id']}", status=204)
+
+    first = datetime.now(timezone.utc) + timedelta(seconds=1)
+    for number in range(120):
+        add_pass(mission, 0, final_at=first + timedelta(seconds=number / 4))
+
+    waiting = timed("get the final lists", lambda: call("GET", f"{mission}/plan", status=202))
+    given = waiting["final_downlinks"]
+    assert len(given) > len(fetched) + 60
+    assert [it for it in given if is_final(it, FINAL_AT.isoformat())] == fetched
+
+    time.sleep(10)
+    given_ids = {it["pass"]["id"] for it in given}
+    later = call("GET", f"{mission}/plan")["downlinks"]
+    assert [it for it in later if it["pass"]["id"] in given_ids] == given
 
 
 def send_largest_file(mission):
@@ -251,6 +273,7 @@ with tempfile.TemporaryDirectory() as folder:
         plan = timed("change a priority, and plan again", lambda: raise_leftover(mission, plan))
         check_plan(plan, segment_ids, MAX_PASSES - 1)
         assert final_lists(plan) == fetched
+        hold_up_plan(mission, plan)
         timed("send and fetch the largest file", lambda: send_largest_file(found_mission()))
     finally:
         server.kill()
