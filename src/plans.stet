@@ -44,6 +44,11 @@ fn show(caller: SignedIn<Text>, request: Request, mission: Str) -> Response {
     any Clock.now() returned now { plans_open_lists(state, mission, now) }
   }
 
+  // A 202 has the lists that are final by the clock, less those that are marked as unsettled.
+  claim before final_downlinks.find(_, _, asked, at, marked) {
+    asked == mission and Clock.now() returned at and Unsettled.of(mission) returned marked
+  }
+
   if tasks.limit_waits(max_wait, () => state_once_planned(caller, mission)) is some(planned) {
     return saved_state.read(request, planned, state => read_plan(state, caller, mission))
   }
@@ -88,6 +93,8 @@ pub fn read_final_lists(
   now: Moment,
   pending: Pending,
 ) -> Response {
+  claim before view_downlinks(_, _, _, shown) { final_downlinks.find(_, _, _, _, _) returned shown }
+
   viewer = access.viewer_for(state, caller, mission)
   final = final_downlinks.find(state, viewer, mission, now, pending)
   view = WaitingView { final_downlinks: view_downlinks(state, viewer, mission, final) }
