@@ -15,7 +15,7 @@
 7. Only a mission's crew can see its data, and each can change only what their role allows.
 8. If I ask for the plan at or after a pass's `final_at`, by the server's clock, the list that I get
    for it is the one that every later plan has, in the same order, less what that pass's reports
-   missed, until the pass is canceled. A crash doesn't change that.
+   missed, until the pass is canceled or the clock is set back. A crash doesn't change that.
 9. However busy other missions are, mine gets its turn to be planned.
 10. A segment that a pass's latest report has as received is in that pass, and is never planned for
     another. One that a report missed never counts as sent in that pass again.

@@ -51,9 +51,9 @@ full disk, it answers 202, and you should ask again. That reply still has the li
     {"status": "planning", "final_downlinks": [{"pass": {…}, "unused_bits": "0", "segments": […]}]}
 
 It has each pass whose list is final by then, and that's neither canceled nor reported, in the form
-and order of the plan's `downlinks`. Every later plan has the same lists, so they can be sent up. A
-pass is only left out while a plan that would change its list, and that was on its way to disk
-before its `final_at`, hasn't yet been saved or refused.
+and order of the plan's `downlinks`. They can be sent up, since every later plan has the same list,
+less its misses, until the pass is canceled or the clock is set back. A pass is only left out while
+a plan that would change its list is still on its way to disk.
 
 ## Changing a priority
 
@@ -237,7 +237,8 @@ Only tested:
 slow/largest.py fills a mission with 100,000 segments and 10,000 passes, and sends a 4 GiB file. On
 four cores, recomputing and fetching that plan takes 2 to 3 s, or about twice that straight after a
 burst of uploads, and the server uses about 250 MB. It can take nearly 4 s if most of the lists are
-final and have room left. A change of priority there costs one such recomputation.
+final and have room left. A change of priority there costs one such recomputation. The script
+then holds that plan up, and fetches its final lists from the 202.
 
 It also changes every priority in a final list of 100,000 segments, and reports that list, until the
 mission has 1,000,000 misses. Such a report takes up to about 1 s, during which other writes wait,
