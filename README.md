@@ -12,7 +12,8 @@ satellite. Until the pass is canceled, it only changes by losing what the pass's
 That goes by the server's clock. Setting the clock back to before a `final_at`, even while the
 server is stopped, reopens that list unless the pass has been reported. It's then planned afresh
 before any plan is shown, and within a minute if nobody asks for one. But a list whose `final_at` is
-at most a minute away may stay final instead, and hold up the plan until that time.
+at most a minute away may stay final instead, and hold up the plan until that time. It isn't in
+`final_downlinks` meanwhile, since a restart could still reopen it.
 
 ## Running it
 
@@ -112,7 +113,7 @@ report still counts as having sent its list, but gives no segment a `received_in
 | `GET /segments` | any role | Lists the segments, each with its size and SHA-256 |
 | `GET /segments/ID/file` | any role | Downloads one |
 | `PUT /segments/ID/priority` | engineer | Gives one a new `priority`, which is any 64-bit integer |
-| `POST /passes` | planner | Enters a pass, as above. `final_at` is optional |
+| `POST /passes` | planner | Enters a pass, as above. `final_at` is its start unless it's given |
 | `GET /passes` | any role | Lists the passes |
 | `DELETE /passes/ID` | planner | Cancels one that has no report |
 | `PUT /passes/ID/report` | planner | Reports the ids that were `received`, in any order |
@@ -128,13 +129,20 @@ report still counts as having sent its list, but gives no segment a `received_in
 
 - A mission may have 100,000 segments, 4 TiB of files, 10,000 passes and 1,000,000 misses. A
   reported pass counts for good, and there's no way out of those quotas but a new mission.
+- A segment counts as one miss for each pass that missed it. At 1,000,000 misses, a file that turns
+  out to be damaged can't be reported, so it keeps its `received_in`.
+- A segment may have 4 GiB, and a report's body 8 MiB. A crew may have 1,000 members, and an account
+  may found 1,000 missions.
 - A change of priority in a final list gets 204 and moves nothing.
 - **A change that isn't planned by `final_at` misses that list,** with no warning, however early it
   was acknowledged. During an outage, the crew may have sent up the last list that it saw. To be
   sure of a change, fetch the plan before `final_at`.
 - A flown pass that's reopened can be rewritten, with no other change, and its true report is then
-  refused. So **report flown passes before setting the clock back.**
-- Any account can fill the server's memory, and then even plans and logging in can get 503.
+  refused. A segment that never came down can then count as sent, unless the pass is canceled or
+  reported. So **report flown passes before setting the clock back.** Starting the server with its
+  clock too early is enough to rewrite them.
+- The quotas are for each mission, so any account can fill the server's memory or disk. Everyone's
+  uploads then get 507, and with the memory full, even plans and logging in can get 503.
 
 ## What's proved, and what isn't
 
