@@ -2,34 +2,33 @@
 // for a moment after each plan, so a change that follows one at once is still waiting for its own.
 import tasks
 import server/scenarios { kill, move_clock, power_loss, set_disk_fault, start, wait }
-import ./scenes {
-  enter, final_summary, hire, send_priority, set_clock, short_pass, sign_up, upload, with_server,
-}
-import ./story { Story }
+import ./scenes { final_summary, set_clock, sign_up, with_server }
+import ./story { pass_at, Story }
 
 with scenarios
 
 test "the crew gets a final list while the disk is too full to plan" {
   with_server(() => {
     var story = Story(sign_up("ann"))
-    (operator, outsider) = (hire(story.lead, story.mission, "bo", "operator"), sign_up("eve"))
-    story.enter("A", "12:00", final: "10:00", room: 2)
-    story.enter("B", "14:00", room: 2)
-    story.upload("a b", lowest: 2)
+    (operator, outsider) = (story.hire("bo", "operator"), story.by(sign_up("eve")))
+    story.enter("A", pass_at("12:00", final: "10:00"))
+    story.enter("B", pass_at("14:00"))
+    story.upload_ranked("a b", lowest: 2)
+    expect story.lists() == "[a,b] [] left:"
     set_clock("10:30")
     story.upload("c")
     expect story.lists() == "[a,b] [c] left:"
     planned = story.plan()
 
-    expect send_priority(story.lead, story.mission, story.id("c"), 9).status() == 204
+    expect story.set_priority("c", 9).status() == 204
     set_disk_fault(:full)
     asked_at = Clock.now()
-    waiting = operator.get("{story.mission}/plan")
+    waiting = operator.plan()
     expect Clock.now() - asked_at >= 20s and waiting.header("retry-after") == "1"
     expect final_summary(waiting) == "[a,b]"
     expect waiting.json_at("final_downlinks.0") == planned.json_at("downlinks.0")
     expect waiting.text_at("final_downlinks.0.unused_bits") == "0"
-    expect outsider.get("{story.mission}/plan").status() == 404
+    expect outsider.plan().status() == 404
 
     set_disk_fault(:ok)
     expect story.lists() == "[a,b] [c] left:"
@@ -41,15 +40,16 @@ test "a pass that's reported, canceled or still open isn't among the final lists
   with_server(() => {
     var story = Story(sign_up("ann"))
     for (name, starts) in [("A", "10:00"), ("B", "11:00"), ("C", "12:00"), ("D", "14:00")] {
-      story.enter(name, starts, room: 1)
+      story.enter(name, pass_at(starts, bytes: 100))
     }
 
-    story.upload("a b c d")
+    story.upload_ranked("a b c d")
+    expect story.lists() == "[a] [b] [c] [d] left:"
     set_clock("12:30")
     expect story.report("A", "a").status() == 204
     expect story.lists() == "[a] [b] [c] [d] left:"
 
-    expect story.lead.delete(story.path("B")).status() == 204
+    expect story.cancel("B").status() == 204
     set_disk_fault(:full)
     waiting = story.plan()
     expect final_summary(waiting) == "[c]"
@@ -62,9 +62,10 @@ test "a pass that's reported, canceled or still open isn't among the final lists
 
 test "a pass that's in no plan by its final_at has an empty final list" {
   with_server(() => {
-    story = Story(sign_up("ann"))
-    expect upload(story.lead, story.mission, "a", priority: 1) == "left:a"
-    _ = enter(story.lead, story.mission, short_pass("10:00"))
+    var story = Story(sign_up("ann"))
+    story.upload("a")
+    expect story.lists() == "left:a"
+    story.enter("A", pass_at("10:00"))
     set_disk_fault(:full)
     expect story.plan().body == `{"status":"planning","final_downlinks":[]}`
 
@@ -81,30 +82,32 @@ test "a pass that's in no plan by its final_at has an empty final list" {
 
 // A's list is final, and B's and C's will be at 11:00. It returns just before then, with a plan
 // about to be saved that swaps B's two segments.
-fn nearly_final(time_left: Duration) -> Story {
+fn about_to_swap_a_list(time_left: Duration) -> Story {
   var story = Story(sign_up("ann"))
-  story.enter("A", "12:00", final: "10:00", room: 2)
-  story.enter("B", "13:00", final: "11:00", room: 2)
-  story.enter("C", "14:00", final: "11:00", room: 2)
-  story.upload("a b c d", lowest: 3)
+  story.enter("A", pass_at("12:00", final: "10:00"))
+  story.enter("B", pass_at("13:00", final: "11:00"))
+  story.enter("C", pass_at("14:00", final: "11:00"))
+  story.upload_ranked("a b c d", lowest: 3)
+  expect story.lists() == "[a,b] [c,d] [] left:"
   set_clock("11:00")
   move_clock(-time_left)
   story.upload("e")
   expect story.lists() == "[a,b] [c,d] [e] left:"
-  expect send_priority(story.lead, story.mission, story.id("d"), 9).status() == 204
+  expect story.set_priority("d", 9).status() == 204
   story
 }
 
 fn final_lists_on_a_full_disk(edit story: Story) -> Text {
   story.upload("f")
-  expect send_priority(story.lead, story.mission, story.id("f"), 2).status() == 204
+  expect story.lists().ends_with("left:f")
+  expect story.set_priority("f", 2).status() == 204
   set_disk_fault(:full)
   final_summary(story.plan())
 }
 
 test "a final list is left out just while a plan that changes it is on its way to disk" {
   with_server(() => {
-    var story = nearly_final(time_left: 5s)
+    var story = about_to_swap_a_list(time_left: 5s)
     set_disk_fault(:slow(50s))
     expect final_summary(story.plan()) == "[a,b] [e]"
     set_disk_fault(:ok)
@@ -116,7 +119,7 @@ test "a final list is left out just while a plan that changes it is on its way t
 
 test "a plan that the disk refused keeps no list back" {
   with_server(() => {
-    story = nearly_final(time_left: each(1s, 19.5s))
+    story = about_to_swap_a_list(time_left: each(1s, 19.5s))
     set_disk_fault(:full)
     expect final_summary(story.plan()) == "[a,b] [c,d] [e]"
     set_disk_fault(:ok)
@@ -126,7 +129,7 @@ test "a plan that the disk refused keeps no list back" {
 
 test "a plan whose sync failed keeps its list back, since a restart may find it on the disk" {
   with_server(() => {
-    var story = nearly_final(time_left: 5s)
+    var story = about_to_swap_a_list(time_left: 5s)
     set_disk_fault(:error)
     expect final_summary(story.plan()) == "[a,b] [e]"
 
@@ -147,7 +150,7 @@ test "whatever the disk does around final_at, each list in a 202 is the one in e
 ) {
   set_time_limit(120s)
   with_server(() => {
-    story = nearly_final(500ms * time_left)
+    var story = about_to_swap_a_list(500ms * time_left)
     set_disk_fault(match fault {
       :full => :full
       :failing => :error
@@ -167,7 +170,7 @@ test "whatever the disk does around final_at, each list in a 202 is the one in e
 
     set_disk_fault(:ok)
     if ending is :recovery { wait(30s) } else { start([]) }
-    _ = upload(story.lead, story.mission, "f", priority: 99)
+    story.upload("f", priority: 99)
     later = story.plan()
     for waiting in given {
       expect final_summary(waiting).starts_with("[a,b]")

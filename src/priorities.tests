@@ -1,30 +1,20 @@
 // Changing a segment's priority.
 import tasks
 import server/scenarios { Reply, TestClient, kill, power_loss, set_disk_fault, start, wait }
-import ./scenes { hire, send_priority, set_clock, sign_up, with_server }
-import ./story { Story }
+import ./scenes { set_clock, sign_up, today_at, with_server }
+import ./story { pass_at, Story }
 
 with scenarios
 
-fn Story.send(self, name: Str, priority: Int) -> Reply {
-  send_priority(@lead, @mission, @id(name), priority)
-}
-
 // Returns the plan that follows.
-fn Story.set(self, name: Str, priority: Int) -> Text {
-  expect @send(name, priority).status() == 204
+fn Story.lists_after_setting(self, name: Str, priority: Int) -> Text {
+  expect @set_priority(name, priority).status() == 204
   @lists()
-}
-
-fn Story.upload_recorded(edit self, name: Str, priority: Int, recorded_at: Str) {
-  query = "name={name}&priority={priority}&recorded_at={recorded_at}"
-  reply = @lead.call_with_bytes("POST", "{@mission}/segments?{query}", name.repeat(100))
-  @ids[name] = reply.text_at("id")
 }
 
 // The list of segments, such as "a:2 b:1". The plan has to say the same.
 fn Story.priorities(self) -> Text {
-  (listed, plan) = (@lead.get("{@mission}/segments"), @plan())
+  (listed, plan) = (@get("segments"), @plan())
   List
     .filled_by(Size(listed.int_at("items.size")), i => {
       expect plan.body.contains(listed.json_at("items.{i}"))
@@ -36,16 +26,17 @@ fn Story.priorities(self) -> Text {
 // Its passes are A and B, and `names` get priorities down to 1.
 fn two_passes(lead: TestClient, names: Str) -> Story {
   var story = Story(lead)
-  story.enter("A", "10:00")
-  story.enter("B", "11:00")
-  story.upload(names)
+  story.enter("A", pass_at("10:00", bytes: 300))
+  story.enter("B", pass_at("11:00", bytes: 300))
+  story.upload_ranked(names)
+  expect story.plan().status() == 200
   story
 }
 
 fn case_1(story: Story) {
   expect story.lists() == "[a,b,c] [d,e,f] left:g"
   g = story.plan().json_at("leftovers.0")
-  expect story.send("g", 9).status() == 204
+  expect story.set_priority("g", 9).status() == 204
   for is_restarted in [false, true] {
     if is_restarted {
       kill()
@@ -56,26 +47,26 @@ fn case_1(story: Story) {
     expect story.plan().json_at("downlinks.0.segments.0")
       == g.replace(`"priority":1,`, `"priority":9,`)
     expect story.priorities() == "a:7 b:6 c:5 d:4 e:3 f:2 g:9"
-    expect story.lead.get("{story.mission}/segments/{story.id("g")}/file").body == "g".repeat(100)
+    expect story.download("g").body == "g".repeat(100)
   }
 }
 
 fn case_2(story: Story) {
-  expect story.set("a", -1) == "[g,b,c] [d,e,f] left:a"
+  expect story.lists_after_setting("a", -1) == "[g,b,c] [d,e,f] left:a"
 
   // Even `computed_at` stays the same.
   before = story.plan().body
   set_clock("09:01")
-  expect story.send("a", -1).status() == 204
+  expect story.set_priority("a", -1).status() == 204
   expect story.plan().body == before
 }
 
 fn case_3(edit story: Story) {
-  expect story.set("a", 5) == "[g,b,a] [c,d,e] left:f"
-  expect story.set("g", 5) == "[b,a,c] [g,d,e] left:f"
-  story.upload_recorded("h", priority: 0, "2027-02-27T12:00:00Z")
+  expect story.lists_after_setting("a", 5) == "[g,b,a] [c,d,e] left:f"
+  expect story.lists_after_setting("g", 5) == "[b,a,c] [g,d,e] left:f"
+  story.upload("h", priority: 0, recorded_at: "2027-02-27T12:00:00Z")
   expect story.lists() == "[b,a,c] [g,d,e] left:f,h"
-  expect story.set("h", 5) == "[b,h,a] [c,g,d] left:e,f"
+  expect story.lists_after_setting("h", 5) == "[b,h,a] [c,g,d] left:e,f"
 }
 
 test "a segment moves to where its new priority puts it, and ties are settled as at upload" {
@@ -90,18 +81,18 @@ test "a segment moves to where its new priority puts it, and ties are settled as
 test "a priority is any 64-bit integer, and none puts a segment in a pass before it's recorded" {
   with_server(() => {
     var story = two_passes(sign_up("ann"), "x y")
-    story.upload_recorded("z", priority: 0, "2027-03-01T10:30:00Z")
+    story.upload("z", priority: 0, recorded_at: today_at("10:30"))
     expect story.lists() == "[x,y] [z] left:"
-    expect story.set("z", Int.max_value()) == "[x,y] [z] left:"
-    expect story.set("x", Int.min_value()) == "[y,x] [z] left:"
+    expect story.lists_after_setting("z", Int.max_value()) == "[x,y] [z] left:"
+    expect story.lists_after_setting("x", Int.min_value()) == "[y,x] [z] left:"
 
-    path = "{story.mission}/segments/{story.id("y")}/priority"
+    path = "segments/{story.id("y")}/priority"
     for bad in ["9223372036854775808", "-9223372036854775809", "1.5", `"high"`, `"2"`, "null"] {
-      expect story.lead.put(path, "\{\"priority\":{bad}}").status() == 400
+      expect story.put(path, "\{\"priority\":{bad}}").status() == 400
     }
 
     for body in ["", `{}`, `{"priority":2,"name":"w"}`] {
-      expect story.lead.put(path, body).status() == 400
+      expect story.put(path, body).status() == 400
     }
 
     expect story.priorities() == "x:-9223372036854775808 y:1 z:9223372036854775807"
@@ -111,22 +102,22 @@ test "a priority is any 64-bit integer, and none puts a segment in a pass before
 test "only an engineer or a lead changes a priority, and only of their own mission's segments" {
   with_server(() => {
     lead = sign_up("ann")
-    (story, other) = (two_passes(lead, "a"), two_passes(lead, "b"))
-    crew = ["engineer", "planner", "operator"].map(role => hire(lead, story.mission, role, role))
-    expect Story { ..story, lead: crew[0] }.send("a", 2).status() == 204
+    var story = two_passes(lead, "a")
+    other = two_passes(lead, "b")
+    crew = ["engineer", "planner", "operator"].map(role => story.hire(role, role))
+    expect crew[0].set_priority("a", 2).status() == 204
 
     // The refusal is the same if the segment already has that priority.
     for priority in [2, 3] {
-      for member in crew[1..] {
-        expect Story { ..story, lead: member }.send("a", priority).status() == 403
-      }
+      for member in crew[1..] { expect member.set_priority("a", priority).status() == 403 }
 
-      expect Story { ..other, lead: crew[0] }.send("b", priority - 1).status() == 404
+      expect other.by(crew[0].caller).set_priority("b", priority - 1).status() == 404
     }
 
-    expect Story { ..story, lead: sign_up("bo") }.send("a", 3).status() == 404
+    expect story.by(sign_up("bo")).set_priority("a", 3).status() == 404
     for id in ["unknown", other.id("b"), story.id("A")] {
-      expect send_priority(lead, story.mission, id, 3).status() == 404
+      story.ids["foreign"] = id
+      expect story.set_priority("foreign", 3).status() == 404
     }
 
     expect story.priorities() == "a:2" and other.priorities() == "b:1"
@@ -136,19 +127,20 @@ test "only an engineer or a lead changes a priority, and only of their own missi
 test "a final list shows new priorities, but they only count once its pass is canceled" {
   with_server(() => {
     var story = Story(sign_up("ann"))
-    story.enter("A", "10:00", final: "09:30")
-    story.enter("B", "11:00")
-    story.upload("a b c d e f g")
+    story.enter("A", pass_at("10:00", final: "09:30", bytes: 300))
+    story.enter("B", pass_at("11:00", bytes: 300))
+    story.upload_ranked("a b c d e f g")
+    expect story.lists() == "[a,b,c] [d,e,f] left:g"
     set_clock("09:30")
-    expect story.set("c", 8) == "[a,b,c] [d,e,f] left:g"
-    expect story.set("a", -1) == "[a,b,c] [d,e,f] left:g"
-    expect story.set("g", 9) == "[a,b,c] [g,d,e] left:f"
+    expect story.lists_after_setting("c", 8) == "[a,b,c] [d,e,f] left:g"
+    expect story.lists_after_setting("a", -1) == "[a,b,c] [d,e,f] left:g"
+    expect story.lists_after_setting("g", 9) == "[a,b,c] [g,d,e] left:f"
     expect story.priorities() == "a:-1 b:6 c:8 d:4 e:3 f:2 g:9"
 
     // An earlier pass with room doesn't take c either.
-    story.enter("C", "09:45")
-    expect story.set("c", 10) == "[g,d,e] [a,b,c] [f] left:"
-    expect story.lead.delete(story.path("A")).status() == 204
+    story.enter("C", pass_at("09:45", bytes: 300))
+    expect story.lists_after_setting("c", 10) == "[g,d,e] [a,b,c] [f] left:"
+    expect story.cancel("A").status() == 204
     expect story.lists() == "[c,g,b] [d,e,f] left:a"
   })
 }
@@ -157,17 +149,17 @@ test "a flown list keeps its order, and a miss is planned by its new priority" {
   with_server(() => {
     story = two_passes(sign_up("ann"), "a b c d e f")
     set_clock("10:30")
-    expect story.set("c", 9) == "[a,b,c] [d,e,f] left:"
-    expect story.set("b", 0) == "[a,b,c] [d,e,f] left:"
+    expect story.lists_after_setting("c", 9) == "[a,b,c] [d,e,f] left:"
+    expect story.lists_after_setting("b", 0) == "[a,b,c] [d,e,f] left:"
     expect story.report("A", "a c").status() == 204
     expect story.lists() == "[a,c] [d,e,f] left:b"
 
     // A reported list stays final even with the clock set back.
     set_clock(each("10:30", "09:30"))
-    expect story.set("a", -1) == "[a,c] [d,e,f] left:b"
-    expect story.set("b", 8) == "[a,c] [b,d,e] left:f"
+    expect story.lists_after_setting("a", -1) == "[a,c] [d,e,f] left:b"
+    expect story.lists_after_setting("b", 8) == "[a,c] [b,d,e] left:f"
     expect story.flown("A") == "a:true b:false c:true"
-    report = story.lead.get("{story.path("A")}/report")
+    report = story.get_report("A")
     expect List.filled_by(3, i => report.int_at("segments.{i}.priority")) == [-1, 8, 9]
     expect report.text_at("segments.0.received_in") == story.id("A")
   })
@@ -177,9 +169,9 @@ test "changes at the same time all reach the next plan that their sender sees" {
   with_server(() => {
     story = two_passes(sign_up("ann"), "a b c d e f g")
     _ = simulate(only: [], () => tasks.each_index(4, i => match i {
-      0 => expect story.set("g", 9).starts_with("[g,")
-      1 => expect story.set("a", -1).ends_with("left:a")
-      else => expect story.send("d", 6 * i - 10).status() == 204  // to 2, or to 8
+      0 => expect story.lists_after_setting("g", 9).starts_with("[g,")
+      1 => expect story.lists_after_setting("a", -1).ends_with("left:a")
+      else => expect story.set_priority("d", 6 * i - 10).status() == 204  // to 2, or to 8
     }))
 
     expect (story.priorities(), story.lists()) is (
@@ -195,10 +187,10 @@ test "the same priority again isn't acknowledged until it's safe from a power fa
     story = two_passes(sign_up("ann"), "a b")
     set_disk_fault(:slow(5s))
     _ = tasks.all(
-      () => story.send("b", 9),
+      () => story.set_priority("b", 9),
       () => {
         wait(1s)
-        expect story.send("b", 9).status() == 204
+        expect story.set_priority("b", 9).status() == 204
         power_loss()
       },
     )
@@ -214,7 +206,7 @@ test "whatever fails, an acknowledged priority is kept and planned, and so is th
   with_server(() => {
     story = two_passes(sign_up("ann"), "a b")
     reply = simulate(() => {
-      sent = story.send("b", 9)
+      sent = story.set_priority("b", 9)
       wait(1s)  // The plan is saved in this time.
       sent
     })
@@ -225,18 +217,18 @@ test "whatever fails, an acknowledged priority is kept and planned, and so is th
       expect story.priorities() == "a:2 b:9" and story.lists() == "[b,a] [] left:"
     }
 
-    expect story.set("b", 9) == "[b,a] [] left:"
-    expect story.lead.get("{story.mission}/segments/{story.id("b")}/file").body == "b".repeat(100)
+    expect story.lists_after_setting("b", 9) == "[b,a] [] left:"
+    expect story.download("b").body == "b".repeat(100)
   })
 }
 
 test "a late retry doesn't undo a later change" {
   with_server(() => {
     story = two_passes(sign_up("ann"), "a b")
-    keyed = Story { ..story, lead: story.lead.with_header("idempotency-key", "key-1") }
-    expect keyed.send("b", 9).status() == 204
-    expect story.set("b", 0) == "[a,b] [] left:"
-    expect keyed.send("b", 9).status() == 204
+    keyed = story.keyed("key-1")
+    expect keyed.set_priority("b", 9).status() == 204
+    expect story.lists_after_setting("b", 0) == "[a,b] [] left:"
+    expect keyed.set_priority("b", 9).status() == 204
     expect story.priorities() == "a:2 b:0"
   })
 }

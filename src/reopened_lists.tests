@@ -2,14 +2,15 @@
 import tasks
 import server/scenarios { kill, move_clock, set_disk_fault, start, wait }
 import ./scenes { final_summary, moment_at, set_clock, sign_up, with_server }
-import ./story { Story }
+import ./story { pass_at, Story }
 
 with scenarios
 
 // Its one pass, at 10:00, was planned empty with the clock at 11:00.
 fn planned_by_a_fast_clock() -> Story {
   var story = Story(sign_up("ann"))
-  story.enter("A", "10:00", room: 2)
+  story.enter("A", pass_at("10:00"))
+  expect story.lists() == "[] left:"
   set_clock("11:00")
   story.upload("a")
   expect story.lists() == "[] left:a"
@@ -41,12 +42,13 @@ test "a reopened list is planned within a minute though nobody asks, even after 
 test "a reported list stays as it is while another is planned afresh" {
   with_server(() => {
     var story = Story(sign_up("ann"))
-    story.enter("A", "10:00", room: 2)
-    story.enter("B", "12:00", room: 2)
+    story.enter("A", pass_at("10:00"))
+    story.enter("B", pass_at("12:00"))
     story.upload("a")
+    expect story.lists() == "[a] [] left:"
     set_clock("13:00")
     expect story.report("A", "a").status() == 204
-    story.upload("b", lowest: 9)
+    story.upload("b", priority: 9)
     expect story.lists() == "[a] [] left:b"
 
     set_clock("09:30")
@@ -93,10 +95,12 @@ test "however far the clock is set back, no plan leaves over a segment that coul
   set_time_limit(120s)
   with_server(() => {
     var story = Story(sign_up("ann"))
-    story.enter("A", "10:00")
+    story.enter("A", pass_at("10:00", bytes: 300))
+    expect story.lists() == "[] left:"
     set_clock("10:00")
     move_clock(1s * (fast_by - 1))
     story.upload("a")
+    expect story.lists() == "[] left:a"
 
     if is_stopped { kill() }
     set_clock("10:00")

@@ -1,17 +1,14 @@
 // The ticket's cases, and the edges of a report's refusals.
 import tasks
 import server/scenarios { Reply, TestClient, kill, move_clock, start, wait }
-import ./scenes {
-  add_sized, enter, found_mission, hire, moment_at, send_report, set_clock, short_pass, sign_up,
-  with_server,
-}
-import ./story { Story }
+import ./scenes { moment_at, set_clock, sign_up, with_server }
+import ./story { pass_at, Story }
 
 with scenarios
 
 // The received segments, such as "a:A c:A". The plan has to say the same.
 fn Story.receipts(self) -> Text {
-  listed = @lead.get("{@mission}/segments")
+  listed = @get("segments")
   var receipts = List<Text>()
   for i in 0..listed.int_at("items.size") {
     expect @plan().body.contains(listed.json_at("items.{i}"))
@@ -26,7 +23,7 @@ fn Story.receipts(self) -> Text {
 
 // Each pass's `reported_at`, as JSON. The plan has to say the same.
 fn Story.report_times(self) -> List<Text> {
-  listed = @lead.get("{@mission}/passes")
+  listed = @get("passes")
   List.filled_by(Size(listed.int_at("items.size")), i => {
     expect @plan().json_at("downlinks.{i}.pass") == listed.json_at("items.{i}")
     listed.json_at("items.{i}.reported_at")
@@ -55,13 +52,13 @@ fn is_end_of_a(time: Str) -> Bool {
 fn case_1() -> Story {
   var story = Story(sign_up("ann"))
   for (name, starts) in [("A", "10:00"), ("B", "11:00"), ("C", "12:00")] {
-    story.enter(name, starts)
+    story.enter(name, pass_at(starts, bytes: 300))
   }
 
-  story.upload("a b c d e f g")
+  story.upload_ranked("a b c d e f g")
   expect story.lists() == "[a,b,c] [d,e,f] [g] left:"
   expect story.report_times() == ["null", "null", "null"] and story.receipts() == ""
-  expect story.lead.get("{story.path("A")}/report").status() == 404
+  expect story.get_report("A").status() == 404
 
   set_clock_to(moment_at("10:00") + 10s - 2ms)
   expect is_conflict(story.report("A", "a c"), "pass_not_over")
@@ -73,7 +70,7 @@ fn expect_case_2(story: Story) {
   expect story.plan().text_at("downlinks.0.unused_bits") == "800"
   expect story.flown("A") == "a:true b:false c:true"
   expect story.receipts() == "a:A c:A"
-  report = story.lead.get("{story.path("A")}/report")
+  report = story.get_report("A")
   expect is_end_of_a(report.text_at("reported_at"))
   expect story.report_times() == [report.json_at("reported_at"), "null", "null"]
 }
@@ -94,10 +91,10 @@ fn case_3(story: Story) {
   expect is_conflict(story.report("A", "a b c"), "already_missed")
   for names in ["a d", "a a", "b d", "b b"] { expect is_bad_received(story.report("A", names)) }
   for body in [`{}`, `{"received":null}`] {
-    expect is_bad_received(story.lead.put("{story.path("A")}/report", body))
+    expect is_bad_received(story.put("passes/{story.id("A")}/report", body))
   }
 
-  expect is_conflict(story.lead.delete(story.path("A")), "pass_reported")
+  expect is_conflict(story.cancel("A"), "pass_reported")
   expect_case_2(story)
   expect story.plan().body == before
 }
@@ -112,7 +109,7 @@ fn case_4(story: Story) {
   expect story.report("A", "a").status() == 204
   expect story.lists() == "[a] [] [b,c,d] left:e,f,g"
   expect story.flown("A") == "a:true b:false c:false"
-  expect is_end_of_a(story.lead.get("{story.path("A")}/report").text_at("reported_at"))
+  expect is_end_of_a(story.get_report("A").text_at("reported_at"))
   expect is_end_of_a(story.report_times()[0].trim_chars("\""))
   expect story.receipts() == "a:A"
 }
@@ -120,18 +117,17 @@ fn case_4(story: Story) {
 fn case_5(edit story: Story) {
   set_clock("12:30")
   expect story.report("C", "b c d").status() == 204
-  story.enter("D", "14:00")
+  story.enter("D", pass_at("14:00", bytes: 300))
   expect story.lists() == "[a] [] [b,c,d] [e,f,g] left:"
   expect story.flown("A") == "a:true b:false c:false"
   expect story.receipts() == "a:A b:C c:C d:C"
 
   // A report has each segment's usual details, and `received` beside them.
-  b = story.lead.get("{story.mission}/segments").json_at("items.1")
-  expect story.lead.get("{story.path("A")}/report").json_at("segments.1")
-    == b.trim_suffix("}") + `,"received":false}`
+  b = story.get("segments").json_at("items.1")
+  expect story.get_report("A").json_at("segments.1") == b.trim_suffix("}") + `,"received":false}`
 
   set_clock("09:30")
-  story.upload("h", lowest: 9)
+  story.upload("h", priority: 9)
   expect story.lists() == "[a] [] [b,c,d] [h,e,f] left:g"
 }
 
@@ -148,21 +144,21 @@ test "missed segments are planned again, and received ones stay for good" {
 test "a miss joins no final list, and a pass with no report is as it was" {
   with_server(() => {
     var story = Story(sign_up("ann"))
-    story.enter("P", "10:00")
-    story.enter("Q", "11:00", final: "09:30")
-    story.enter("R", "12:00")
-    story.upload("a b c d")
+    story.enter("P", pass_at("10:00", bytes: 300))
+    story.enter("Q", pass_at("11:00", final: "09:30", bytes: 300))
+    story.enter("R", pass_at("12:00", bytes: 300))
+    story.upload_ranked("a b c d")
     expect story.lists() == "[a,b,c] [d] [] left:"
 
     set_clock("10:30")
     expect story.report("P", "a").status() == 204
     expect story.lists() == "[a] [d] [b,c] left:"
-    expect story.lead.delete(story.path("R")).status() == 204
+    expect story.cancel("R").status() == 204
     expect story.lists() == "[a] [d] left:b,c"
 
     set_clock("11:30")
     expect story.lists() == "[a] [d] left:b,c" and story.receipts() == "a:P"
-    expect story.lead.delete(story.path("Q")).status() == 204
+    expect story.cancel("Q").status() == 204
     expect story.lists() == "[a] left:b,c,d"
     expect story.report("Q", "d").status() == 404
   })
@@ -170,10 +166,9 @@ test "a miss joins no final list, and a pass with no report is as it was" {
 
 test "a new pass or segment is shown with a null for what's yet to be reported" {
   with_server(() => {
-    lead = sign_up("ann")
-    mission = found_mission(lead)
-    expect enter(lead, mission, short_pass("10:00")).json_at("reported_at") == "null"
-    expect add_sized(lead, mission, "a", priority: 1, bytes: 1).json_at("received_in") == "null"
+    story = Story(sign_up("ann"))
+    expect story.send_pass(pass_at("10:00")).json_at("reported_at") == "null"
+    expect story.send_segment("a").json_at("received_in") == "null"
   })
 }
 
@@ -181,8 +176,9 @@ test "a new pass or segment is shown with a null for what's yet to be reported" 
 fn flown_story(lead: TestClient) -> Story {
   set_clock("09:00")
   var story = Story(lead)
-  story.enter("A", "10:00")
-  story.upload("a b")
+  story.enter("A", pass_at("10:00", bytes: 300))
+  story.upload_ranked("a b")
+  expect story.lists() == "[a,b] left:"
   set_clock("10:30")
   story
 }
@@ -190,25 +186,20 @@ fn flown_story(lead: TestClient) -> Story {
 test "a planner or a lead reports a pass, and only its own mission's crew reads that" {
   with_server(() => {
     lead = sign_up("ann")
-    (story, other) = (flown_story(lead), flown_story(lead))
-    crew = ["engineer", "operator", "planner"].map(role => hire(lead, story.mission, role, role))
-    for at, status in [403, 403, 204] {
-      expect Story { ..story, lead: crew[at] }.report("A", "a").status() == status
-    }
+    story = flown_story(lead)
+    var other = flown_story(lead)
+    crew = ["engineer", "operator", "planner"].map(role => story.hire(role, role))
+    for at, status in [403, 403, 204] { expect crew[at].report("A", "a").status() == status }
 
-    for member in crew {
-      expect Story { ..story, lead: member }.flown("A") == "a:true b:false"
-    }
+    for member in crew { expect member.flown("A") == "a:true b:false" }
 
-    for stranger in [
-      Story { ..story, lead: sign_up("bo") },
-      Story { ..story, mission: other.mission },
-    ] {
+    for stranger in [story.by(sign_up("bo")), Story { ..story, mission: other.mission }] {
       expect stranger.report("A", "a").status() == 404
-      expect stranger.lead.get("{stranger.path("A")}/report").status() == 404
+      expect stranger.get_report("A").status() == 404
     }
 
-    expect is_bad_received(send_report(lead, other.mission, other.id("A"), [story.id("a")]))
+    other.ids["foreign"] = story.id("a")
+    expect is_bad_received(other.report("A", "foreign"))
   })
 }
 
@@ -226,13 +217,10 @@ test "a pass that isn't over is refused before its ids are looked at, even if it
 test "of two reports that disagree and a cancellation, all at once, just one takes effect" {
   with_server(() => {
     var story = flown_story(sign_up("ann"))
-    story.enter("B", "12:00")
+    story.enter("B", pass_at("12:00", bytes: 300))
+    expect story.lists() == "[a,b] [] left:"
     outcomes = simulate(only: [], () => tasks.map(["a", "b", "cancel"], act => {
-      reply = if act == "cancel" {
-        story.lead.delete(story.path("A"))
-      } else {
-        story.report("A", act)
-      }
+      reply = if act == "cancel" { story.cancel("A") } else { story.report("A", act) }
 
       (reply.status(), story.lists())
     }))
@@ -251,7 +239,8 @@ test "of two reports that disagree and a cancellation, all at once, just one tak
 test "whatever fails, an acknowledged report is kept and planned, and can be sent again" {
   with_server(() => {
     var story = flown_story(sign_up("ann"))
-    story.enter("B", "12:00")
+    story.enter("B", pass_at("12:00", bytes: 300))
+    expect story.lists() == "[a,b] [] left:"
     (first, second) = simulate(() => {
       replies = (story.report("A", "a"), story.report("A", ""))
       wait(1s)  // The plan is saved in this time.
@@ -259,7 +248,7 @@ test "whatever fails, an acknowledged report is kept and planned, and can be sen
     })
 
     // Whichever reports were saved, the plan goes with the latest.
-    if story.lead.get("{story.path("A")}/report").status() == 404 {
+    if story.get_report("A").status() == 404 {
       expect first.end is not :status(204) and second.end is not :status(204)
       expect story.lists() == "[a,b] [] left:" and story.receipts() == ""
     } else if story.flown("A") == "a:true b:false" {
