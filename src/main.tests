@@ -1,43 +1,42 @@
 // Tests of the whole server, which find each route by themselves.
-import json
 import server/access_test { Customer }
 import server/request_search
-import server/scenarios { TestClient, anonymous, wait }
+import server/scenarios { anonymous, wait }
 import server/two_worlds
-import ./scenes {
-  add_pass, add_segment, enter, found_mission, hire, pass_json, send_priority, send_report, sign_up,
-  summary, with_server,
-}
+import ./scenes { send_mission, sign_up, with_server }
+import ./story { pass_at, PassRequest, Story }
 
 with scenarios
 
-// Flies a pass that has just these segments, and reports them as received.
-fn report_a_pass(planner: TestClient, mission: Str, segment_ids: List<Text>) {
-  starts_at = Clock.now() + 1s
-  window = json.object()
-    .put("starts_at", "{starts_at}")
-    .put("ends_at", "{starts_at + 1s}")
-    .put("setup_seconds", 0)
-    .put("bits_per_second", 8_000)
-  pass = enter(planner, mission, window.finish())
-  wait(2s)
-  expect send_report(planner, mission, pass.text_at("id"), segment_ids).status() == 204
-}
-
-// A customer is one mission, with someone in each role.
+// A customer is one mission, with someone in each role, an open pass and a reported one.
 fn set_up_customer(name: Str) -> Customer {
-  lead = sign_up(name)
-  mission = found_mission(lead)
-  engineer = hire(lead, mission, "{name}-engineer", "engineer")
-  planner = hire(lead, mission, "{name}-planner", "planner")
-  operator = hire(lead, mission, "{name}-operator", "operator")
-  spare = hire(lead, mission, "{name}-spare", "lead")
-  _ = add_pass(planner, mission, hour: 23, bytes: 100, final_hour: 22)
-  segment_ids = List.filled_by(2, _ => {
-    add_segment(engineer, mission, "{name}.tlm", priority: 1, "telemetry of {name}").text_at("id")
+  var story = Story(sign_up(name))
+  lead = story.caller
+  engineer = story.hire("{name}-engineer", "engineer").caller
+  planner = story.hire("{name}-planner", "planner").caller
+  operator = story.hire("{name}-operator", "operator").caller
+  spare = story.hire("{name}-spare", "lead").caller
+
+  story = story.by(engineer)
+  for segment in ["a", "b"] {
+    uploaded = story.send_segment("{name}.tlm", contents: "telemetry of {name}")
+    story.ids[segment] = uploaded.text_at("id")
+  }
+
+  story = story.by(planner)
+  open = pass_at("23:00", final: "22:00")
+  story.enter("open", open)
+  soon = Clock.now() + 1s
+  story.enter("flown", PassRequest {
+    ..open,
+    starts_at: "{soon}",
+    ends_at: "{soon + 10s}",
+    final_at: none,
   })
 
-  report_a_pass(planner, mission, segment_ids)
+  wait(11s)
+  expect story.report("flown", "a b").status() == 204
+
   Customer {
     people: [lead, engineer, planner, operator],
     refused: [
@@ -45,7 +44,7 @@ fn set_up_customer(name: Str) -> Customer {
       (planner, "POST PUT DELETE /missions/:mission/* except /missions/:mission/passes/*"),
       (operator, "POST PUT DELETE /missions/:mission/*"),
     ],
-    leavers: [(spare, lead.new_request("DELETE", "{mission}/crew/{name}-spare", ""))],
+    leavers: [(spare, lead.new_request("DELETE", "{story.mission}/crew/{name}-spare", ""))],
   }
 }
 
@@ -65,35 +64,34 @@ test "no sequence of requests breaks a rule" (seed: request_search.Seed) {
 test "nobody outside a mission can tell what's been uploaded to it" {
   two_worlds.run(with_server, worlds => {
     (ann, bo) = (sign_up("ann"), sign_up("bo"))
-    mission = found_mission(ann)
-    pass = add_pass(ann, mission, hour: 23, bytes: 100)
+    var story = Story(ann)
+    story.enter("A", pass_at("23:00"))
     uploaded = worlds.secretly(
       owner: ann,
       outsiders: [bo, anonymous()],
-      () => add_segment(ann, mission, "a.tlm", priority: 1, "telemetry"),
+      () => story.send_segment("a.tlm", contents: "telemetry"),
     )
 
-    expect bo.post("{mission}/passes", pass_json(hour: 23, bytes: 100)).status() == 404
-    expect bo.delete("{mission}/crew/ann").status() == 404
-    expect send_report(bo, mission, pass, []).status() == 404
-    expect send_priority(bo, mission, uploaded.text_at("id"), 2).status() == 404
+    story.ids["a.tlm"] = uploaded.text_at("id")
+    outsider = story.by(bo)
+    expect outsider.send_pass(pass_at("23:00")).status() == 404
+    expect outsider.dismiss("ann").status() == 404
+    expect outsider.report("A", "").status() == 404
+    expect outsider.set_priority("a.tlm", 2).status() == 404
   })
 }
 
 test "nobody else can tell that Ann has a mission" {
   two_worlds.run(with_server, worlds => {
     (ann, bo) = (sign_up("ann"), sign_up("bo"))
-    founded = worlds.secretly(
-      owner: ann,
-      outsiders: [bo, anonymous()],
-      () => ann.post("/missions", `{"name":"Aurora"}`),
-    )
+    founded =
+      worlds.secretly(owner: ann, outsiders: [bo, anonymous()], () => send_mission(ann, "Aurora"))
 
     // These two take inputs that the test can't make up.
-    mission = "/missions/{founded.text_at("id")}"
-    for outsider in [bo, anonymous()] {
-      _ = outsider.post("{mission}/passes", pass_json(hour: 23, bytes: 100))
-      _ = outsider.delete("{mission}/crew/ann")
+    for caller in [bo, anonymous()] {
+      outsider = Story { caller, mission: "/missions/{founded.text_at("id")}" }
+      _ = outsider.send_pass(pass_at("23:00"))
+      _ = outsider.dismiss("ann")
     }
   })
 }
@@ -101,17 +99,18 @@ test "nobody else can tell that Ann has a mission" {
 test "a mission's lists and plan don't depend on what another mission stores" {
   two_worlds.run(with_server, worlds => {
     (ann, bo) = (sign_up("ann"), sign_up("bo"))
-    (anns, bos) = (found_mission(ann), found_mission(bo))
-    bos_pass = add_pass(bo, bos, hour: 23, bytes: 10)
-    _ = add_segment(bo, bos, "b.tlm", priority: 1, "more than fits")
+    anns = Story(ann)
+    var bos = Story(bo)
+    bos.enter("A", pass_at("23:00", bytes: 10))
+    bos.upload("b.tlm", bytes: 14)
     _ = worlds.secretly(owner: ann, outsiders: [bo], () => {
-      _ = add_pass(ann, anns, hour: 22, bytes: 100)
-      add_segment(ann, anns, "a.tlm", priority: 2, "telemetry")
+      expect anns.send_pass(pass_at("22:00")).status() == 201
+      anns.send_segment("a.tlm", priority: 2, contents: "telemetry")
     })
 
-    _ = add_segment(bo, bos, "c.tlm", priority: 1, "fits")
-    expect summary(bo, bos) == "[c.tlm] left:b.tlm"
-    expect bo.delete("{anns}/crew/ann").status() == 404
-    expect send_report(bo, bos, bos_pass, []).status() == 409
+    bos.upload("c.tlm", bytes: 4)
+    expect bos.lists() == "[c.tlm] left:b.tlm"
+    expect anns.by(bo).dismiss("ann").status() == 404
+    expect bos.report("A", "").status() == 409
   })
 }

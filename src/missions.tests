@@ -6,7 +6,8 @@ import server/saved_state
 import server/scenarios { anonymous, as_user, kill, start }
 import ./main
 import ./replanning
-import ./scenes { found_mission, hire, sign_up, with_other_server, with_server }
+import ./scenes { send_mission, sign_up, with_other_server, with_server }
+import ./story { Story }
 import ./state { store_options }
 
 with scenarios
@@ -14,9 +15,9 @@ with scenarios
 test "a mission needs a signed-in founder and a name, and survives a crash" {
   with_server(() => {
     ann = sign_up("ann")
-    expect anonymous().post("/missions", `{"name":"Aurora"}`).status() == 401
-    expect ann.post("/missions", `{"name":" "}`).status() == 400
-    expect ann.post("/missions", `{"name":"Aurora"}`).text_at("name") == "Aurora"
+    expect send_mission(anonymous(), "Aurora").status() == 401
+    expect send_mission(ann, " ").status() == 400
+    expect send_mission(ann, "Aurora").text_at("name") == "Aurora"
 
     kill()
     start([])
@@ -26,27 +27,25 @@ test "a mission needs a signed-in founder and a name, and survives a crash" {
 
 test "a lead gives out roles and takes them away" {
   with_server(() => {
-    ann = sign_up("ann")
-    mission = found_mission(ann)
-    bo = hire(ann, mission, "bo", "planner")
-    expect bo.get("{mission}/crew").text_at("crew.1.name") == "bo"
-    expect bo.get("/missions").text_at("items.0.role") == "planner"
-    expect bo.put("{mission}/crew/bo", `{"role":"lead"}`).status() == 403
-    expect ann.put("{mission}/crew/nobody", `{"role":"lead"}`).status() == 404
+    ann = Story(sign_up("ann"))
+    bo = ann.hire("bo", "planner")
+    expect bo.get("crew").text_at("crew.1.name") == "bo"
+    expect bo.caller.get("/missions").text_at("items.0.role") == "planner"
+    expect bo.set_role("bo", "lead").status() == 403
+    expect ann.set_role("nobody", "lead").status() == 404
 
-    expect ann.delete("{mission}/crew/bo").status() == 204
-    expect bo.get("{mission}/crew").status() == 404
-    expect bo.get("/missions").int_at("items.size") == 0
+    expect ann.dismiss("bo").status() == 204
+    expect bo.get("crew").status() == 404
+    expect bo.caller.get("/missions").int_at("items.size") == 0
   })
 }
 
 test "when two leads step down at once, one has to stay" {
   with_server(() => {
-    ann = sign_up("ann")
-    mission = found_mission(ann)
-    leads = [ann, hire(ann, mission, "bo", "lead")]
+    ann = Story(sign_up("ann"))
+    leads = [ann, ann.hire("bo", "lead")]
     statuses = simulate(only: [], () => {
-      tasks.map(leads, lead => lead.delete("{mission}/crew/{lead.name}").status())
+      tasks.map(leads, lead => lead.dismiss(lead.caller.name).status())
     })
 
     expect statuses.sorted() == [204, 409]
@@ -57,9 +56,9 @@ test "an account can found 1,000 missions" {
   set_time_limit(120s)
   with_server(() => {
     ann = sign_up("ann")
-    for _ in 0..1_000 { _ = found_mission(ann) }
-    expect ann.post("/missions", `{"name":"Aurora"}`).text_at("error") == "too_many_missions"
-    expect sign_up("bo").post("/missions", `{"name":"Aurora"}`).status() == 201
+    for _ in 0..1_000 { _ = Story(ann) }
+    expect send_mission(ann, "Aurora").text_at("error") == "too_many_missions"
+    expect send_mission(sign_up("bo"), "Aurora").status() == 201
   })
 }
 
@@ -90,17 +89,16 @@ fn server_with_an_address() {
 
 test "a founder who's named by an email address can be demoted and dismissed" {
   with_other_server(server_with_an_address, () => {
-    bo = as_user("bo").with_login(send_login("/login", "bo@example.com"))
-    mission = found_mission(bo)
-    ann = hire(bo, mission, "ann", "lead")
-    seat = "{mission}/crew/bo@example.com"
-    expect ann.put(seat, `{"role":"operator"}`).status() == 204
-    expect bo.get("/missions").text_at("items.0.role") == "operator"
-    expect ann.delete(seat).status() == 204
-    expect bo.get("{mission}/plan").status() == 404
+    bo = Story(as_user("bo").with_login(send_login("/login", "bo@example.com")))
+    ann = bo.hire("ann", "lead")
+    name = "bo@example.com"
+    expect ann.set_role(name, "operator").status() == 204
+    expect bo.caller.get("/missions").text_at("items.0.role") == "operator"
+    expect ann.dismiss(name).status() == 204
+    expect bo.plan().status() == 404
 
     // Nothing shows that the address is theirs, so it lets nobody in.
-    expect ann.put(seat, `{"role":"operator"}`).status() == 404
+    expect ann.set_role(name, "operator").status() == 404
   })
 }
 
@@ -116,17 +114,15 @@ test "whatever name an account is given, a lead can add it, list it and dismiss 
   pieces: Pieces,
 ) {
   with_server(() => {
-    ann = sign_up("ann")
-    mission = found_mission(ann)
+    ann = Story(sign_up("ann"))
     name = "Bo{pieces.map(at => odd_pieces[at]).join("")}b"
     joined = send_login("/join", name)
     if joined.status() == 400 and not pieces.is_empty() { return }
 
-    bo = as_user("bo").with_login(joined)
-    seat = "{mission}/crew/{name.percent_encode()}"
-    expect ann.put(seat, `{"role":"lead"}`).status() == 204
-    expect bo.get("{mission}/crew").text_at("crew.1.name") == name
-    expect ann.delete(seat).status() == 204
-    expect bo.get("{mission}/crew").status() == 404
+    bo = ann.by(as_user("bo").with_login(joined))
+    expect ann.set_role(name, "lead").status() == 204
+    expect bo.get("crew").text_at("crew.1.name") == name
+    expect ann.dismiss(name).status() == 204
+    expect bo.get("crew").status() == 404
   })
 }

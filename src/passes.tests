@@ -1,32 +1,34 @@
+import json
 import tasks
 import server/scenarios
-import ./scenes { add_pass, found_mission, hire, pass_json, sign_up, with_server }
+import ./scenes { sign_up, with_server }
+import ./story { pass_at, Story }
 
 with scenarios
 
 test "a planner enters a pass, and cancels it" {
   with_server(() => {
-    lead = sign_up("ann")
-    mission = found_mission(lead)
-    planner = hire(lead, mission, "bo", "planner")
-    id = add_pass(planner, mission, hour: 10, bytes: 100)
-    listed = lead.get("{mission}/passes")
-    expect listed.text_at("items.0.id") == id and listed.text_at("items.0.capacity_bits") == "800"
+    lead = Story(sign_up("ann"))
+    var planner = lead.hire("bo", "planner")
+    planner.enter("A", pass_at("10:00", bytes: 100, setup_seconds: 50))
+    listed = lead.get("passes")
+    expect listed.text_at("items.0.id") == planner.id("A")
+    expect listed.text_at("items.0.capacity_bits") == "800"
 
     statuses = simulate(only: [], () => {
-      tasks.map([planner, lead], client => client.delete("{mission}/passes/{id}").status())
+      tasks.map([planner.caller, lead.caller], caller => planner.by(caller).cancel("A").status())
     })
 
     expect statuses.sorted() == [204, 404]
-    expect lead.get("{mission}/passes").int_at("items.size") == 0
+    expect lead.get("passes").int_at("items.size") == 0
   })
 }
 
 test "a capacity past 64 bits is sent exactly" {
   with_server(() => {
-    lead = sign_up("ann")
-    reply = lead.post(
-      "{found_mission(lead)}/passes",
+    story = Story(sign_up("ann"))
+    reply = story.caller.post(
+      "{story.mission}/passes",
       """
         \{"starts_at": "2028-01-01T00:00:00Z", "ends_at": "2028-01-02T00:00:00Z",
          "setup_seconds": 0.5, "bits_per_second": 9000000000000000000\}
@@ -39,9 +41,8 @@ test "a capacity past 64 bits is sent exactly" {
 
 test "a pass that makes no sense, or has begun, is refused" {
   with_server(() => {
-    lead = sign_up("ann")
-    mission = found_mission(lead)
-    good = pass_json(hour: 10, bytes: 100)
+    story = Story(sign_up("ann"))
+    good = json.encode(pass_at("10:00", bytes: 100, setup_seconds: 50))
     for bad in [
       good.replace("10:01", "10:00"),
       good.replace("10:01", "09:59"),
@@ -51,9 +52,9 @@ test "a pass that makes no sense, or has begun, is refused" {
       good.replace(":80", ":0"),
       good.replace(":80", ":9223372036854775808"),
     ] {
-      expect lead.post("{mission}/passes", bad).status() == 400
+      expect story.caller.post("{story.mission}/passes", bad).status() == 400
     }
 
-    expect lead.get("{mission}/passes").int_at("items.size") == 0
+    expect story.get("passes").int_at("items.size") == 0
   })
 }

@@ -1,6 +1,6 @@
 // Retrying a write under its `Idempotency-Key`, as crews change.
 import server/scenarios { kill, start }
-import ./scenes { set_clock, sign_up, with_server }
+import ./scenes { send_mission, set_clock, sign_up, with_server }
 import ./story { pass_at, Story }
 import ./state { Role }
 
@@ -47,7 +47,7 @@ test "a retry to the mission that dismissed me gets its first reply, and nothing
 fn make_every_write(story: Story) -> List<(Int, Text)> {
   keyed = List.filled_by(8, i => story.keyed("key-{i}"))
   replies = [
-    keyed[0].caller.post("/missions", `{"name":"Aurora"}`),
+    send_mission(keyed[0].caller, "Aurora"),
     keyed[1].set_role("bo", "planner"),
     keyed[2].dismiss("bo"),
     keyed[3].send_pass(pass_at("12:00")),

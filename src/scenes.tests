@@ -18,10 +18,13 @@ pub fn sign_up(name: Str) -> TestClient {
   as_user(name).with_login(anonymous().post("/join", "name={name}&password={name}+password", :form))
 }
 
+pub fn send_mission(founder: TestClient, name: Str) -> Reply {
+  founder.post("/missions", json.object().put("name", name).finish())
+}
+
 // Returns the new mission's path.
 pub fn found_mission(lead: TestClient) -> Text {
-  reply = lead.post("/missions", json.object().put("name", "{lead.name}'s mission").finish())
-  "/missions/{reply.text_at("id")}"
+  "/missions/{send_mission(lead, "{lead.name}'s mission").text_at("id")}"
 }
 
 // Signs someone up, and gives them a role in the mission.
