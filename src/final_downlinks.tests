@@ -2,8 +2,8 @@
 // for a moment after each plan, so a change that follows one at once is still waiting for its own.
 import tasks
 import server/scenarios { kill, move_clock, power_loss, set_disk_fault, start, wait }
-import ./scenes { final_summary, set_clock, sign_up, with_server }
-import ./story { pass_at, Story }
+import ./scenes { set_clock, sign_up, with_server }
+import ./story { final_lists_in, pass_at, Story }
 
 with scenarios
 
@@ -25,7 +25,7 @@ test "the crew gets a final list while the disk is too full to plan" {
     asked_at = Clock.now()
     waiting = operator.plan()
     expect Clock.now() - asked_at >= 20s and waiting.header("retry-after") == "1"
-    expect final_summary(waiting) == "[a,b]"
+    expect final_lists_in(waiting) == "[a,b]"
     expect waiting.json_at("final_downlinks.0") == planned.json_at("downlinks.0")
     expect waiting.text_at("final_downlinks.0.unused_bits") == "0"
     expect outsider.plan().status() == 404
@@ -52,7 +52,7 @@ test "a pass that's reported, canceled or still open isn't among the final lists
     expect story.cancel("B").status() == 204
     set_disk_fault(:full)
     waiting = story.plan()
-    expect final_summary(waiting) == "[c]"
+    expect final_lists_in(waiting) == "[c]"
     expect waiting.text_at("final_downlinks.0.pass.id") == story.id("C")
 
     set_disk_fault(:ok)
@@ -71,7 +71,7 @@ test "a pass that's in no plan by its final_at has an empty final list" {
 
     set_clock("10:00")
     waiting = story.plan()
-    expect final_summary(waiting) == "[]"
+    expect final_lists_in(waiting) == "[]"
     expect waiting.text_at("final_downlinks.0.unused_bits") == "1600"
 
     set_disk_fault(:ok)
@@ -102,14 +102,14 @@ fn final_lists_on_a_full_disk(edit story: Story) -> Text {
   expect story.lists().ends_with("left:f")
   expect story.set_priority("f", 2).status() == 204
   set_disk_fault(:full)
-  final_summary(story.plan())
+  final_lists_in(story.plan())
 }
 
 test "a final list is left out just while a plan that changes it is on its way to disk" {
   with_server(() => {
     var story = about_to_swap_a_list(time_left: 5s)
     set_disk_fault(:slow(50s))
-    expect final_summary(story.plan()) == "[a,b] [e]"
+    expect final_lists_in(story.plan()) == "[a,b] [e]"
     set_disk_fault(:ok)
     wait(30s)
     expect story.lists() == "[a,b] [d,c] [e] left:"
@@ -121,7 +121,7 @@ test "a plan that the disk refused keeps no list back" {
   with_server(() => {
     story = about_to_swap_a_list(time_left: each(1s, 19.5s))
     set_disk_fault(:full)
-    expect final_summary(story.plan()) == "[a,b] [c,d] [e]"
+    expect final_lists_in(story.plan()) == "[a,b] [c,d] [e]"
     set_disk_fault(:ok)
     expect story.lists() == "[a,b] [c,d] [e] left:"
   })
@@ -131,7 +131,7 @@ test "a plan whose sync failed keeps its list back, since a restart may find it 
   with_server(() => {
     var story = about_to_swap_a_list(time_left: 5s)
     set_disk_fault(:error)
-    expect final_summary(story.plan()) == "[a,b] [e]"
+    expect final_lists_in(story.plan()) == "[a,b] [e]"
 
     set_disk_fault(:ok)
     expect story.lists() == "[a,b] [c,d] [e] left:"
@@ -173,7 +173,7 @@ test "whatever the disk does around final_at, each list in a 202 is the one in e
     story.upload("f", priority: 99)
     later = story.plan()
     for waiting in given {
-      expect final_summary(waiting).starts_with("[a,b]")
+      expect final_lists_in(waiting).starts_with("[a,b]")
       for i in 0..waiting.int_at("final_downlinks.size") {
         expect later.body.contains(waiting.json_at("final_downlinks.{i}"))
       }

@@ -1,10 +1,8 @@
 // Runs the whole server beside a plain model of one mission, written from SPEC.md and NOTES.md.
 import json
-import server/scenarios { TestClient, kill, move_clock, set_disk_fault, start }
-import ./scenes {
-  add_pass, add_segment, final_summary, found_mission, send_priority, send_report, sign_up, summary,
-  with_server,
-}
+import server/scenarios { kill, move_clock, set_disk_fault, start }
+import ./scenes { sign_up, today_at, with_server }
+import ./story { final_lists_in, pass_at, Story }
 
 with scenarios
 
@@ -26,10 +24,10 @@ type Step =
 type Steps = List<Step> where it.size <= 12
 type LaterSteps = List<Step> where it.size <= 10
 
-data ModelSegment { id: Text, name: Text, bytes: Size, priority: Int, hour: Int }
+data ModelSegment { name: Text, bytes: Size, priority: Int, hour: Int }
 
 data ModelPass {
-  id: Text,
+  name: Text,
   bytes: Size,
   hour: Int,
   final_hour: Int,
@@ -42,7 +40,7 @@ fn ModelPass.is_open(self, hour: Int) -> Bool { @final_hour > hour and @flown is
 data Model { hour: Int = 9, segments: List<ModelSegment> = [], passes: List<ModelPass> = [] }
 
 // Leaves the final lists alone, and fills the other passes one at a time from the other segments.
-// Returns the plan as `summary` writes it.
+// Returns the plan as `Story.lists` writes it.
 fn Model.replan(edit self) -> Text {
   var waiting = @segments.sorted_by(segment => (-segment.priority, segment.hour)), text = ""
   @passes.sort_by(pass => pass.hour)
@@ -69,7 +67,7 @@ fn Model.replan(edit self) -> Text {
   "{text}left:{waiting.map(segment => segment.name).join(",")}"
 }
 
-// The lists that are final, of the passes that aren't reported, as `final_summary` writes them.
+// The lists that are final, of the passes that aren't reported, as `final_lists_in` writes them.
 fn Model.final_lists(self) -> Text {
   @passes
     .sorted_by(pass => pass.hour)
@@ -88,18 +86,15 @@ const opening: List<Step> = [
   :upload(0, 0, 0),
 ]
 
-fn Model.id_of(self, name: Str) -> Text {
-  @segments.first_where(segment => segment.name == name)?.id else panic("it was uploaded")
-}
+fn on_the_hour(hour: Int) -> Text { "{hour.zero_pad(2)}:00" }
 
-fn Model.upload(edit self, lead: TestClient, mission: Str, bytes: Size, priority: Int, hour: Int) {
+fn Model.upload(edit self, edit story: Story, bytes: Size, priority: Int, hour: Int) {
   name = "s{@segments.size}"
-  reply = add_segment(lead, mission, name, priority, "x".repeat(bytes), "{hour.zero_pad(2)}:00")
-  expect reply.status() == 201
-  @segments.push(ModelSegment { id: reply.text_at("id"), name, bytes, priority, hour })
+  story.upload(name, priority, bytes, recorded_at: today_at(on_the_hour(hour)))
+  @segments.push(ModelSegment { name, bytes, priority, hour })
 }
 
-fn Model.report(edit self, lead: TestClient, mission: Str, at: Size, picks: [Bool; 3]) {
+fn Model.report(edit self, story: Story, at: Size, picks: [Bool; 3]) {
   pass = @passes[at]
   flown = pass.flown else pass.names
   var received = List<Text>()
@@ -107,7 +102,7 @@ fn Model.report(edit self, lead: TestClient, mission: Str, at: Size, picks: [Boo
     if picks[i % 3] { received.push(name) }
   }
 
-  reply = send_report(lead, mission, pass.id, received.reversed().map(name => @id_of(name)))
+  reply = story.report(pass.name, received.reversed().join(" "))
   if pass.hour >= @hour {
     expect reply.text_at("error") == "pass_not_over"
   } else if received.any(name => not pass.names.has(name)) {
@@ -118,39 +113,41 @@ fn Model.report(edit self, lead: TestClient, mission: Str, at: Size, picks: [Boo
   }
 }
 
-fn Model.expect_reports(self, lead: TestClient, mission: Str) {
+fn Model.expect_reports(self, story: Story) {
   for pass in @passes {
     flown = pass.flown else continue
-    report = lead.get("{mission}/passes/{pass.id}/report")
+    report = story.get_report(pass.name)
     expect report.int_at("segments.size") == flown.size
     for i, name in flown {
       receiver = @passes.first_where(it => it.flown is not none and it.names.has(name))
       expect report.text_at("segments.{i}.name") == name
       expect report.json_at("segments.{i}.received") == "{pass.names.has(name)}"
       expect report.json_at("segments.{i}.received_in")
-        == if receiver is some(found) { json.quote(found.id) } else { "null" }
+        == if receiver is some(found) { json.quote(story.id(found.name)) } else { "null" }
     }
   }
 }
 
-fn Model.take_step(edit self, lead: TestClient, mission: Str, step: Step) {
+fn Model.take_step(edit self, edit story: Story, step: Step) {
   match step {
     :upload(size, priority, hours_ahead) =>
-      @upload(lead, mission, Size(10 + 10 * size), priority, @hour + hours_ahead)
+      @upload(edit story, Size(10 + 10 * size), priority, @hour + hours_ahead)
     :set_priority(pick, priority) => {
       edit segment = @segments[pick % @segments.size]
-      expect send_priority(lead, mission, segment.id, priority).status() == 204
+      expect story.set_priority(segment.name, priority).status() == 204
       segment.priority = priority
     }
     :schedule(size, hours_ahead, final_hours_ahead) => {
       (bytes, hour) = (Size(10 + 15 * size), @hour + 1 + hours_ahead)
       final_hour = final_hours_ahead.map(ahead => min(@hour + 1 + ahead, hour))
-      id = add_pass(lead, mission, hour, bytes, final_hour)
-      @passes.push(ModelPass { id, bytes, hour, final_hour: final_hour else hour })
+      name = "p{story.ids.size}"
+      final = final_hour.map(on_the_hour)
+      story.enter(name, pass_at(on_the_hour(hour), final, bytes, setup_seconds: 50))
+      @passes.push(ModelPass { name, bytes, hour, final_hour: final_hour else hour })
     }
     :cancel(at) => {
       if at >= @passes.size { return }
-      reply = lead.delete("{mission}/passes/{@passes[at].id}")
+      reply = story.cancel(@passes[at].name)
       if @passes[at].flown is none {
         expect reply.status() == 204
         _ = @passes.remove(at)
@@ -160,7 +157,7 @@ fn Model.take_step(edit self, lead: TestClient, mission: Str, step: Step) {
     }
     :report(at, received) => {
       if at >= @passes.size { return }
-      @report(lead, mission, at, received)
+      @report(story, at, received)
     }
     :let_an_hour_pass => {
       move_clock(1h)
@@ -176,7 +173,7 @@ fn Model.take_step(edit self, lead: TestClient, mission: Str, step: Step) {
     :set_the_clock_back_and_upload => {
       move_clock(1h * (9 - @hour))
       @hour = 9
-      @upload(lead, mission, bytes: 10, priority: 2, hour: 9)
+      @upload(edit story, bytes: 10, priority: 2, hour: 9)
     }
     :crash => {
       kill()
@@ -185,19 +182,18 @@ fn Model.take_step(edit self, lead: TestClient, mission: Str, step: Step) {
   }
 }
 
-fn Model.follow(edit self, lead: TestClient, mission: Str, steps: [Step]) {
+fn Model.follow(edit self, edit story: Story, steps: [Step]) {
   for step in steps {
-    @take_step(lead, mission, step)
-    expect summary(lead, mission) == @replan()
-    @expect_reports(lead, mission)
+    @take_step(edit story, step)
+    expect story.lists() == @replan()
+    @expect_reports(story)
   }
 }
 
 fn run_beside_model(steps: [Step]) {
   with_server(() => {
-    lead = sign_up("ann")
-    var model = Model {}
-    model.follow(lead, found_mission(lead), steps)
+    var story = Story(sign_up("ann")), model = Model {}
+    model.follow(edit story, steps)
   })
 }
 
@@ -255,25 +251,21 @@ test "whatever changes are waiting to be planned, a 202 has the model's final li
 ) {
   set_time_limit(120s)
   with_server(() => {
-    lead = sign_up("ann")
-    mission = found_mission(lead)
-    var model = Model {}
-    model.follow(lead, mission, opening + out_of_order + planned + [:upload(0, 0, 0)])
+    var story = Story(sign_up("ann")), model = Model {}
+    model.follow(edit story, opening + out_of_order + planned + [:upload(0, 0, 0)])
 
     // These all come in the pause after that upload's plan. A restart would end the pause.
     for step in waiting + [:upload(0, 2, 0)] {
-      if step is not (:crash | :set_the_clock_back(_, true)) {
-        model.take_step(lead, mission, step)
-      }
+      if step is not (:crash | :set_the_clock_back(_, true)) { model.take_step(edit story, step) }
     }
 
     set_disk_fault(:full)
     for _ in 0..3 {
-      expect final_summary(lead.get("{mission}/plan")) == model.final_lists()
-      model.take_step(lead, mission, :let_an_hour_pass)
+      expect final_lists_in(story.plan()) == model.final_lists()
+      model.take_step(edit story, :let_an_hour_pass)
     }
 
     set_disk_fault(:ok)
-    expect summary(lead, mission) == model.replan()
+    expect story.lists() == model.replan()
   })
 }

@@ -2,7 +2,7 @@
 import tasks
 import server/scenarios { Reply, TestClient, kill, power_loss, set_disk_fault, start, wait }
 import ./scenes { set_clock, sign_up, today_at, with_server }
-import ./story { pass_at, Story }
+import ./story { map_items, pass_at, Story }
 
 with scenarios
 
@@ -15,12 +15,10 @@ fn Story.lists_after_setting(self, name: Str, priority: Int) -> Text {
 // The list of segments, such as "a:2 b:1". The plan has to say the same.
 fn Story.priorities(self) -> Text {
   (listed, plan) = (@get("segments"), @plan())
-  List
-    .filled_by(Size(listed.int_at("items.size")), i => {
-      expect plan.body.contains(listed.json_at("items.{i}"))
-      "{listed.text_at("items.{i}.name")}:{listed.int_at("items.{i}.priority")}"
-    })
-    .join(" ")
+  map_items(listed, "items", at => {
+    expect plan.body.contains(listed.json_at(at))
+    "{listed.text_at("{at}.name")}:{listed.int_at("{at}.priority")}"
+  }).join(" ")
 }
 
 // Its passes are A and B, and `names` get priorities down to 1.

@@ -1,8 +1,8 @@
 // Setting the clock back to before a list's `final_at` reopens it.
 import tasks
 import server/scenarios { kill, move_clock, set_disk_fault, start, wait }
-import ./scenes { final_summary, moment_at, set_clock, sign_up, with_server }
-import ./story { pass_at, Story }
+import ./scenes { moment_at, set_clock, sign_up, with_server }
+import ./story { final_lists_in, pass_at, Story }
 
 with scenarios
 
@@ -61,7 +61,7 @@ test "a plan whose list has reopened isn't shown while the disk is too full to p
     story = planned_by_a_fast_clock()
     set_disk_fault(:full)
     set_clock("09:01")
-    expect final_summary(story.plan()) == ""
+    expect final_lists_in(story.plan()) == ""
 
     set_disk_fault(:ok)
     expect story.lists() == "[a] left:"

@@ -3,13 +3,16 @@
 // the clock moves or the disk fails.
 import json { Json, RawJson }
 import server/scenarios { Reply, TestClient }
-import ./scenes { found_mission, moment_at, sign_up, summary }
+import ./scenes { moment_at, send_mission, sign_up }
 
 // `mission` is the mission's path, and `caller` sends each request.
 pub data Story { caller: TestClient, mission: Text, ids: Map<Text, Text> = Map() }
 
 // Founds a mission.
-pub fn Story.new(lead: TestClient) -> Story { Story { caller: lead, mission: found_mission(lead) } }
+pub fn Story.new(lead: TestClient, name: Str? = none) -> Story {
+  founded = send_mission(lead, name else "{lead.name}'s mission")
+  Story { caller: lead, mission: "/missions/{founded.text_at("id")}" }
+}
 
 // The same mission, with the names that it has so far, for another caller.
 pub fn Story.by(self, caller: TestClient) -> Story { Story { ..self, caller } }
@@ -134,14 +137,36 @@ fn Story.name_new(edit self, name: Str, reply: Reply) {
 // ## Plans and reports
 
 pub fn Story.plan(self) -> Reply { @get("plan") }
-pub fn Story.lists(self) -> Text { summary(@caller, @mission) }
+
+// Each pass's segments in the plan, and then the leftovers, as in "[a,b] [] left:c".
+pub fn Story.lists(self) -> Text {
+  plan = @plan()
+  (lists_at(plan, "downlinks") + ["left:{names_at(plan, "leftovers")}"]).join(" ")
+}
+
+// The final lists in the reply that says a plan isn't ready, as in "[a,b] []".
+pub fn final_lists_in(waiting: Reply) -> Text {
+  expect waiting.status() == 202 and waiting.text_at("status") == "planning"
+  lists_at(waiting, "final_downlinks").join(" ")
+}
 
 // Each segment in a pass's report, and whether it was received, as in "a:true b:false".
 pub fn Story.flown(self, pass: Str) -> Text {
   report = @get_report(pass)
-  List
-    .filled_by(Size(report.int_at("segments.size")), i => {
-      "{report.text_at("segments.{i}.name")}:{report.json_at("segments.{i}.received")}"
-    })
-    .join(" ")
+  map_items(report, "segments", at => {
+    "{report.text_at("{at}.name")}:{report.json_at("{at}.received")}"
+  }).join(" ")
+}
+
+// Calls `show` with the path of each item in one of the reply's lists.
+pub fn map_items(reply: Reply, list: Str, show: fn(Str) -> Text) -> List<Text> {
+  List.filled_by(Size(reply.int_at("{list}.size")), i => show("{list}.{i}"))
+}
+
+fn names_at(plan: Reply, list: Str) -> Text {
+  map_items(plan, list, at => plan.text_at("{at}.name")).join(",")
+}
+
+fn lists_at(plan: Reply, downlinks: Str) -> List<Text> {
+  map_items(plan, downlinks, at => "[{names_at(plan, "{at}.segments")}]")
 }
