@@ -31,48 +31,54 @@ fn two_passes(lead: TestClient, names: Str) -> Story {
   story
 }
 
-fn case_1(story: Story) {
-  expect story.lists() == "[a,b,c] [d,e,f] left:g"
-  g = story.plan().json_at("leftovers.0")
-  expect story.set_priority("g", 9).status() == 204
-  for is_restarted in [false, true] {
-    if is_restarted {
-      kill()
-      start([])
+test "a leftover that's raised goes first, with its other details and its file as they were" {
+  with_server(() => {
+    story = two_passes(sign_up("ann"), "a b c d e f g")
+    expect story.lists() == "[a,b,c] [d,e,f] left:g"
+    g = story.plan().json_at("leftovers.0")
+    expect story.set_priority("g", 9).status() == 204
+    for is_restarted in [false, true] {
+      if is_restarted {
+        kill()
+        start([])
+      }
+
+      expect story.lists() == "[g,a,b] [c,d,e] left:f"
+      expect story.plan().json_at("downlinks.0.segments.0")
+        == g.replace(`"priority":1,`, `"priority":9,`)
+      expect story.priorities() == "a:7 b:6 c:5 d:4 e:3 f:2 g:9"
+      expect story.download("g").body == "g".repeat(100)
     }
-
-    expect story.lists() == "[g,a,b] [c,d,e] left:f"
-    expect story.plan().json_at("downlinks.0.segments.0")
-      == g.replace(`"priority":1,`, `"priority":9,`)
-    expect story.priorities() == "a:7 b:6 c:5 d:4 e:3 f:2 g:9"
-    expect story.download("g").body == "g".repeat(100)
-  }
+  })
 }
 
-fn case_2(story: Story) {
-  expect story.lists_after_setting("a", -1) == "[g,b,c] [d,e,f] left:a"
+test "a segment that's lowered gives up its place, and the same priority again isn't planned" {
+  with_server(() => {
+    story = two_passes(sign_up("ann"), "a b c d e f g")
+    expect story.lists_after_setting("a", -1) == "[b,c,d] [e,f,g] left:a"
 
-  // Even `computed_at` stays the same.
-  before = story.plan().body
-  set_clock("09:01")
-  expect story.set_priority("a", -1).status() == 204
-  expect story.plan().body == before
+    // Even `computed_at` stays the same.
+    before = story.plan().body
+    set_clock("09:01")
+    expect story.set_priority("a", -1).status() == 204
+    expect story.plan().body == before
+  })
 }
 
-fn case_3(edit story: Story) {
-  expect story.lists_after_setting("a", 5) == "[g,b,a] [c,d,e] left:f"
-  expect story.lists_after_setting("g", 5) == "[b,a,c] [g,d,e] left:f"
-  story.upload("h", priority: 0, recorded_at: "2027-02-27T12:00:00Z")
-  expect story.lists() == "[b,a,c] [g,d,e] left:f,h"
-  expect story.lists_after_setting("h", 5) == "[b,h,a] [c,g,d] left:e,f"
-}
-
-test "a segment moves to where its new priority puts it, and ties are settled as at upload" {
+test "a tie that a new priority makes goes to the older recording, and then the earlier upload" {
   with_server(() => {
     var story = two_passes(sign_up("ann"), "a b c d e f g")
-    case_1(story)
-    case_2(story)
-    case_3(edit story)
+    expect story.lists_after_setting("g", 9) == "[g,a,b] [c,d,e] left:f"
+    kill()
+    start([])
+    expect story.lists_after_setting("a", -1) == "[g,b,c] [d,e,f] left:a"
+
+    // c has had a priority of 5 all along.
+    expect story.lists_after_setting("a", 5) == "[g,b,a] [c,d,e] left:f"
+    expect story.lists_after_setting("g", 5) == "[b,a,c] [g,d,e] left:f"
+    story.upload("h", priority: 0, recorded_at: "2027-02-27T12:00:00Z")
+    expect story.lists() == "[b,a,c] [g,d,e] left:f,h"
+    expect story.lists_after_setting("h", 5) == "[b,h,a] [c,g,d] left:e,f"
   })
 }
 

@@ -1,4 +1,4 @@
-// The ticket's cases, and the edges of a report's refusals.
+// Reporting what came down in a pass.
 import tasks
 import server/scenarios { Reply, TestClient, kill, move_clock, start, wait }
 import ./scenes { moment_at, set_clock, sign_up, with_server }
@@ -48,8 +48,7 @@ fn is_end_of_a(time: Str) -> Bool {
   time is "2027-03-01T10:00:10.000Z" | "2027-03-01T10:00:10.001Z"
 }
 
-// It leaves the clock just before the end of A.
-fn case_1() -> Story {
+fn three_passes() -> Story {
   var story = Story(sign_up("ann"))
   for (name, starts) in [("A", "10:00"), ("B", "11:00"), ("C", "12:00")] {
     story.enter(name, pass_at(starts, bytes: 300))
@@ -57,15 +56,24 @@ fn case_1() -> Story {
 
   story.upload_ranked("a b c d e f g")
   expect story.lists() == "[a,b,c] [d,e,f] [g] left:"
-  expect story.report_times() == ["null", "null", "null"] and story.receipts() == ""
-  expect story.get_report("A").status() == 404
-
-  set_clock_to(moment_at("10:00") + 10s - 2ms)
-  expect is_conflict(story.report("A", "a c"), "pass_not_over")
   story
 }
 
-fn expect_case_2(story: Story) {
+test "a pass has no report at first, and can have one from the moment that it's over" {
+  with_server(() => {
+    story = three_passes()
+    expect story.report_times() == ["null", "null", "null"] and story.receipts() == ""
+    expect story.get_report("A").status() == 404
+
+    set_clock_to(moment_at("10:00") + 10s - 2ms)
+    expect is_conflict(story.report("A", "a c"), "pass_not_over")
+    set_clock_to(moment_at("10:00") + 10s)
+    expect story.report("A", "c a").status() == 204
+    expect_only_b_missed(story)
+  })
+}
+
+fn expect_only_b_missed(story: Story) {
   expect story.lists() == "[a,c] [b,d,e] [f,g] left:"
   expect story.plan().text_at("downlinks.0.unused_bits") == "800"
   expect story.flown("A") == "a:true b:false c:true"
@@ -75,69 +83,91 @@ fn expect_case_2(story: Story) {
   expect story.report_times() == [report.json_at("reported_at"), "null", "null"]
 }
 
-fn case_2(story: Story) {
+// A was reported as it ended. A test that starts here runs both with and without a crash since.
+fn with_b_missed() -> Story {
+  story = three_passes()
   set_clock_to(moment_at("10:00") + 10s)
   expect story.report("A", "c a").status() == 204
-  expect_case_2(story)
-  kill()
-  start([])
-  expect_case_2(story)
-}
-
-fn case_3(story: Story) {
-  set_clock("10:05")
-  before = story.plan().body
-  expect story.report("A", "a c").status() == 204
-  expect is_conflict(story.report("A", "a b c"), "already_missed")
-  for names in ["a d", "a a", "b d", "b b"] { expect is_bad_received(story.report("A", names)) }
-  for body in [`{}`, `{"received":null}`] {
-    expect is_bad_received(story.put("passes/{story.id("A")}/report", body))
+  expect story.plan().status() == 200
+  if each(false, true) {
+    kill()
+    start([])
   }
 
-  expect is_conflict(story.cancel("A"), "pass_reported")
-  expect_case_2(story)
-  expect story.plan().body == before
+  story
 }
 
-fn case_4(story: Story) {
+test "a missed segment is planned again, and the received ones stay in their pass" {
+  with_server(() => expect_only_b_missed(with_b_missed()))
+}
+
+test "nothing is changed by the same report again, a bad one or a try at canceling the pass" {
+  with_server(() => {
+    story = with_b_missed()
+    set_clock("10:05")
+    before = story.plan().body
+    expect story.report("A", "a c").status() == 204
+    expect is_conflict(story.report("A", "a b c"), "already_missed")
+    for names in ["a d", "a a", "b d", "b b"] { expect is_bad_received(story.report("A", names)) }
+    for body in [`{}`, `{"received":null}`] {
+      expect is_bad_received(story.put("passes/{story.id("A")}/report", body))
+    }
+
+    expect is_conflict(story.cancel("A"), "pass_reported")
+    expect_only_b_missed(story)
+    expect story.plan().body == before
+  })
+}
+
+test "an empty report misses a whole list, and a second one misses more but keeps the first's time" {
+  with_server(() => {
+    story = with_b_missed()
+    set_clock("11:30")
+    expect story.report("B", "").status() == 204
+    expect story.lists() == "[a,c] [] [b,d,e] left:f,g"
+    expect story.plan().text_at("downlinks.1.unused_bits") == "2400"
+    expect story.flown("B") == "b:false d:false e:false"
+
+    expect story.report("A", "a").status() == 204
+    expect story.lists() == "[a] [] [b,c,d] left:e,f,g"
+    expect story.flown("A") == "a:true b:false c:false"
+    expect is_end_of_a(story.get_report("A").text_at("reported_at"))
+    expect is_end_of_a(story.report_times()[0].trim_chars("\""))
+    expect story.receipts() == "a:A"
+  })
+}
+
+// A missed b and c, B missed all of its list, and C received b, c and d. D is still to come.
+fn with_misses_received() -> Story {
+  var story = with_b_missed()
   set_clock("11:30")
-  expect story.report("B", "").status() == 204
-  expect story.lists() == "[a,c] [] [b,d,e] left:f,g"
-  expect story.plan().text_at("downlinks.1.unused_bits") == "2400"
-  expect story.flown("B") == "b:false d:false e:false"
-
-  expect story.report("A", "a").status() == 204
+  expect story.report("B", "").status() == 204 and story.report("A", "a").status() == 204
   expect story.lists() == "[a] [] [b,c,d] left:e,f,g"
-  expect story.flown("A") == "a:true b:false c:false"
-  expect is_end_of_a(story.get_report("A").text_at("reported_at"))
-  expect is_end_of_a(story.report_times()[0].trim_chars("\""))
-  expect story.receipts() == "a:A"
-}
-
-fn case_5(edit story: Story) {
   set_clock("12:30")
   expect story.report("C", "b c d").status() == 204
   story.enter("D", pass_at("14:00", bytes: 300))
   expect story.lists() == "[a] [] [b,c,d] [e,f,g] left:"
-  expect story.flown("A") == "a:true b:false c:false"
-  expect story.receipts() == "a:A b:C c:C d:C"
-
-  // A report has each segment's usual details, and `received` beside them.
-  b = story.get("segments").json_at("items.1")
-  expect story.get_report("A").json_at("segments.1") == b.trim_suffix("}") + `,"received":false}`
-
-  set_clock("09:30")
-  story.upload("h", priority: 9)
-  expect story.lists() == "[a] [] [b,c,d] [h,e,f] left:g"
+  story
 }
 
-test "missed segments are planned again, and received ones stay for good" {
+test "a miss that a later pass receives is still a miss in the earlier report" {
   with_server(() => {
-    var story = case_1()
-    case_2(story)
-    case_3(story)
-    case_4(story)
-    case_5(edit story)
+    story = with_misses_received()
+    expect story.flown("A") == "a:true b:false c:false"
+    expect story.receipts() == "a:A b:C c:C d:C"
+
+    // A report has each segment's usual details, and `received` beside them.
+    b = story.get("segments").json_at("items.1")
+    expect story.get_report("A").json_at("segments.1") == b.trim_suffix("}") + `,"received":false}`
+  })
+}
+
+test "nothing joins a reported pass, even with the clock set back" {
+  with_server(() => {
+    var story = with_misses_received()
+    set_clock("09:30")
+    story.upload("h", priority: 9)
+    expect story.lists() == "[a] [] [b,c,d] [h,e,f] left:g"
   })
 }
 
