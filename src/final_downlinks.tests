@@ -36,6 +36,32 @@ test "the crew gets a final list while the disk is too full to plan" {
   })
 }
 
+test "the final lists come in the plan's order, with the priorities that are stored now" {
+  with_server(() => {
+    var story = Story(sign_up("ann"))
+    story.enter("A", pass_at("14:00", final: "09:30"))
+    story.enter("B", pass_at("12:00", final: "10:00"))
+    story.enter("C", pass_at("12:00", final: "09:45"))
+    for name in "a b c d e f".words() { story.upload(name) }
+    expect story.lists() == "[a,b] [c,d] [e,f] left:"
+    set_clock("10:30")
+    story.upload("g")
+    expect story.lists() == "[a,b] [c,d] [e,f] left:g"
+
+    expect story.set_priority("b", 9).status() == 204
+    set_disk_fault(:full)
+    waiting = story.plan()
+    expect final_lists_in(waiting) == "[a,b] [c,d] [e,f]"
+    for i, pass in ["B", "C", "A"] {
+      expect waiting.text_at("final_downlinks.{i}.pass.id") == story.id(pass)
+    }
+
+    expect waiting.int_at("final_downlinks.0.segments.1.priority") == 9
+    set_disk_fault(:ok)
+    expect story.plan().json_at("downlinks") == waiting.json_at("final_downlinks")
+  })
+}
+
 test "a pass that's reported, canceled or still open isn't among the final lists" {
   with_server(() => {
     var story = Story(sign_up("ann"))

@@ -7,7 +7,7 @@ import server/scenarios { anonymous, as_user, kill, start }
 import ./main
 import ./replanning
 import ./scenes { send_mission, sign_up, with_other_server, with_server }
-import ./story { Story }
+import ./story { pass_at, Story }
 import ./state { store_options }
 
 with scenarios
@@ -40,6 +40,21 @@ test "a lead gives out roles and takes them away" {
   })
 }
 
+test "a malformed request gets 400 before its sender's role or mission is looked at" {
+  with_server(() => {
+    var story = Story(sign_up("ann"))
+    story.enter("A", pass_at("10:00"))
+    story.upload("a")
+    (operator, outsider) = (story.hire("bo", "operator"), story.by(sign_up("eve")))
+    for (refused, status) in [(operator, 403), (outsider, 404)] {
+      expect refused.put("segments/{story.id("a")}/priority", `{"priority": "2"}`).status() == 400
+      expect refused.put("passes/{story.id("A")}/report", `{}`).status() == 400
+      expect refused.set_priority("a", 2).status() == status
+      expect refused.report("A", "").status() == status
+    }
+  })
+}
+
 test "when two leads step down at once, one has to stay" {
   with_server(() => {
     ann = Story(sign_up("ann"))
@@ -62,9 +77,26 @@ test "an account can found 1,000 missions" {
   })
 }
 
-fn send_login(path: Str, name: Str) -> scenarios.Reply {
-  anonymous()
-    .post(path, json.object().put("name", name).put("password", "a long password").finish())
+fn send_login(path: Str, name: Str, password: Str = "a long password") -> scenarios.Reply {
+  anonymous().post(path, json.object().put("name", name).put("password", password).finish())
+}
+
+test "logging out ends just that token, also after a crash" {
+  with_server(() => {
+    first = as_user("ann").with_login(send_login("/join", "ann"))
+    second = as_user("ann").with_login(send_login("/login", "ann"))
+    expect first.post("/logout", "").status() == 204
+    for is_restarted in [false, true] {
+      if is_restarted {
+        kill()
+        start([])
+      }
+
+      expect first.get("/missions").status() == 401 and second.get("/missions").status() == 200
+    }
+
+    expect send_login("/login", "ann", password: "a wrong password").status() == 401
+  })
 }
 
 test "nobody joins under an email address, since no lead could add them to a crew" {

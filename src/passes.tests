@@ -2,7 +2,7 @@ import json
 import tasks
 import server/scenarios
 import ./scenes { sign_up, with_server }
-import ./story { pass_at, Story }
+import ./story { map_items, pass_at, Story }
 
 with scenarios
 
@@ -21,6 +21,28 @@ test "a planner enters a pass, and cancels it" {
 
     expect statuses.sorted() == [204, 404]
     expect lead.get("passes").int_at("items.size") == 0
+  })
+}
+
+test "passes come in pages by their entry, and in the plan by their start" {
+  with_server(() => {
+    var story = Story(sign_up("ann"))
+    for (name, starts) in [("A", "12:00"), ("B", "10:00"), ("C", "11:00")] {
+      story.enter(name, pass_at(starts))
+    }
+
+    (a, b, c) = (story.id("A"), story.id("B"), story.id("C"))
+    first = story.get("passes?limit=2")
+    expect map_items(first, "items", at => first.text_at("{at}.id")) == [a, b]
+    last = story.get("passes?limit=2&from={first.text_at("next")}")
+    expect map_items(last, "items", at => last.text_at("{at}.id")) == [c]
+    expect last.json_at("next") == "null"
+
+    plan = story.plan()
+    expect map_items(plan, "downlinks", at => plan.text_at("{at}.pass.id")) == [b, c, a]
+    for (limit, status) in [(0, 400), (1, 200), (1_000, 200), (1_001, 400)] {
+      expect story.get("passes?limit={limit}").status() == status
+    }
   })
 }
 

@@ -2,7 +2,7 @@ import tasks
 import time
 import server/scenarios { Reply, kill, move_clock, set_disk_fault, start, wait }
 import ./scenes { sign_up, today_at, with_server }
-import ./story { pass_at, PassRequest, Story }
+import ./story { map_items, pass_at, PassRequest, Story }
 
 with scenarios
 
@@ -28,6 +28,21 @@ test "the plan follows each upload, new pass and cancellation" {
     expect story.cancel("early").status() == 204
     expect story.lists() == "[d,b] left:a,c"
     expect story.plan().text_at("downlinks.0.unused_bits") == "232"
+  })
+}
+
+test "a pass that's all set-up stays empty, and passes that overlap are each filled" {
+  with_server(() => {
+    var story = Story(sign_up("ann"))
+    all_setup = story.send_pass(PassRequest { ..pass_at("10:00"), setup_seconds: 10 })
+    expect all_setup.status() == 201 and all_setup.json_at("capacity_bits") == `"0"`
+    story.enter("A", pass_at("11:00"))
+    story.enter("B", pass_at("11:00:05"))
+    story.upload_ranked("a b c d e")
+    expect story.lists() == "[] [a,b] [c,d] left:e"
+
+    plan = story.plan()
+    expect map_items(plan, "downlinks", at => plan.text_at("{at}.unused_bits")) == ["0", "0", "0"]
   })
 }
 

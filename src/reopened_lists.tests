@@ -56,6 +56,23 @@ test "a reported list stays as it is while another is planned afresh" {
   })
 }
 
+test "a later pass's list stays final while an earlier pass's is reopened" {
+  with_server(() => {
+    var story = Story(sign_up("ann"))
+    story.enter("A", pass_at("14:00", final: "09:30"))
+    story.upload("a")
+    expect story.lists() == "[a] left:"
+    set_clock("09:40")
+    story.enter("B", pass_at("12:00"))
+    set_clock("13:00")
+    story.upload("b", priority: 9)
+    expect story.lists() == "[] [a] left:b"
+
+    set_clock("10:00")
+    expect story.lists() == "[b] [a] left:"
+  })
+}
+
 test "a plan whose list has reopened isn't shown while the disk is too full to plan it" {
   with_server(() => {
     story = planned_by_a_fast_clock()

@@ -1,5 +1,5 @@
-// Retrying a write under its `Idempotency-Key`, as crews change.
-import server/scenarios { kill, start }
+// Retrying a write under its `Idempotency-Key`.
+import server/scenarios { kill, move_clock, start }
 import ./scenes { send_mission, set_clock, sign_up, with_server }
 import ./story { pass_at, Story }
 import ./state { Role }
@@ -40,6 +40,41 @@ test "a retry to the mission that dismissed me gets its first reply, and nothing
     expect ann.keyed("key-2").send_segment("a").status() == 404
     expect ann.plan().status() == 404
     expect eve.by(ann.caller).download("a").status() == 404
+  })
+}
+
+test "a retry gets its first reply after I'm demoted, also after a crash" {
+  with_server(() => {
+    ann = Story(sign_up("ann"))
+    bo = ann.hire("bo", "engineer")
+    first = bo.keyed("key-1").send_segment("a")
+    expect ann.set_role("bo", "operator").status() == 204
+    for is_restarted in [false, true] {
+      if is_restarted {
+        kill()
+        start([])
+      }
+
+      retried = bo.keyed("key-1").send_segment("a")
+      expect retried.status() == 201 and retried.body == first.body
+    }
+
+    expect bo.keyed("key-2").send_segment("a").status() == 403
+    expect ann.get("segments").int_at("items.size") == 1
+  })
+}
+
+test "a key is remembered for a day" {
+  with_server(() => {
+    story = Story(sign_up("ann"))
+    id = story.keyed("key-1").send_segment("a").text_at("id")
+    move_clock(23h)
+    expect story.keyed("key-1").send_segment("a").text_at("id") == id
+    expect story.get("segments").int_at("items.size") == 1
+
+    move_clock(2h)
+    expect story.keyed("key-1").send_segment("a").text_at("id") != id
+    expect story.get("segments").int_at("items.size") == 2
   })
 }
 

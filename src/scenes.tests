@@ -23,8 +23,10 @@ pub fn send_mission(founder: TestClient, name: Str) -> Reply {
   founder.post("/missions", json.object().put("name", name).finish())
 }
 
-// A scene begins at 09:00 on this day.
-pub fn today_at(clock: Str) -> Text { "2027-03-01T{clock}:00Z" }
+// A scene begins at 09:00 on this day. `clock` is such as "10:00" or "10:00:05".
+pub fn today_at(clock: Str) -> Text {
+  if clock.count(":") == 1 { "2027-03-01T{clock}:00Z" } else { "2027-03-01T{clock}Z" }
+}
 
 pub fn moment_at(clock: Str) -> Moment { time.parse(today_at(clock)) else panic("it's a time") }
 pub fn set_clock(clock: Str) { move_clock(moment_at(clock) - Clock.now()) }
