@@ -8,8 +8,9 @@ import server/private_rows { Private }
 import server/saved_state { Tx }
 import server/verbs { Verbs }
 import ./access
+import ./inputs { NewName }
 import ./paging { Page, PageQuery }
-import ./state { database, max_missions_per_founder, Mission, NewName, Role, State }
+import ./state { database, max_missions_per_founder, Mission, Role, State }
 
 pub fn add_routes(edit router: http.Router<Text>) {
   router.write("POST /missions", create)

@@ -6,8 +6,9 @@ import server/http { Created, Reply, Request, Response, SignedIn }
 import server/private_rows { Private }
 import server/verbs { Verbs }
 import ./access
+import ./inputs { NewTime }
 import ./paging { Page, PageQuery }
-import ./state { database, max_passes, NewTime, State }
+import ./state { database, max_passes, State }
 import ./window { LinkRate, Window }
 
 pub fn add_routes(edit router: http.Router<Text>) {

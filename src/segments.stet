@@ -8,8 +8,9 @@ import server/rules
 import server/saved_state { Tx }
 import server/verbs { Verbs }
 import ./access { Viewer }
+import ./inputs { NewName, NewTime }
 import ./paging { Page, PageQuery }
-import ./state { database, max_segment_bytes, max_segments, NewName, NewTime, Segment, State }
+import ./state { database, max_segment_bytes, max_segments, Segment, State }
 
 pub fn add_routes(edit router: http.Router<Text>) {
   router.with(http.Options { max_body: max_segment_bytes, stream_body: true }, group => {

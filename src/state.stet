@@ -1,7 +1,10 @@
-// The stored data, and the rules that every change to it has to follow.
+// The stored data, and the rules that every change to it has to follow. Each table has a file in
+// state/.
+part state/missions, state/crew, state/passes, state/segments
+part state/reports, state/revisions, state/plans
+
 import error
 import json { Json }
-import time
 import server/attachments
 import server/private_rows { Private, Reader }
 import server/saved_state { Tx }
@@ -9,151 +12,10 @@ import server/store
 import ./plan_checks
 import ./window { Window }
 
-pub const max_missions_per_founder = 1_000
-pub const max_segment_bytes = 4 << 30
-
-// Each mission's quotas.
-pub const max_crew = 1_000
-pub const max_misses = 1_000_000
-pub const max_passes = 10_000
-pub const max_segments = 100_000
-const max_stored_bytes = 4 << 40
-
 // JSON takes six bytes for a control character, which could make a full plan too large to send.
 pub type Name = Text
   where not it.is_blank() and it.size <= 200 and it.bytes.all(byte => byte >= ' '),
     "must be 1 to 200 bytes, not blank, and have no control characters"
-
-// What a request may send. A stored `Name` may have DEL or a C1 control, and still has to be read.
-pub type NewName = Name where not it.has_controls(), "must have no control characters"
-
-// A time that a request may send. Replies are in RFC 3339 and UTC, which can't write any other.
-pub type NewTime = Moment
-  where time.min_millis <= it.ms() <= time.max_millis, "must be in the years 0 to 9999, in UTC"
-
-pub data Mission { name: Name, founder_id: Text }
-pub data MissionIndexes { founder: store.Index<Text> }
-
-pub MissionIndexes is store.Indexes<Text, Private<Mission>> {
-  fn add_keys(edit self, _id: Text, stored: Private<Mission>) {
-    @founder.add(stored.read_for_index(@founder).founder_id)
-  }
-}
-
-pub type Role = lead | engineer | planner | operator
-pub Role is Json
-
-pub type Action = manage_crew | manage_segments | schedule_passes
-
-table may(role: Role, action: Action) -> Bool {
-  :lead     | _                => true
-  :engineer | :manage_segments => true
-  :planner  | :schedule_passes => true
-  _         | _                => false
-}
-
-// Whatever actions are added, an operator changes nothing, and only a lead can give out roles.
-claim every action: Action { not may(:operator, action) }
-claim every role: Role { may(role, :manage_crew) == (role is :lead) }
-
-pub data CrewIndexes { member: store.Index<Text>, led_mission: store.Index<Text> }
-
-pub CrewIndexes is store.Indexes<(Text, Text), Role> {
-  fn add_keys(edit self, key: (Text, Text), role: Role) {
-    (mission, member) = key
-    @member.add(member)
-    if role is :lead { @led_mission.add(mission) }
-  }
-}
-
-pub data Segment { name: Name, priority: Int, recorded_at: Moment, file: attachments.File }
-
-// What came down in a pass. The rest of `flown_ids` was missed.
-pub data Report {
-  reported_at: Moment,      // the time of the pass's first report
-  flown_ids: List<Text>,    // the pass's final list
-  received_ids: Set<Text>,  // by its latest report
-}
-
-pub fn Report.miss_count(self) -> Size { Size(@flown_ids.size - @received_ids.size) }
-
-// A report can be large, and this way looking one up doesn't copy it.
-pub type StoredReport = Private<Frozen<Report>>
-
-pub data ReportIndexes { misses: store.Index<Text>, received: store.Index<(Text, Text)> }
-
-pub ReportIndexes is store.Indexes<(Text, Text), StoredReport> {
-  fn add_keys(edit self, key: (Text, Text), stored: StoredReport) {
-    spec ids = stored.read_for_index(old @received).received_ids
-    claim every wanted: (Text, Text) {
-      @received.has(wanted)
-        == ((old @received).has(wanted) or (wanted.0 == key.0 and ids.has(wanted.1)))
-    }
-
-    (mission, _) = key
-    @misses.add_amount(mission, stored.read_for_index(@misses).miss_count())
-
-    received_ids = stored.read_for_index(@received).received_ids.keys()
-    for at, id in received_ids {
-      invariant every wanted: (Text, Text) {
-        is_done = wanted.0 == mission and received_ids[..at].has(wanted.1)
-        @received.has(wanted) == ((old @received).has(wanted) or is_done)
-      }
-
-      @received.add_unique((mission, id))
-    }
-  }
-}
-
-// A plan names its segments by id. It keeps each pass's window, since that may since have been
-// canceled.
-pub data SavedDownlink {
-  pass_id: Text,
-  window: Window,
-  unused_bits: i128,
-  segment_ids: List<Text>,
-  reported_at: Moment? = none,  // none unless the plan covers a report of the pass
-}
-
-pub data SavedPlan {
-  computed_at: Moment,
-  revision: Int = 0,  // the mission's `latest`, in the rows that it was computed from
-  downlinks: List<SavedDownlink> = [],
-  leftover_ids: List<Text> = [],
-}
-
-// The last `final_at` that had come when the plan was computed, of the passes with no report. If
-// the clock is set back to before it, the plan takes a list to be final that's open again.
-pub fn SavedPlan.last_final_at(self) -> Moment? {
-  final_times = @downlinks.filter_map(downlink => {
-    was_final = downlink.reported_at is none and downlink.window.is_list_final(@computed_at)
-    if was_final { downlink.window.final_at } else { none }
-  })
-
-  final_times.max()
-}
-
-pub data PlanIndexes { last_final_at: store.Index<Moment> }
-
-pub PlanIndexes is store.Indexes<Text, Private<SavedPlan>> {
-  fn add_keys(edit self, _mission: Text, stored: Private<SavedPlan>) {
-    if stored.read_for_index(@last_final_at).last_final_at() is some(at) { @last_final_at.add(at) }
-  }
-}
-
-// `latest` counts the changes to a mission's segments, passes and reports, and the times that the
-// clock has reopened a list. `planned` is how many of them its saved plan covers.
-pub data Revisions { latest: Int = 0, planned: Int = 0 }
-
-pub fn Revisions.is_stale(self) -> Bool { @planned < @latest }
-
-pub data RevisionIndexes { stale: store.Index<Text> }
-
-pub RevisionIndexes is store.Indexes<Text, Revisions> {
-  fn add_keys(edit self, mission: Text, revisions: Revisions) {
-    if revisions.is_stale() { @stale.add(mission) }
-  }
-}
 
 // Each key is, or begins with, a mission's id. That's also the owner of each `Private` row.
 // Only this module edits plans, so each is a new mission's or went through `save_plan`.
@@ -179,87 +41,6 @@ pub const store_options = saved_state.Options {
     max_bytes_per_owner: max_stored_bytes,
     max_files_per_owner: max_segments,
   },
-}
-
-pub fn State.allows(self, mission: Str, user_id: Str, action: Action) -> Bool {
-  // Every rule on roles goes by this function, so it says who has each right, and that they do.
-  claim result
-    == (@crew.row((mission, user_id)) is some(role) and match action {
-      :manage_crew => role is :lead
-      :manage_segments => role is :lead | :engineer
-      :schedule_passes => role is :lead | :planner
-    })
-
-  @crew.get((mission, user_id)) is some(role) and may(role, action)
-}
-
-pub fn State.revisions_of(self, mission: Str) -> Revisions {
-  @revisions.get(mission) else panic("a mission has revisions from its founding")
-}
-
-pub fn State.plan_of(self, mission: Str) -> Private<SavedPlan> {
-  @plans.get(mission) else panic("a mission has a plan from its founding")
-}
-
-pub fn State.report_of(self, reader: Reader, mission: Str, pass_id: Str) -> Frozen<Report>? {
-  claim identical(result?.value, @report(mission, pass_id))
-
-  stored = try @reports.get((mission, pass_id))
-  copy (stored.read(reader) else panic("a row belongs to the mission in its key"))
-}
-
-pub fn State.miss_count(self, mission: Str) -> Size { @reports.sum_by(it => it.misses, mission) }
-
-// The id of the pass whose latest report has this segment as received.
-pub fn State.received_in(self, mission: Str, id: Str) -> Text? {
-  claim every pass_id: Text { (result == pass_id) == @has_received(mission, pass_id, id) }
-
-  ((_, pass_id), _) = try @reports.find(it => it.received, (mission, id))
-  pass_id
-}
-
-// A pass that's in no plan yet has an empty list.
-pub fn SavedPlan.list_of(self, pass_id: Str) -> List<Text> {
-  claim if @downlinks.any(it => it.pass_id == pass_id) {
-    @downlinks.any(it => it.pass_id == pass_id and it.segment_ids == result)
-  } else {
-    result.is_empty()
-  }
-
-  downlink = @downlinks.first_where(it => it.pass_id == pass_id) else return []
-  downlink.segment_ids
-}
-
-pub fn SavedPlan.by_pass(self) -> Map<Text, SavedDownlink> {
-  claim every pass_id, downlink in result {
-    downlink.pass_id == pass_id and @downlinks.has(downlink)
-  }
-
-  claim every downlink in @downlinks { result.has(downlink.pass_id) }
-
-  Map.of(@downlinks, downlink => (downlink.pass_id, downlink))
-}
-
-// A new mission has nothing to plan, so its empty plan is up to date.
-pub fn State.start_planning(edit self, mission: Str, now: Moment) {
-  @plans.insert(mission, Private(mission, SavedPlan { computed_at: now }))
-  @revisions.insert(mission, Revisions {})
-}
-
-pub fn State.mark_plan_stale(edit self, mission: Str) {
-  revisions = @revisions_of(mission)
-  @revisions.put(mission, Revisions { ..revisions, latest: revisions.latest + 1 })
-}
-
-// The plan may already be stale, if the mission changed while it was being computed.
-pub fn State.save_plan(edit self, mission: Str, take plan: SavedPlan) {
-  revisions = @revisions_of(mission)
-  if not (revisions.planned < plan.revision <= revisions.latest) {
-    fail error.conflict("the plan isn't for a revision that's waiting for one")
-  }
-
-  @revisions.put(mission, Revisions { ..revisions, planned: plan.revision })
-  @plans.put(mission, Private(mission, plan))
 }
 
 // A row that's been removed has no owner to be wrong about.
@@ -498,41 +279,4 @@ pub State is saved_state.Stored {
 
     tx.guard_rule("a plan that's up to date covers every report", fits_reports)
   }
-}
-
-// ## The terms that claims use
-
-pub spec fn State.segment(self, mission: Str, id: Str) -> Segment? {
-  stored = try @segments.row((mission, id))
-  stored.read(private_rows.read_as(stored.owner))
-}
-
-pub spec fn State.pass(self, mission: Str, id: Str) -> Window? {
-  stored = try @passes.row((mission, id))
-  stored.read(private_rows.read_as(stored.owner))
-}
-
-pub spec fn State.report(self, mission: Str, pass_id: Str) -> Report? {
-  stored = try @reports.row((mission, pass_id))
-  stored.read(private_rows.read_as(stored.owner))?.value
-}
-
-pub spec fn State.has_received(self, mission: Str, pass_id: Str, id: Str) -> Bool {
-  @report(mission, pass_id) is some(report) and report.received_ids.has(id)
-}
-
-pub spec fn State.plan(self, mission: Str) -> SavedPlan? {
-  stored = try @plans.row(mission)
-  stored.read(private_rows.read_as(stored.owner))
-}
-
-// The size of a stored segment's file.
-pub spec fn State.bits_of(self, mission: Str, id: Str) -> Int {
-  8 * (@segment(mission, id)?.file.blob.size else 0)
-}
-
-// How many times the plan lists this segment, in its passes and its leftovers together.
-pub spec fn SavedPlan.count(self, id: Str) -> Int {
-  @downlinks.sum(downlink => downlink.segment_ids.count(listed => listed == id))
-    + @leftover_ids.count(listed => listed == id)
 }
