@@ -168,14 +168,13 @@ test "a segment is never removed, and only its priority changes" {
   })
 }
 
-const over_quota = "a mission's passes and segments are within their quotas"
-
 test "a mission has at most 10,000 passes" {
   var before = one_mission()
   for i in 0..9_999 { add_pass(edit before, "aurora", "{i}") }
   expect broken_rule(before, "lead", state => add_pass(edit state, "aurora", "last")) is none
   add_pass(edit before, "aurora", "last")
-  expect broken_rule(before, "lead", state => add_pass(edit state, "aurora", "extra")) == over_quota
+  expect broken_rule(before, "lead", state => add_pass(edit state, "aurora", "extra"))
+    == "a mission's passes are within their quota"
 }
 
 test "a mission has at most 100,000 segments" {
@@ -185,7 +184,8 @@ test "a mission has at most 100,000 segments" {
   for i in 0..99_998 { before.segments.put(("aurora", "{i}"), row) }
   expect broken_rule(before, "lead", state => add_segment(edit state, "last", "x")) is none
   add_segment(edit before, "last", "x")
-  expect broken_rule(before, "lead", state => add_segment(edit state, "extra", "x")) == over_quota
+  expect broken_rule(before, "lead", state => add_segment(edit state, "extra", "x"))
+    == "a mission's segments are within their quota"
   expect broken_rule(before, "lead", state => change_segment(edit state, _ => {})) is none
 }
 
@@ -476,7 +476,7 @@ test "a report makes the plan stale" {
     state.revisions.put("aurora", revisions)
   })
 
-  expect broken == "a report makes the plan stale"
+  expect broken == "a change to passes, segments or reports makes the plan stale"
 }
 
 test "a reported list only loses its misses, whatever the clock says" {

@@ -40,3 +40,28 @@ pub fn State.allows(self, mission: Str, user_id: Str, action: Action) -> Bool {
 
   @crew.get((mission, user_id)) is some(role) and may(role, action)
 }
+
+// ## Rules
+
+fn crew_rules(before: State, after: State, edit tx: Tx) {
+  State { crew, .. } = after
+
+  by_lead = crew.all_changes(before.crew, ((mission, member), _, _) => {
+    is_founding = not before.missions.has(mission) and member == tx.user_id
+    is_founding or before.allows(mission, tx.user_id, :manage_crew)
+  })
+
+  kept_by_lead = tx.keeps_rule("only a lead changes a mission's crew", by_lead)
+  proved require kept_by_lead
+
+  has_lead = crew.all_changes(before.crew, ((mission, _), _, _) => {
+    crew.count_by(it => it.led_mission, mission) > 0
+  })
+
+  tx.guard_rule("a mission always has a lead", has_lead, message: "A mission needs a lead.")
+
+  crew_fits =
+    crew.all_changes(before.crew, ((mission, _), _, _) => crew.count_under(mission) <= max_crew)
+
+  tx.guard_rule("a crew is within its quota", crew_fits, message: "The crew is full.")
+}

@@ -80,6 +80,50 @@ pub fn State.save_plan(edit self, mission: Str, take plan: SavedPlan) {
   @plans.put(mission, Private(mission, plan))
 }
 
+// ## Rules
+
+fn plan_rules(before: State, after: State, edit tx: Tx) {
+  State { plans, .. } = after
+
+  moves_forward = plans.all_changes(before.plans, (mission, was, row) => {
+    is_newer =
+      was is none or after.revisions_of(mission).planned > before.revisions_of(mission).planned
+    is_newer and row?.owner == mission
+  })
+
+  kept_moves_forward = tx.keeps_rule("a plan is only replaced by a newer one", moves_forward)
+  proved require kept_moves_forward
+
+  // stored_plan.stet proves this of the rows that a plan was computed from. Those were read before
+  // the change, so only a check can tell that it's still true of the rows that are stored now.
+  fits_rows = plans.all_changes(before.plans, (mission, _, row) => {
+    plan = unwrap(row, mission) else return false
+    plan_checks.has_stored_segments(after, mission, plan)
+      and plan_checks.has_stored_passes(after, private_rows.read_as(mission), plan)
+  })
+
+  tx.guard_rule("a plan has the stored segments and passes", fits_rows)
+
+  final_lists_stay = plans.all_changes(before.plans, (mission, was, row) => {
+    previous = unwrap(was, mission) else return true
+    plan = unwrap(row, mission) else return false
+    plan_checks.may_replace(after, private_rows.read_as(mission), previous, plan, tx.now)
+  })
+
+  tx.guard_rule(
+    "a final list is kept",
+    final_lists_stay,
+    message: "The plan would change a list that's final.",
+  )
+
+  fits_reports = plans.all_changes(before.plans, (mission, _, row) => {
+    plan = unwrap(row, mission) else return false
+    plan_checks.has_stored_reports(after, private_rows.read_as(mission), plan)
+  })
+
+  tx.guard_rule("a plan that's up to date covers every report", fits_reports)
+}
+
 // ## The terms that claims use
 
 pub spec fn State.plan(self, mission: Str) -> SavedPlan? {

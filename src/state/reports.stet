@@ -57,6 +57,55 @@ pub fn State.received_in(self, mission: Str, id: Str) -> Text? {
   pass_id
 }
 
+// ## Rules
+
+fn report_rules(before: State, after: State, edit tx: Tx) {
+  State { reports, .. } = after
+
+  by_planner = reports.all_changes(before.reports, ((mission, _), _, row) => {
+    before.allows(mission, tx.user_id, :schedule_passes) and is_owned_by(row, mission)
+  })
+
+  kept_by_planner = tx.keeps_rule("only a planner or a lead reports a pass", by_planner)
+  proved require kept_by_planner
+
+  is_over = reports.all_changes(before.reports, ((mission, id), _, _) => {
+    unwrap(after.passes.get((mission, id)), mission) is some(window) and window.ends_at <= tx.now
+  })
+
+  kept_is_over = tx.keeps_rule("a pass is only reported once it's over", is_over)
+  proved require kept_is_over
+
+  is_as_flown = reports.all_changes(before.reports, ((mission, id), was, row) => {
+    if was is not none { return true }
+    report = unwrap(row, mission) else return false
+    unwrap(after.plans.get(mission), mission) is some(plan)
+      and report.flown_ids == plan.list_of(id)
+      and Set.of(report.flown_ids).has_all(report.received_ids)
+      and report.reported_at == tx.now
+  })
+
+  kept_is_as_flown = tx.keeps_rule("a first report is of the pass's final list", is_as_flown)
+  proved require kept_is_as_flown
+
+  misses_stay = reports.all_changes(before.reports, ((mission, _), was, row) => {
+    earlier = unwrap(was, mission) else return was is none
+    later = unwrap(row, mission) else return false
+    later.reported_at == earlier.reported_at
+      and later.flown_ids == earlier.flown_ids
+      and earlier.received_ids.has_all(later.received_ids)
+  })
+
+  kept_misses_stay = tx.keeps_rule("a report only changes by missing more", misses_stay)
+  proved require kept_misses_stay
+
+  misses_fit = reports.all_changes(before.reports, ((mission, _), _, _) => {
+    after.miss_count(mission) <= max_misses
+  })
+
+  tx.guard_rule("a mission's misses are within their quota", misses_fit)
+}
+
 // ## The terms that claims use
 
 pub spec fn State.report(self, mission: Str, pass_id: Str) -> Report? {
