@@ -10,8 +10,8 @@
 //   waits for a plan that covers it.
 // - A stale plan is shown as current. `State.rules` ties the count of planned changes to the plan.
 // - A plan is shown that leaves over a segment because of a list that the clock has since reopened.
-//   The claims in plans.stet. replanning.stet marks such a plan as stale.
-// - A mission waits without end for its plan. Stale missions take turns, in replanning.stet.
+//   The claims in plans.stet. reopened_lists.stet marks such a plan as stale.
+// - A mission waits without end for its plan. Stale missions take turns, in turns.stet.
 // - A pass's list changes from its `final_at` on, other than by losing its misses, even if its
 //   priorities change. The claims in planner.stet, and `State.rules` if that time comes while a
 //   plan is being computed.
@@ -45,10 +45,12 @@ import ./missions
 import ./passes
 import ./plans
 import ./privacy
+import ./reopened_lists
 import ./replanning
 import ./reports
 import ./segments
 import ./state { database, store_options }
+import ./turns
 
 // A mission's rows can only be read for a member of its crew, by the job that plans it, or by the
 // rules on saving. Keys and counts aren't covered.
@@ -94,12 +96,13 @@ pub fn serve(
   host: net.Host,
   port: net.Port,
   replan: concurrent fn(Operator, Str) fails error.Error,
-  line_size: Size = replanning.max_missions_in_line,
+  line_size: Size = turns.max_missions_in_line,
 ) {
   cores.each(config.core_count(port), _ => {
     http.serve(host, port, http_config, sign_in, http.coded_errors, router => {
       add_routes(edit router)
-      replanning.start(edit router, replan, line_size)
+      router.background(reopened_lists.watch_clock)
+      turns.start(edit router, replan, line_size)
     }, store: database.upkeep())
   })
 }

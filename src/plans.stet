@@ -7,7 +7,7 @@ import server/verbs { Verbs }
 import ./access { Viewer }
 import ./final_downlinks
 import ./passes { PassView }
-import ./replanning
+import ./reopened_lists
 import ./segments { SegmentView }
 import ./state { database, SavedDownlink, State }
 import ./unsettled { Pending, Unsettled }
@@ -70,7 +70,7 @@ fn state_once_planned(caller: SignedIn<Text>, mission: Str) -> Frozen<State>? {
     if not has_reopened_list(state, caller, mission, Clock.now()) { return state }
 
     // The plan is about to be marked as stale.
-    if tasks.sleep(replanning.clock_check_interval) is not :woke { return none }
+    if tasks.sleep(reopened_lists.clock_check_interval) is not :woke { return none }
   }
 }
 

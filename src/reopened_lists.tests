@@ -1,5 +1,4 @@
 // Setting the clock back to before a list's `final_at` reopens it.
-import tasks
 import server/scenarios { kill, move_clock, set_disk_fault, start, wait }
 import ./scenes { moment_at, set_clock, sign_up, with_server }
 import ./story { final_lists_in, pass_at, Story }

@@ -1,12 +1,16 @@
+// Planning in the background, with jobs that are slow or that fail, and missions that take turns.
 import json
+import runtime
 import sim
 import system
+import tasks
 import server/saved_state
 import server/scenarios { checkpoint, move_clock, set_disk_fault, wait }
 import ./main
 import ./scenes { moment_at, set_clock, sign_up, with_other_server }
-import ./story { final_lists_in, pass_at, PassRequest, Story }
 import ./state { store_options }
+import ./story { final_lists_in, pass_at, PassRequest, Story }
+import ./turns { max_missions_in_line }
 
 with scenarios
 
