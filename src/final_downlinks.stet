@@ -2,7 +2,7 @@
 import ./access { Viewer }
 import ./state { SavedDownlink, State }
 import ./stored_plan
-import ./unsettled { Pending }
+import ./unsettled { UnsettledLists }
 
 // Even a stale plan has the final lists, since no later one may change them.
 pub fn find(
@@ -10,7 +10,7 @@ pub fn find(
   viewer: Viewer,
   mission: Str,
   now: Moment,
-  pending: Pending,
+  unsettled_lists: UnsettledLists,
 ) -> List<SavedDownlink> {
   // It has just the stored passes that are final, unreported and settled, once each.
   claim every id: Text {
@@ -18,8 +18,7 @@ pub fn find(
       == (state.pass(mission, id) is some(window)
         and window.final_at <= now
         and state.report(mission, id) is none
-        and (pending.get(id) is not some(changed_by)
-          or changed_by <= state.revisions_of(mission).planned))
+        and unsettled_lists.is_settled(id, state.revisions_of(mission).planned))
   }
 
   claim result.all_distinct(downlink => downlink.pass_id)
@@ -40,7 +39,7 @@ pub fn find(
   revision = state.revisions_of(mission).planned
   stored_plan.stored_passes(state, viewer, mission)
     .filter(pass => {
-      is_unsettled = pending.get(pass.id) is some(changed_by) and changed_by > revision
+      is_unsettled = unsettled_lists.has(pass.id, revision)
       pass.window.is_list_final(now) and pass.reported_at is none and not is_unsettled
     })
     .sorted_by(pass => (pass.window.starts_at, pass.id[..]))

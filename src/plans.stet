@@ -10,7 +10,7 @@ import ./passes { PassView }
 import ./reopened_lists
 import ./segments { SegmentView }
 import ./state { database, SavedDownlink, State }
-import ./unsettled { Pending, Unsettled }
+import ./unsettled { Unsettled, UnsettledLists }
 
 const max_wait = 20s
 
@@ -44,20 +44,20 @@ fn show(caller: SignedIn<Text>, request: Request, mission: Str) -> Response {
     any Clock.now() returned now { plans_open_lists(state, mission, now) }
   }
 
-  // A 202 has the lists that are final by the clock, less those that are marked as unsettled.
-  claim before final_downlinks.find(_, _, asked, at, marked) {
-    asked == mission and Clock.now() returned at and Unsettled.of(mission) returned marked
+  // A 202 has the lists that are final by the clock, less those that are unsettled.
+  claim before final_downlinks.find(_, _, asked, at, left_out) {
+    asked == mission and Clock.now() returned at and Unsettled.lists_of(mission) returned left_out
   }
 
   if tasks.limit_waits(max_wait, () => state_once_planned(caller, mission)) is some(planned) {
     return saved_state.read(request, planned, state => read_plan(state, caller, mission))
   }
 
-  // The order matters. A plan that's accepted before `now` is either still pending, or has been
-  // saved by the time that the State is read.
+  // The order matters. A plan that's accepted before `now` either still has its lists unsettled, or
+  // has been saved by the time that the State is read.
   now = Clock.now()
-  pending = Unsettled.of(mission)
-  database.read(request, state => read_final_lists(state, caller, mission, now, pending))
+  unsettled_lists = Unsettled.lists_of(mission)
+  database.read(request, state => read_final_lists(state, caller, mission, now, unsettled_lists))
 }
 
 // A stale plan may miss a segment or use a canceled pass, and one whose list has reopened may leave
@@ -91,12 +91,12 @@ pub fn read_final_lists(
   caller: SignedIn<Text>,
   mission: Str,
   now: Moment,
-  pending: Pending,
+  unsettled_lists: UnsettledLists,
 ) -> Response {
   claim before view_downlinks(_, _, _, shown) { final_downlinks.find(_, _, _, _, _) returned shown }
 
   viewer = access.viewer_for(state, caller, mission)
-  final = final_downlinks.find(state, viewer, mission, now, pending)
+  final = final_downlinks.find(state, viewer, mission, now, unsettled_lists)
   view = WaitingView { final_downlinks: view_downlinks(state, viewer, mission, final) }
   http.json_of(202, view).header("retry-after", "1")
 }

@@ -9,7 +9,7 @@ import ./plans
 import ./reports
 import ./segments
 import ./state { State }
-import ./unsettled { Pending }
+import ./unsettled { UnsettledLists }
 
 // Each read of the store that a GET under /missions/ID makes. Add a case for each new one.
 pub type Read =
@@ -21,7 +21,7 @@ pub type Read =
   | plan_revision
   | plan_reopened(now: Moment)
   | plan
-  | final_lists(now: Moment, pending: Pending)
+  | final_lists(now: Moment, unsettled_lists: UnsettledLists)
 
 // Whatever is stored, the read fails, and with the 404 that an unknown mission gets.
 pub fn outsider_gets_only_not_found(
@@ -50,6 +50,7 @@ fn make_read(state: State, caller: SignedIn<Text>, mission: Str, asked: Read) {
     :plan_revision => _ = plans.latest_revision(state, caller, mission)
     :plan_reopened(now) => _ = plans.has_reopened_list(state, caller, mission, now)
     :plan => _ = plans.read_plan(state, caller, mission)
-    :final_lists(now, pending) => _ = plans.read_final_lists(state, caller, mission, now, pending)
+    :final_lists(now, unsettled_lists) =>
+      _ = plans.read_final_lists(state, caller, mission, now, unsettled_lists)
   }
 }

@@ -20,10 +20,10 @@ pub fn replan(operator: Operator, mission: Str) {
       }
   }
 
-  // The lists that it changes are first marked as unsettled.
+  // The lists that it changes are first made unsettled.
   claim before State.save_plan(_, _, plan) {
     any unsettled.changed_lists(_, compared) returned changed {
-      identical(compared, plan) and Unsettled.add(mission, plan.revision, changed) called
+      identical(compared, plan) and Unsettled.begin_save(mission, plan.revision, changed) called
     }
   }
 
@@ -42,22 +42,18 @@ fn compute(operator: Operator, mission: Str) -> SavedPlan {
 fn save(operator: Operator, mission: Str, plan: SavedPlan) {
   viewer = access.viewer_for_planning(operator, mission)
   saved = database.state().plan_of(mission)
-  changed = unsettled.changed_lists(viewer.read(saved), plan)
-  earlier = Unsettled.of(mission)
-  began_at = Unsettled.add(mission, plan.revision, changed)
-  database.change(rules.no_caller(), (state, tx) => {
-    previous = state.plan_of(mission)
-    now = max(tx.now, began_at)
-    if not plan_checks.may_replace(state, viewer.reader, viewer.read(previous), plan, now) {
-      fail error.conflict("a list became final while it was being planned")
-    }
+  unsettled.while_saving(mission, viewer.read(saved), plan, began_at => {
+    database.change(rules.no_caller(), (state, tx) => {
+      // `State.rules` makes this check too, but only at `tx.now`. That's rounded down to the
+      // millisecond, and follows a clock that's set back, so it can be before `began_at`. A list
+      // that became final between the two isn't unsettled, and a 202 may have shown it.
+      now = max(tx.now, began_at)
+      previous = state.plan_of(mission)
+      if not plan_checks.may_replace(state, viewer.reader, viewer.read(previous), plan, now) {
+        fail error.conflict("a list became final while it was being planned")
+      }
 
-    state.save_plan(mission, plan)
-  }) catch e {
-    // Otherwise, as after a failed sync, a restart may yet find this plan on the disk.
-    if e.had_no_effect() { Unsettled.restore(mission, earlier) }
-    fail e
-  }
-
-  Unsettled.clear(mission)
+      state.save_plan(mission, plan)
+    })
+  })
 }

@@ -1,19 +1,48 @@
-// Keeps track of the lists that a plan on its way to disk would change. Such a plan may have been
-// accepted before a list's `final_at`, and only show in the saved State after it, so until it has
-// landed or been refused, nobody can say which list is the final one.
+// A list is *unsettled* while a plan that would change it is on its way to disk. That plan may have
+// been accepted before the list's `final_at`, and only show in the saved State after it, so until
+// it has landed or been refused, nobody can say which list is the final one.
 //
-// This is only in memory, since a restart settles every plan one way or the other.
+// This is only in memory, since a restart settles every list one way or the other.
 must only panic explicitly
 
+import error
 import ./state { SavedPlan }
 
-pub locked port Unsettled = UnsettledLists { add, restore, clear, of }
-default Unsettled = UnsettledLists {}
+pub locked port Unsettled = AllMissions { begin_save, undo_save, finish_save, lists_of }
+default Unsettled = AllMissions {}
 
-// For each of a mission's passes, the revision of the last plan that would change its list.
-pub type Pending = Map<Text, Int>
+// One mission's unsettled lists. For each pass, `changed_by` has the revision of the last plan that
+// would change its list.
+pub type UnsettledLists { changed_by: Map<Text, Int> = Map() }
 
-pub type UnsettledLists { by_mission: Map<Text, Pending> = Map() }
+// A list is settled as soon as the plan that changes it shows in the State, which is a moment
+// before `finish_save`. So this takes the revision of the plan that the caller sees.
+pub fn UnsettledLists.has(self, pass_id: Str, saved_revision: Int) -> Bool {
+  @changed_by.get(pass_id) is some(revision) and revision > saved_revision
+}
+
+pub spec fn UnsettledLists.is_settled(self, pass_id: Text, saved_revision: Int) -> Bool {
+  @changed_by.get(pass_id) is not some(revision) or revision <= saved_revision
+}
+
+// Calls `save`, which puts `plan` in place of `previous`, and keeps the lists that it changes
+// unsettled meanwhile. That only covers the lists that are still open at the time that `save` is
+// given. The others may already have been shown, so `save` has to refuse to change them.
+pub fn while_saving(
+  mission: Str,
+  previous: SavedPlan,
+  plan: SavedPlan,
+  save: fn(Moment) fails error.Error,
+) {
+  begun = Unsettled.begin_save(mission, plan.revision, changed_lists(previous, plan))
+  save(begun.at) catch e {
+    // Otherwise, as after a failed sync, a restart may yet find this plan on the disk.
+    if e.had_no_effect() { Unsettled.undo_save(mission, begun) }
+    fail e
+  }
+
+  Unsettled.finish_save(mission)
+}
 
 // The id and `final_at` of each pass whose list isn't the same in `plan` as in `previous`.
 pub fn changed_lists(previous: SavedPlan, plan: SavedPlan) -> List<(Text, Moment)> {
@@ -32,27 +61,34 @@ pub fn changed_lists(previous: SavedPlan, plan: SavedPlan) -> List<(Text, Moment
     .map(downlink => (downlink.pass_id, downlink.window.final_at))
 }
 
-// Returns the time. A list that's final by then may have been shown, so the plan mustn't change it.
-// The clock is read under the lock, so that no list is shown between that and this.
-pub fn UnsettledLists.add(
+pub type AllMissions { by_mission: Map<Text, UnsettledLists> = Map() }
+
+// When a save began, and what was unsettled until then.
+pub type BegunSave { at: Moment, earlier: UnsettledLists }
+
+// The clock is read under the lock, so that a list can't become final and be shown between that
+// reading and its becoming unsettled.
+pub fn AllMissions.begin_save(
   edit self,
   mission: Str,
   revision: Int,
   changed: [(Text, Moment)],
-) -> Moment {
-  now = Clock.now()
-  edit pending = @by_mission.get_or_insert(mission, Map())
+) -> BegunSave {
+  begun = BegunSave { at: Clock.now(), earlier: @lists_of(mission) }
+  edit lists = @by_mission.get_or_insert(mission, UnsettledLists {})
   for (pass_id, final_at) in changed {
-    if now < final_at { pending[pass_id] = revision }
+    if begun.at < final_at { lists.changed_by[pass_id] = revision }
   }
 
-  now
+  begun
 }
 
-pub fn UnsettledLists.restore(edit self, mission: Str, take pending: Pending) {
-  @by_mission[mission] = pending
+pub fn AllMissions.undo_save(edit self, mission: Str, take begun: BegunSave) {
+  @by_mission[mission] = begun.earlier
 }
 
-pub fn UnsettledLists.clear(edit self, mission: Str) { _ = @by_mission.swap_remove(mission) }
+pub fn AllMissions.finish_save(edit self, mission: Str) { _ = @by_mission.swap_remove(mission) }
 
-pub fn UnsettledLists.of(self, mission: Str) -> Pending { copy @by_mission.get(mission) else Map() }
+pub fn AllMissions.lists_of(self, mission: Str) -> UnsettledLists {
+  copy @by_mission.get(mission) else UnsettledLists {}
+}
