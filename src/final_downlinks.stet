@@ -40,7 +40,7 @@ pub fn find(
   stored_plan.stored_passes(state, viewer, mission)
     .filter(pass => {
       is_unsettled = unsettled_lists.has(pass.id, revision)
-      pass.window.is_list_final(now) and pass.reported_at is none and not is_unsettled
+      pass.window.is_final_by_clock(now) and pass.reported_at is none and not is_unsettled
     })
     .sorted_by(pass => (pass.window.starts_at, pass.id[..]))
     .map(pass => copy planned.get(pass.id) else SavedDownlink {

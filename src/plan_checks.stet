@@ -3,18 +3,18 @@
 import server/private_rows { Reader }
 import ./state { Report, SavedDownlink, SavedPlan, State }
 
-// Whether the plan lists as many segments as are stored. One that's already stale may lack the
+// Whether the plan lists as many segments as are stored. One that predates a change may lack the
 // latest uploads. Counting is enough, since a plan is proved to list segments that were stored,
-// each once, and none is ever removed. Looking each one up would keep other writers waiting for 0.1
-// s.
+// each once, and none is ever removed. Looking each one up would keep other writers waiting for a
+// tenth of a second.
 pub fn has_stored_segments(state: State, mission: Str, plan: SavedPlan) -> Bool {
   listed = plan.downlinks.sum(downlink => downlink.segment_ids.size) + plan.leftover_ids.size
   stored = state.segments.count_under(mission)
-  listed == stored or (listed < stored and is_stale(state, mission, plan))
+  listed == stored or (listed < stored and predates_a_change(state, mission, plan))
 }
 
-// Whether the plan has each stored pass once, with its own window, and no others. One that's
-// already stale may lack a new pass, or have one that has since been canceled.
+// Whether the plan has each stored pass once, with its own window, and no others. One that
+// predates a change may lack a new pass, or have one that has since been canceled.
 pub fn has_stored_passes(state: State, reader: Reader, plan: SavedPlan) -> Bool {
   mission = reader.owner
   var listed = Set<Text>(), stored_count = 0
@@ -26,15 +26,15 @@ pub fn has_stored_passes(state: State, reader: Reader, plan: SavedPlan) -> Bool 
     stored_count += 1
   }
 
-  is_stale(state, mission, plan)
+  predates_a_change(state, mission, plan)
     or (stored_count == listed.size and stored_count == state.passes.count_under(mission))
 }
 
 // Whether each pass has its `reported_at`, and as many segments as it received. Counting is enough,
-// since `may_replace` lets none of those go. A plan that's already stale may lack a report.
+// since `may_replace` lets none of those go. A plan that predates a change may lack a report.
 pub fn has_stored_reports(state: State, reader: Reader, plan: SavedPlan) -> Bool {
   mission = reader.owner
-  is_stale(state, mission, plan) or plan.downlinks.all(downlink => {
+  predates_a_change(state, mission, plan) or plan.downlinks.all(downlink => {
     report =
       state.report_of(reader, mission, downlink.pass_id) else return downlink.reported_at is none
     downlink.reported_at == report.reported_at
@@ -42,7 +42,8 @@ pub fn has_stored_reports(state: State, reader: Reader, plan: SavedPlan) -> Bool
   })
 }
 
-fn is_stale(state: State, mission: Str, plan: SavedPlan) -> Bool {
+// Whether the mission has changed since the plan was computed.
+fn predates_a_change(state: State, mission: Str, plan: SavedPlan) -> Bool {
   state.revisions.get(mission) is some(revisions) and plan.revision < revisions.latest
 }
 
@@ -56,7 +57,7 @@ pub fn may_replace(
   now: Moment,
 ) -> Bool {
   mission = reader.owner
-  keeps_final_lists(
+  keeps_unreported_final_lists(
     previous,
     plan,
     now,
@@ -100,23 +101,28 @@ fn only_loses_misses(was: [Text], list: [Text], report: Report) -> Bool {
   kept == list.size
 }
 
-// Whether each list that's final is the same in `plan` as in `previous`, for the passes that
-// `is_covered` picks.
-fn keeps_final_lists(
+// Whether each list that's final by the clock is the same in `plan` as in `previous`. A canceled
+// pass's list may go, and a reported one may lose its misses, so this leaves those out.
+fn keeps_unreported_final_lists(
   previous: SavedPlan,
   plan: SavedPlan,
   now: Moment,
-  is_covered: fn(Str) -> Bool,
+  is_stored_and_unreported: fn(Str) -> Bool,
 ) -> Bool {
-  final_lists(previous, now, is_covered) == final_lists(plan, now, is_covered)
+  final_lists(previous, now, is_stored_and_unreported)
+    == final_lists(plan, now, is_stored_and_unreported)
 }
 
 // An empty list is left out, since one may become final before its pass is in any plan.
-fn final_lists(plan: SavedPlan, now: Moment, is_covered: fn(Str) -> Bool) -> Map<Text, List<Text>> {
+fn final_lists(
+  plan: SavedPlan,
+  now: Moment,
+  is_stored_and_unreported: fn(Str) -> Bool,
+) -> Map<Text, List<Text>> {
   var lists = Map<Text, List<Text>>()
   for downlink in plan.downlinks {
     if downlink.window.final_at > now or downlink.segment_ids.is_empty() { continue }
-    if is_covered(downlink.pass_id) { lists[downlink.pass_id] = downlink.segment_ids }
+    if is_stored_and_unreported(downlink.pass_id) { lists[downlink.pass_id] = downlink.segment_ids }
   }
 
   lists

@@ -12,7 +12,7 @@ const the_window = Window {
 }
 
 fn may_follow(previous: SavedPlan, plan: SavedPlan, now: Moment) -> Bool {
-  keeps_final_lists(previous, plan, now, id => id == "p")
+  keeps_unreported_final_lists(previous, plan, now, id => id == "p")
 }
 
 fn plan_with(segment_ids: List<Text>) -> SavedPlan {
@@ -32,7 +32,7 @@ test "a list that was final before it was ever planned stays empty, and any pass
   no_passes = SavedPlan { computed_at: Moment.epoch() }
   expect may_follow(no_passes, plan_with([]), final_time)
   expect not may_follow(no_passes, plan_with(["a"]), final_time)
-  expect keeps_final_lists(plan_with(["a"]), no_passes, final_time, _ => false)
+  expect keeps_unreported_final_lists(plan_with(["a"]), no_passes, final_time, _ => false)
 }
 
 test "a final list isn't dropped from the plan unless its pass is canceled" {

@@ -26,7 +26,7 @@ pub data Pass { id: Text, window: Window, reported_at: Moment? = none }
 
 // A report makes a list final for good, even if the clock is then set back.
 fn Pass.is_list_final(self, now: Moment) -> Bool {
-  @reported_at is not none or @window.is_list_final(now)
+  @reported_at is not none or @window.is_final_by_clock(now)
 }
 
 // A pass, and the segments to send in it, in order.
@@ -95,7 +95,7 @@ pub fn make_plan(segments: [Segment], passes: [Pass], now: Moment) -> Plan {
   // A pass whose list is final gets back all of the segments that it had, and no others.
   claim if passes.all_distinct(pass => pass.id) {
     every downlink in result.downlinks {
-      if is_final(downlink.pass, segments, now) {
+      if has_valid_final_list(downlink.pass, segments, now) {
         is_permutation(downlink.segments, planned_for(downlink.pass, segments))
       }
     }
@@ -112,7 +112,7 @@ pub fn make_plan(segments: [Segment], passes: [Pass], now: Moment) -> Plan {
   prove is_in_turn(in_order, now)
   prove every pass in in_order {
     is_permutation(planned_for(pass, by_urgency), planned_for(pass, segments))
-      and is_final(pass, by_urgency, now) == is_final(pass, segments, now)
+      and has_valid_final_list(pass, by_urgency, now) == has_valid_final_list(pass, segments, now)
   } by {
     reordering_keeps_lists(pass, by_urgency, segments, now)
   }
@@ -127,12 +127,12 @@ pub fn make_plan(segments: [Segment], passes: [Pass], now: Moment) -> Plan {
     invariant plan.is_first_fit(now)
     invariant every later in by_urgency[at..] { plan.outranks(later) }
 
-    invariant if has_distinct_passes { plan.keeps_final_lists(by_urgency, at, now) }
+    invariant if has_distinct_passes { plan.has_refilled_final_lists(by_urgency, at, now) }
 
     spec before = plan
     plan.place(segment, now)
-    prove if has_distinct_passes { plan.keeps_final_lists(by_urgency, at + 1, now) } by {
-      placing_keeps_final_lists(before, plan, by_urgency, at, now)
+    prove if has_distinct_passes { plan.has_refilled_final_lists(by_urgency, at + 1, now) } by {
+      placing_refills_final_lists(before, plan, by_urgency, at, now)
     }
   }
 
@@ -300,7 +300,7 @@ pub spec fn planned_for(pass: Pass, segments: [Segment]) -> [Segment] {
 }
 
 // Whether the pass's list is final, and was a valid one.
-pub spec fn is_final(pass: Pass, segments: [Segment], now: Moment) -> Bool {
+pub spec fn has_valid_final_list(pass: Pass, segments: [Segment], now: Moment) -> Bool {
   not is_open(pass, now)
     and total_bits(planned_for(pass, segments)) <= pass.window.capacity_bits()
     and every segment in planned_for(pass, segments) {

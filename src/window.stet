@@ -45,7 +45,8 @@ pub fn Window.capacity_bits(self) -> i128 {
   micros * @bits_per_second / micros_per_second
 }
 
-pub fn Window.is_list_final(self, now: Moment) -> Bool { @final_at <= now }
+// A report also makes a list final, which a window doesn't know about.
+pub fn Window.is_final_by_clock(self, now: Moment) -> Bool { @final_at <= now }
 
 spec fn Window.usable_micros(self) -> Int {
   link_up = @starts_at.micros() + @setup.micros()

@@ -37,9 +37,9 @@ spec fn Plan.is_first_fit(self, now: Moment) -> Bool {
 }
 
 // Whether each final list has got back its share of the first `done` segments.
-spec fn Plan.keeps_final_lists(self, segments: [Segment], done: Int, now: Moment) -> Bool {
+spec fn Plan.has_refilled_final_lists(self, segments: [Segment], done: Int, now: Moment) -> Bool {
   0 <= done <= segments.size and every downlink in @downlinks {
-    if is_final(downlink.pass, segments, now) {
+    if has_valid_final_list(downlink.pass, segments, now) {
       downlink.segments == planned_for(downlink.pass, segments[..done])
     }
   }
@@ -77,10 +77,10 @@ spec fn Plan.only_reorders_final_lists(self, was: Plan, now: Moment) -> Bool {
 proof fn reordering_keeps_lists(pass: Pass, a: [Segment], b: [Segment], now: Moment) {
   require is_permutation(a, b)
   claim is_permutation(planned_for(pass, a), planned_for(pass, b))
-  claim is_final(pass, a, now) == is_final(pass, b, now)
+  claim has_valid_final_list(pass, a, now) == has_valid_final_list(pass, b, now)
 }
 
-proof fn placing_keeps_final_lists(
+proof fn placing_refills_final_lists(
   was: Plan,
   plan: Plan,
   segments: [Segment],
@@ -90,13 +90,13 @@ proof fn placing_keeps_final_lists(
   require 0 <= at < segments.size
   require is_in_turn(was.downlinks.map(downlink => downlink.pass), now)
   require was.downlinks.map(downlink => downlink.pass).all_distinct(pass => pass.id)
-  require was.keeps_final_lists(segments, at, now)
+  require was.has_refilled_final_lists(segments, at, now)
   require plan.adds_to_first_with_room(was, segments[at], now)
-  claim plan.keeps_final_lists(segments, at + 1, now)
+  claim plan.has_refilled_final_lists(segments, at + 1, now)
 
   segment = segments[at]
   prove every k in 0..plan.downlinks.size {
-    if is_final(was.downlinks[k].pass, segments, now) {
+    if has_valid_final_list(was.downlinks[k].pass, segments, now) {
       plan.downlinks[k].segments == planned_for(was.downlinks[k].pass, segments[..at + 1])
     }
   } by {

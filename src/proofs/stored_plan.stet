@@ -135,7 +135,7 @@ proof fn list_is_kept(
       == less_misses(state, mission, was).has(segment.id)
   }
 
-  require if planner.is_final(downlink.pass, segments, now) {
+  require if planner.has_valid_final_list(downlink.pass, segments, now) {
     is_permutation(downlink.segments, planner.planned_for(downlink.pass, segments))
   }
 
@@ -151,7 +151,7 @@ proof fn list_is_kept(
   prove planned.all_distinct(segment => segment.id)
   same_members(ids, kept)
   bits_by_id(state, mission, planned)
-  prove planner.is_final(downlink.pass, segments, now)
+  prove planner.has_valid_final_list(downlink.pass, segments, now)
   permutation_map(downlink.segments, planned, segment => segment.id)
   prove every segment in downlink.segments {
     segment.planned is some(place) and position_in(listed, segment.id) == place.position

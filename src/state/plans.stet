@@ -22,7 +22,7 @@ pub data SavedPlan {
 // the clock is set back to before it, the plan takes a list to be final that's open again.
 pub fn SavedPlan.last_final_at(self) -> Moment? {
   final_times = @downlinks.filter_map(downlink => {
-    was_final = downlink.reported_at is none and downlink.window.is_list_final(@computed_at)
+    was_final = downlink.reported_at is none and downlink.window.is_final_by_clock(@computed_at)
     if was_final { downlink.window.final_at } else { none }
   })
 
