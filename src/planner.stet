@@ -74,9 +74,7 @@ pub fn make_plan(segments: [Segment], passes: [Pass], now: Moment) -> Plan {
   // Until its list is final, each pass sends its highest priorities first, in case the link drops
   // early. Ties are settled as `ranks_with_or_above` says, there and in the leftovers.
   claim every downlink in result.downlinks {
-    if is_open(downlink.pass, now) {
-      is_by_priority(downlink.segments) and is_by_rank(downlink.segments)
-    }
+    if is_open(downlink.pass, now) { is_by_rank(downlink.segments) }
   }
 
   claim is_by_rank(result.leftovers)
@@ -221,10 +219,6 @@ spec fn could_join(segment: Segment, pass: Pass, now: Moment) -> Bool {
 pub spec fn Plan.count(self, segment: Segment) -> Int {
   @downlinks.sum(downlink => downlink.segments.count(listed => listed == segment))
     + @leftovers.count(listed => listed == segment)
-}
-
-spec fn is_by_priority(segments: [Segment]) -> Bool {
-  every i in 1..segments.size { segments[i - 1].priority >= segments[i].priority }
 }
 
 // Whether `left` doesn't fit beside just the segments whose priority is as high as its own.
