@@ -1,24 +1,16 @@
 // A service that plans which recorded telemetry segments to downlink in each ground pass.
 //
 // What must never happen, and what stops it:
-// - A pass's capacity is wrong or overflows. The claims in window.stet.
 // - A plan overfills a pass, loses or repeats a segment, or leaves over one that fits. The claims
-//   in planner.stet, which stored_plan.stet carries over to the plan that's saved.
+//   in window.stet and planner.stet, which stored_plan.stet carries over to the stored rows.
 // - The plan that's saved or shown isn't the one that was computed. The claims below, in
 //   replanning.stet and in plans.stet.
-// - A plan misses a change. `State.rules` makes each one mark the plan as stale, and plans.stet
-//   waits for a plan that covers it.
-// - A stale plan is shown as current. `State.rules` ties the count of planned changes to the plan.
-// - A plan is shown that leaves over a segment because of a list that the clock has since reopened.
-//   The claims in plans.stet. reopened_lists.stet marks such a plan as stale.
+// - A stale plan is shown. `State.rules` counts each change and ties the count to the saved plan,
+//   reopened_lists.stet counts the clock being set back, and plans.stet waits for a fresh plan.
 // - A mission waits without end for its plan. Stale missions take turns, in turns.stet.
-// - A pass's list changes from its `final_at` on, other than by losing its misses, even if its
-//   priorities change. The claims in planner.stet, and `State.rules` if that time comes while a
-//   plan is being computed.
-// - A crew can't get a final list because planning is held up. A 202 has those lists, by the claims
-//   in final_downlinks.stet.
-// - A list in a 202 is then changed by a plan that was on its way to disk. unsettled.stet keeps
-//   such a list back.
+// - A final list changes, other than by losing its misses, or its crew can't get it. The claims in
+//   planner.stet, and `State.rules` for one that becomes final while a plan is being computed.
+//   final_downlinks.stet finds those of a 202, less any that unsettled.stet keeps back.
 // - A received segment leaves its pass, or a missed one counts as sent there again. The claims in
 //   stored_plan.stet, and `State.rules` on reports, cancellations and each plan that's saved.
 // - A segment is lost, or changes other than in its priority. `State.rules`, whichever route tries.
