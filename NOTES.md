@@ -29,8 +29,8 @@
 ## Other rules
 
 ### Requests
-- A malformed request gets 400 before anything else is looked at. Then someone outside the mission
-  gets 404, and a member whose role is wrong gets 403.
+- Someone outside a mission gets 404 for all of it, and a member whose role is wrong gets 403. A
+  malformed request gets its 400 before either.
 - A name is 1 to 200 bytes, isn't blank, and has no control characters.
 - A time has to be in the years 0 to 9999, in UTC. Times and set-up times are rounded down to the
   microsecond, and a report's time to the millisecond.

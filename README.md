@@ -1,32 +1,35 @@
 # Telemetry dump pass planner
 
-An HTTP service that stores a satellite's recorded telemetry segments, and plans which to downlink
-in each ground pass. It takes the highest priority first, and gives each segment the earliest pass
-that it can join and that has room for all of it. The rest are listed as leftovers. The plan is
-recomputed in the background after each upload, change of priority, new pass, cancellation or
-report.
+A satellite's recorder fills up between contacts with the ground, and each contact is too short to
+empty it. This HTTP service stores what was recorded, and works out what to bring down when.
 
-A pass's list is final from its `final_at` on, so it can be fetched then and sent up to the
-satellite. Until the pass is canceled, it only changes by losing what the pass's reports missed.
+- A **mission** is one satellite. Its **crew** are the accounts that may see it, each with a role.
+- A **segment** is one recorded file. An engineer uploads it with its recording time and a priority.
+- A **pass** is one contact with a ground station, which a planner enters. Its capacity is its
+  length after set-up times its link rate.
+- The **plan** gives each pass a **list** of the segments to send, in order. The segments that are
+  in no list are its **leftovers**.
 
-That goes by the server's clock. Setting the clock back to before a `final_at`, even while the
-server is stopped, reopens that list unless the pass has been reported. It's then planned afresh
-before any plan is shown, and within a minute if nobody asks for one. But a list whose `final_at` is
-at most a minute away may stay final instead, and hold up the plan until that time. It isn't in
-`final_downlinks` meanwhile, since a restart could still reopen it.
+The service takes the highest priority first, and settles a tie by the older recording and then the
+earlier upload. It gives each segment the earliest pass that starts once it's been recorded and has
+room for all of it. The plan is recomputed in the background after every change.
 
-## Running it
+A pass's list is **final** from the pass's `final_at` on, so the crew can fetch it then and send it
+up to the satellite. After the pass, a planner **reports** which segments arrived, and the others
+are **missed** and planned again. Nothing joins a final list, and only a miss leaves it, unless the
+pass is canceled or the clock is set back.
+
+## Making a plan
+
+Build the server and start it:
 
     stet build
     tmp/main
 
 It listens on `HOST` and `PORT` (127.0.0.1:8080), and keeps its data in the folder `DATA` (data).
-Sign-up is open to anyone who can reach it, so the server belongs on the team's own network. It
-opens data from before there were reports or a `final_at`, but going back to such a build takes a
-backup. So does going back to one whose priorities were fixed, which can't plan a mission that has
-a final list out of order of priority.
+Sign-up is open to anyone who can reach it, so the server belongs on the team's own network.
 
-Then, in another shell:
+In another shell, sign up and found a mission:
 
     api=http://127.0.0.1:8080
     field() { python3 -c "import json, sys; print(json.load(sys.stdin)['$1'])"; }
@@ -35,14 +38,84 @@ Then, in another shell:
     call() { curl -s -H "Authorization: Bearer $token" "$@"; }
     mission=$api/missions/$(call $api/missions --json '{"name": "Aurora"}' | field id)
 
+Enter a pass that carries 1,000 bytes, upload three segments that have 1,200 between them, and ask
+for the plan:
+
     call $mission/passes --json '{"starts_at": "2035-01-01T10:00:00Z",
-      "ends_at": "2035-01-01T10:10:00Z", "final_at": "2035-01-01T09:00:00Z",
-      "setup_seconds": 30, "bits_per_second": 2000000}'
-    segment=$(call "$mission/segments?name=readme.tlm&priority=5&recorded_at=2027-01-01T08:00:00Z" \
-      --data-binary @README.md | field id)
+      "ends_at": "2035-01-01T10:00:40Z", "final_at": "2035-01-01T09:00:00Z",
+      "setup_seconds": 30, "bits_per_second": 800}'
+
+    upload() {  # takes a name, a priority and a size in bytes
+      head -c $3 /dev/zero | call --data-binary @- \
+        "$mission/segments?name=$1&priority=$2&recorded_at=2027-01-01T08:00:00Z" | field id
+    }
+    routine=$(upload routine.tlm 1 400)
+    science=$(upload science.tlm 5 500)
+    anomaly=$(upload anomaly.tlm 9 300)
 
     call $mission/plan
-    call $mission/segments/$segment/file | cmp - README.md
+
+The anomaly was uploaded last, but its priority puts it first. The routine file doesn't fit in the
+200 bytes that remain, so it's left over:
+
+    {"computed_at": "…",
+     "downlinks": [{
+       "pass": {"id": "…", "starts_at": "2035-01-01T10:00:00.000Z",
+         "ends_at": "2035-01-01T10:00:40.000Z", "final_at": "2035-01-01T09:00:00.000Z",
+         "setup_seconds": 30, "bits_per_second": 800, "capacity_bits": "8000", "reported_at": null},
+       "unused_bits": "1600",
+       "segments": [
+         {"id": "…", "name": "anomaly.tlm", "priority": 9,
+          "recorded_at": "2027-01-01T08:00:00.000Z", "size_bytes": 300,
+          "sha256": "…", "received_in": null},
+         {"id": "…", "name": "science.tlm", "priority": 5,
+          "recorded_at": "2027-01-01T08:00:00.000Z", "size_bytes": 500,
+          "sha256": "…", "received_in": null}]}],
+     "leftovers": [
+       {"id": "…", "name": "routine.tlm", "priority": 1,
+        "recorded_at": "2027-01-01T08:00:00.000Z", "size_bytes": 400,
+        "sha256": "…", "received_in": null}]}
+
+Anyone in the crew can download a segment's file by its id, as for a replay test:
+
+    call $mission/segments/$anomaly/file | wc -c
+
+## Changing a priority
+
+An engineer can give any segment a new priority, as often as needed. This puts the routine file
+first, and leaves the science file over:
+
+    call -X PUT $mission/segments/$routine/priority --json '{"priority": 10}'
+    call $mission/plan
+
+A segment that's in a final list shows its new priority, but keeps its pass and its place there, and
+no other can push it out. It's only planned by the new priority if it's missed, or its pass is
+canceled.
+
+## Reporting a pass
+
+Once a pass is over, report which of its segments arrived intact. This flies a pass of one second
+that has room for all three, and reports that the science file didn't arrive:
+
+    in_seconds() { date -u -d "+$1 seconds" +%FT%TZ; }
+    pass=$(call $mission/passes --json "{\"starts_at\": \"$(in_seconds 3)\",
+      \"ends_at\": \"$(in_seconds 4)\", \"setup_seconds\": 0,
+      \"bits_per_second\": 2000000}" | field id)
+    sleep 5
+
+    call -X PUT $mission/passes/$pass/report --json "{\"received\": [\"$routine\", \"$anomaly\"]}"
+    call $mission/passes/$pass/report
+
+The reply has the whole list as it was flown, with `"received": true` or `false` beside each
+segment's usual details. The plan now has the science file in the pass in 2035.
+
+If a file turns out to be damaged, report the pass again with all that's still good. **A miss can't
+be taken back,** since the segment may already be in another final list, so an empty `received`
+misses the whole list for good. A reported pass can't be canceled.
+
+Wherever a pass is shown, `reported_at` is the time of its first report, or null. Wherever a segment
+is shown, `received_in` is the pass whose latest report has it as received, or null. A pass with no
+report still counts as having sent its list, but gives no segment a `received_in`.
 
 ## While the plan isn't ready
 
@@ -52,51 +125,17 @@ full disk, it answers 202, and you should ask again. That reply still has the li
     {"status": "planning", "final_downlinks": [{"pass": {…}, "unused_bits": "0", "segments": […]}]}
 
 It has each pass whose list is final by then, and that's neither canceled nor reported, in the form
-and order of the plan's `downlinks`. They can be sent up, since every later plan has the same list,
-less its misses, until the pass is canceled or the clock is set back. A pass is only left out while
-a plan that would change its list is still on its way to disk.
+and order of the plan's `downlinks`. Those lists can be sent up like any other final list. A pass is
+only left out while a plan that would change its list is still on its way to disk.
 
-## Changing a priority
+## If the clock is set back
 
-An engineer or a lead can give any segment a new priority, as often as needed:
+Lists become final by the server's clock. Setting it back to before a `final_at`, even while the
+server is stopped, reopens that list unless the pass has been reported. The list is then planned
+afresh before any plan is shown, and within a minute if nobody asks for one.
 
-    call -X PUT $mission/segments/$segment/priority --json '{"priority": 9}'
-    call $mission/plan
-
-That gets 204, and the segment moves to where the new priority puts it. Ties still go to the older
-recording, and then to the earlier upload.
-
-**A final list doesn't change.** A segment that's in one shows its new priority, but keeps its pass
-and its place there, and no other can push it out. It's only planned by the new priority if it's
-missed, or its pass is canceled.
-
-## Reporting a pass
-
-Once a pass is over, report which of its segments arrived intact. The rest are *missed*, so they
-leave its list and are planned again. This flies a pass of a second, with the segment from above:
-
-    in_seconds() { date -u -d "+$1 seconds" +%FT%TZ; }
-    pass=$(call $mission/passes --json "{\"starts_at\": \"$(in_seconds 3)\",
-      \"ends_at\": \"$(in_seconds 4)\", \"setup_seconds\": 0,
-      \"bits_per_second\": 2000000}" | field id)
-    sleep 5
-
-    call -X PUT $mission/passes/$pass/report --json "{\"received\": [\"$segment\"]}"
-    call $mission/passes/$pass/report
-
-That shows the whole list as it was flown:
-
-    {"reported_at": "2027-01-07T16:00:05.012Z", "segments": [
-      {"id": "…", "name": "readme.tlm", "priority": 9, "recorded_at": "2027-01-01T08:00:00.000Z",
-       "size_bytes": 11000, "sha256": "…", "received_in": "…", "received": true}]}
-
-If a file turns out to be damaged, report the pass again with all that's still good. **A miss can't
-be taken back,** since the segment may already be in another final list, so an empty `received`
-misses the whole list for good. A reported pass can't be canceled.
-
-Wherever a pass is shown, `reported_at` is the time of its first report, or null. Wherever a segment
-is shown, `received_in` is the pass whose latest report has it as received, or null. A pass with no
-report still counts as having sent its list, but gives no segment a `received_in`.
+A list whose `final_at` is then at most a minute away may stay final instead, and hold up the plan
+until that time. It isn't in `final_downlinks` meanwhile, since a restart could still reopen it.
 
 ## Routes
 
@@ -143,111 +182,51 @@ report still counts as having sent its list, but gives no segment a `received_in
   clock too early is enough to rewrite them.
 - The quotas are for each mission, so any account can fill the server's memory or disk. Everyone's
   uploads then get 507, and with the memory full, even plans and logging in can get 503.
+- The server opens data from before there was a `final_at`, a report or a way to change a priority,
+  but going back to such a build takes a backup.
 
-## What's proved, and what isn't
+slow/largest.py tries the largest cases. On four cores, recomputing and fetching a plan of 100,000
+segments and 10,000 passes takes 2 to 4 s, or up to about 6 s straight after a burst of uploads.
+Reporting a list of 100,000 takes up to about 1 s, during which other writes wait. The server uses
+up to about 350 MB.
 
-Proved of each plan as it's computed, whatever segments, passes and reports are stored. A list
-counts as final here if its `final_at` has come by then, or its pass has a report.
-- A pass's capacity is its length after set-up times its rate, rounded down to a whole bit, and
-  working it out never overflows.
-- The plan has each stored pass once, each stored segment once and whole, in a pass or in the
-  leftovers, and nothing else.
-- A pass's files never add up to more than its capacity, and `unused_bits` is what they leave.
-- No segment is put in a pass that starts before it was recorded, or added to a list that's final.
-- No leftover would fit in a pass whose list isn't final and that starts once it's been recorded,
-  even if every segment of a lower priority were taken out of that pass.
-- The leftovers, and each list that isn't final, go from the highest priority to the lowest, then by
-  recording time, and then by id.
-- Unless it's in a final list, a segment gets the earliest pass that it can join and that those
-  ahead of it have left room in.
-- A final list is the one in the previous plan, in the same order, less just what its report missed,
-  whatever priorities have changed. This assumes that the previous plan kept these rules.
-- A pass has a `reported_at` just when it has a report, and then lists only what that received.
+## What's proved, and what's only tested
 
-Proved of saving and showing it:
-- The planning job saves just the plan that it computed at the clock's time, and no route can save
-  another.
-- Each upload, change of priority, new pass, cancellation and new or changed report marks the plan
-  to be recomputed. A change only counts as planned once a plan computed after it is saved, and an
-  older plan never replaces a newer one.
-- `GET /plan` shows a plan only after it has seen that every earlier change is planned. What it
-  shows has the saved plan's passes and lists, in order, with each segment's stored details.
-- It also shows one only if each list that's open by the clock was open when that plan was computed,
-  so no leftover fits in a pass that the clock has reopened.
-- `final_downlinks` has each stored pass that's final and unreported once, unless it's marked as
-  having a change on its way to disk, and no others. Each has the saved plan's list, or an empty one
-  if it isn't in that plan.
-- Setting a priority stores it for that segment, and changes no other. Setting the one that it
-  already has changes none of the mission's data.
-- An accepted report is stored with just the ids that it names. Reading it gives the list as it was
-  flown, and says of each segment whether that pass received it.
-- In a plan or a report, a segment's `received_in` names a pass just when that pass's report has it
-  as received.
-
-Proved of every route:
-- Only a lead changes the crew, only a planner or a lead the passes and reports, and only an
-  engineer or a lead uploads or changes a priority. A new mission's founder is its lead.
-- A mission is never changed or removed, and a pass is never edited.
+The compiler proves these, whatever is stored:
+- A pass's capacity is exact to the bit and never overflows, and its list never exceeds it.
+- A plan is computed with each stored segment just once, and whole, in a list or in the leftovers.
+  None is in a pass that starts before it was recorded.
+- No leftover would fit in a pass that it could still join, even in place of lower priorities.
+- Outside the final lists, segments are in order of priority, and each has the earliest pass that it
+  can join and that those ahead of it left room in.
+- From one plan to the next, a final list keeps its segments and their order, less its misses, if
+  the earlier plan kept these rules.
+- Only a plan that was computed this way is saved. `GET /plan` shows the saved one, and only after
+  it has seen that every earlier change is planned, and that the clock hasn't reopened a list.
+- A pass is only reported once it's over, and is then never canceled. A miss is never taken back.
 - A segment is never removed, and nothing of it changes but its priority.
-- A pass is only reported once it's over, and is then never canceled.
-- A first report is of the pass's list in the saved plan. A later one can only miss more of it, and
-  keeps its `reported_at`.
-- A mission never goes over its quotas on segments and passes. That those are 100,000 and 10,000 is
-  only tested.
-- Only a mission's crew can read its name, segments, passes, reports and plan. This proof doesn't
-  cover their ids, or which pass received a segment.
-
-It's also proved that what today's GETs under `/missions/ID` look up gives an outsider the same 404,
-whatever is stored. A new GET is only covered once it's added to src/privacy.stet.
+- Only the roles in the table above can change the crew, the segments, the passes or the reports.
+- Only the crew can read a mission's name, segments, passes, reports and plan. That doesn't cover
+  their ids, or which pass received a segment.
 
 The proofs trust the store to keep what it's given, and sign-in to name the right user. They don't
-cover reading a request, handing its values to the proved code, or writing the reply. So it's only
-tested that the priority, report, pass or upload that's stored is the one that you sent. Nor do they
-say that a request is accepted, or that planning ever runs or finishes.
+cover reading a request or writing its reply, and they don't say that a request is ever accepted or
+that planning ever finishes. `stet prove --list-claims` has their exact words.
 
-Checked each time that something is saved:
-- A new plan doesn't change a final or reported list, other than by taking out its misses, even if
-  it became final or was reported while the plan was being computed.
-- A pass's `final_at` is no later than its start.
-- A plan that's marked as up to date has as many segments as are stored now, and just the stored
-  passes, and covers every report. This covers the time between reading the rows and saving the
-  plan.
-- No segment is received in two passes, and a mission has at most 1,000,000 misses.
-- A mission keeps a lead, and its crew is within the quota.
+The server also checks each change as it's saved, and refuses one that would break these:
+- A new plan leaves every final list alone, apart from its misses, even one that became final while
+  the plan was being computed.
+- No segment is received in two passes, a mission keeps a lead, and its crew and its misses are
+  within their quotas.
 
-Only tested:
-- That valid requests are accepted, and that the plans that come back are those of a plain model of
-  the service.
-- That acknowledged changes are kept and planned, under races, crashes, power failures and a failing
-  disk, and after a planning job or the task that queues it is stopped.
-- That a list that's fetched at or after its `final_at` is the one in every later plan, less its
-  misses, through races, crashes and a failing disk. The proofs above are about one plan and the one
-  before it.
-- The same of a list in `final_downlinks`, which takes marking the right passes for as long as a
-  plan is on its way to disk. Also the order of those passes.
-- That a reopened list is planned afresh, whether or not anyone asks.
-- That a `final_at` that has passed is refused, and that older data opens with the same lists, and
-  can be reported and have its priorities changed.
-- Which refusal a report or a change of priority gets, and that the same report again changes
-  nothing.
-- `reported_at`, `received_in` and a changed priority in the lists of passes and segments.
-- That a lead can add and dismiss a new account whatever its name, and that times come back in
-  RFC 3339.
-- That ids sort in the order of upload or entry, which the rules for ties rely on.
-- That a retry gets its first reply and isn't done again, whatever happens in another crew.
-- That a download's bytes are those that were uploaded.
-- That an outsider learns nothing from a write or from the list of missions, and that one mission's
-  replies don't depend on another's data. Timing isn't covered.
-- That missions take turns to be planned, so that busy or failing ones don't keep the others from
-  getting plans, however many there are.
-- The quota on missions, and the one on bytes, which is tried at 100 bytes in place of 4 TiB.
-
-slow/largest.py fills a mission with 100,000 segments and 10,000 passes, and sends a 4 GiB file. On
-four cores, recomputing and fetching that plan takes 2 to 3 s, or about twice that straight after a
-burst of uploads, and the server uses about 250 MB. It can take nearly 4 s if most of the lists are
-final and have room left. A change of priority there costs one such recomputation. The script
-then holds that plan up, and fetches its final lists from the 202.
-
-It also changes every priority in a final list of 100,000 segments, and reports that list, until the
-mission has 1,000,000 misses. Such a report takes up to about 1 s, during which other writes wait,
-and the server uses up to about 350 MB.
+The rest is only tested, including these:
+- Valid requests are accepted, bad ones get the right refusal, and what's stored is what you sent. A
+  download has the bytes that were uploaded.
+- Acknowledged changes are kept and planned through races, crashes, power failures and a failing
+  disk, and a retry gets its first reply and isn't done twice.
+- A final list that you've fetched, from a plan or from a 202, is the same in every later plan, less
+  its misses, through those same failures.
+- A reopened list is planned afresh, and busy or failing missions don't keep others from their turn.
+- Ties follow the order of upload, a mission's quotas have the sizes above, and older data opens
+  with the same lists. The quota on bytes is tried at 100 bytes in place of 4 TiB.
+- An outsider learns nothing from a write or from the list of missions. Timing isn't covered.
